@@ -1,0 +1,45 @@
+// The people and departments of a company. Each is known by its position in the company's lists.
+import ./schedule { Schedule }
+
+pub type PersonId = Size
+pub type DepartmentId = Size
+
+pub data Department { name: Text, parent: DepartmentId? = none }
+
+pub data Person {
+  name: Text,
+  title: Text = "",
+  duties: List<Text> = [],
+  teams: List<DepartmentId> = [],
+  extension: Text = "",
+  email: Text = "",
+  schedule: Schedule = Schedule {},
+  stand_in: PersonId? = none,
+}
+
+pub type Company { pub readonly departments: List<Department>, pub readonly people: List<Person> }
+  // A department comes after its parent, so none can be inside itself.
+  claim every id, department in @departments {
+    if department.parent is some(parent) { parent < id }
+  }
+  // Every team and stand-in exists. Stand-ins may well go round in a circle.
+  claim every person in @people {
+    every team in person.teams { team < @departments.size }
+  }
+  claim every person in @people {
+    if person.stand_in is some(other) { other < @people.size }
+  }
+
+// Returns none if a link leads nowhere, or if a department doesn't come after its parent.
+pub fn Company.of(take departments: List<Department>, take people: List<Person>) -> Company? {
+  for id, department in departments {
+    if department.parent is some(parent) and parent >= id { return none }
+  }
+
+  for person in people {
+    if person.teams.any(team => team >= departments.size) { return none }
+    if person.stand_in is some(other) and other >= people.size { return none }
+  }
+
+  Company { departments, people }
+}

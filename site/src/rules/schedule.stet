@@ -1,0 +1,46 @@
+// When someone is at work, and why they aren't.
+import time { Date }
+
+pub table Reason | label: Str {
+  holiday        | "On holiday"
+  parental       | "On parental leave"
+  training       | "On a course"
+  fieldwork      | "On fieldwork"
+  leave          | "On leave"
+  day_off        | "Day off"
+}
+
+// Both the first day and the last are spent away.
+pub data Leave { reason: Reason, first: Date, last: Date }
+
+// Monday is 1 and Sunday is 7, as in `Date.weekday`.
+pub type Weekday = Int where 1 <= it <= 7
+
+pub data Schedule { leave: List<Leave> = [], days_off: List<Weekday> = [] }
+
+// Returns none on a working day. Leave is a better explanation than a day off that falls in it.
+pub fn Schedule.absence(self, day: Date) -> Reason? {
+  for leave in @leave {
+    if leave.first <= day <= leave.last { return leave.reason }
+  }
+
+  if @days_off.any(weekday => weekday == day.weekday()) { :day_off } else { none }
+}
+
+pub fn Schedule.is_away(self, day: Date) -> Bool {
+  spec is_on_leave = any leave in @leave { leave.first <= day <= leave.last }
+  spec is_day_off = any weekday in @days_off { weekday == day.weekday() }
+  claim result == (is_on_leave or is_day_off)
+
+  @absence(day) is not none
+}
+
+// Returns the first working day after `day`, or none if there will never be one.
+pub fn Schedule.next_day_in(self, day: Date) -> Date? {
+  claim if result is some(back) { not @is_away(back) }
+
+  if Set.of(@days_off).size == 7 { return none }
+  var next = try day.plus_days(1)
+  while @is_away(next) { next = try next.plus_days(1) }
+  next
+}

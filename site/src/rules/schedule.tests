@@ -1,0 +1,27 @@
+import ./fixtures { january }
+
+fn holiday(first: Int, last: Int) -> Leave {
+  Leave { reason: :holiday, first: january(first), last: january(last) }
+}
+
+test "leave includes its first and last days" {
+  schedule = Schedule { leave: [holiday(5, 7)] }
+  expect [4, 5, 6, 7, 8].filter(day => schedule.is_away(january(day))) == [5, 6, 7]
+}
+
+test "a day off comes every week, and leave is the reason given when both apply" {
+  schedule = Schedule { leave: [holiday(8, 9)], days_off: [6, 7] }
+  expect schedule.absence(january(9)) == Reason.holiday
+  expect schedule.absence(january(each(10, 16, 17))) == Reason.day_off
+  expect schedule.absence(january(11)) is none
+}
+
+test "the day back skips days off and further leave, in whatever order that's listed" {
+  schedule = Schedule { leave: [holiday(11, 12), holiday(4, 8)], days_off: [6, 7] }
+  expect schedule.next_day_in(january(5)) == january(13)
+}
+
+test "someone may never be back" {
+  expect Schedule { days_off: [1, 2, 3, 4, 5, 6, 7] }.next_day_in(january(4)) is none
+  expect Schedule {}.next_day_in(Date { year: 9999, month: 12, day: 31 }) is none
+}
