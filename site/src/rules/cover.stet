@@ -1,0 +1,125 @@
+// Follows stand-ins until it comes to someone who is at work.
+import time { Date }
+import ./company { Company, PersonId }
+
+pub type Ending =
+  | reached(PersonId)
+  // The last person's stand-in is this one, who is earlier in the chain.
+  | circle(back_to: PersonId)
+  // The last person has no stand-in.
+  | dead_end
+
+// `away` has everyone who was tried in vain, in order. It's empty for someone who is in.
+pub data Chain { away: List<PersonId>, ending: Ending }
+
+pub table Status | label: Str {
+  present        | "In"
+  covered        | "Covered"
+  uncovered      | "No cover"
+}
+
+// Returns who to call, or none if there's no cover.
+pub fn Chain.contact(self) -> PersonId? {
+  if @ending is :reached(id) { id } else { none }
+}
+
+pub fn Chain.status(self) -> Status {
+  if @contact() is none { :uncovered } else if @away.is_empty() { :present } else { :covered }
+}
+
+// Where the last person who was away points.
+spec fn last_link(chain: Chain) -> PersonId? {
+  match chain.ending {
+    :reached(id) | :circle(id) => id
+    :dead_end => none
+  }
+}
+
+pub fn follow(company: Company, start: PersonId, day: Date) -> Chain {
+  require start < company.people.size
+  claim terminates
+
+  // Whoever is suggested is at work, and everyone who was passed over is away.
+  claim if result.contact() is some(id) {
+    id < company.people.size and not company.people[id].schedule.is_away(day)
+  }
+
+  claim every id in result.away {
+    id < company.people.size and company.people[id].schedule.is_away(day)
+  }
+
+  // The chain begins at `start`, takes each person's own stand-in, and has nobody twice.
+  claim if result.away.is_empty() {
+    result.ending == :reached(start)
+  } else {
+    result.away[0] == start
+  }
+
+  claim every i in 1..result.away.size {
+    company.people[result.away[i - 1]].stand_in == result.away[i]
+  }
+
+  claim if result.away.last() is some(last) { company.people[last].stand_in == last_link(result) }
+  claim result.away.all_distinct(id => id)
+  claim if result.ending is :circle(id) { result.away.has(id) }
+
+  var away = List<PersonId>(), current = start
+  while company.people[current].schedule.is_away(day) {
+    decreases company.people.size - away.size
+
+    if away.has(current) { return Chain { away, ending: :circle(current) } }
+    away.push(current)
+    proof pigeonhole_in_range(away, id => id, 0, company.people.size)
+    current = company.people[current].stand_in else return Chain { away, ending: :dead_end }
+  }
+
+  Chain { away, ending: :reached(current) }
+}
+
+// If everyone in a group is away and names another of the group, none of them has cover.
+pub proof fn a_circle_has_no_cover(
+  company: Company,
+  group: [PersonId],
+  start: PersonId,
+  day: Date,
+) {
+  require group.has(start)
+  require every id in group {
+    id < company.people.size
+      and company.people[id].schedule.is_away(day)
+      and company.people[id].stand_in is some(next)
+      and group.has(next)
+  }
+
+  claim follow(company, start, day).ending is :circle(_)
+  claim follow(company, start, day).status() == :uncovered
+
+  path_stays_in_group(company, follow(company, start, day).away, group)
+}
+
+// Nobody is told that there's no cover while a path of stand-ins leads to someone who is in.
+pub proof fn no_cover_is_missed(company: Company, path: [PersonId], day: Date) {
+  require is_path(company, path), not company.people[path[path.size - 1]].schedule.is_away(day)
+  claim follow(company, path[0], day).contact() is not none
+
+  chain = follow(company, path[0], day)
+  if chain.contact() is none { path_stays_in_group(company, path, chain.away) }
+}
+
+spec fn is_path(company: Company, path: [PersonId]) -> Bool {
+  path.size > 0
+    and every id in path { id < company.people.size }
+    and every i in 1..path.size { company.people[path[i - 1]].stand_in == path[i] }
+}
+
+// Stand-ins never lead out of a group whose members only name each other.
+proof fn path_stays_in_group(company: Company, path: [PersonId], group: [PersonId]) {
+  require is_path(company, path), group.has(path[0])
+  require every id in group {
+    id < company.people.size and if company.people[id].stand_in is some(next) { group.has(next) }
+  }
+
+  claim every id in path { group.has(id) }
+
+  if path.size > 1 { path_stays_in_group(company, path[1..], group) }
+}

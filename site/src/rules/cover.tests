@@ -1,0 +1,42 @@
+import ./company { Person }
+import ./fixtures { company_of, january }
+import ./schedule { Schedule }
+
+const monday = january(4)
+
+fn away(stand_in: PersonId?) -> Person {
+  Person { name: "Away", schedule: Schedule { days_off: [1] }, stand_in }
+}
+
+fn at_work(stand_in: PersonId?) -> Person { Person { name: "In", stand_in } }
+
+fn from_first(people: [Person]) -> Chain { follow(company_of(people), 0, monday) }
+
+test "someone who is in needs no stand-in" {
+  chain = from_first([at_work(1), at_work(0)])
+  expect chain == Chain { away: [], ending: :reached(0) } and chain.status() == :present
+}
+
+test "the chain stops at the first person who is in" {
+  chain = from_first([away(2), at_work(3), away(1), at_work(none)])
+  expect chain == Chain { away: [0, 2], ending: :reached(1) } and chain.status() == :covered
+}
+
+test "two people can cover for each other, until both are away" {
+  expect from_first([away(1), at_work(0)]).contact() == 1
+  expect from_first([away(1), away(0)]) == Chain { away: [0, 1], ending: :circle(0) }
+}
+
+test "a chain can run into a circle that it didn't start in" {
+  chain = from_first([away(1), away(2), away(1), at_work(0)])
+  expect chain == Chain { away: [0, 1, 2], ending: :circle(1) } and chain.status() == :uncovered
+}
+
+test "standing in for yourself is a circle" {
+  expect from_first([away(0)]) == Chain { away: [0], ending: :circle(0) }
+}
+
+test "a chain that just stops has no cover" {
+  chain = from_first([away(1), away(none)])
+  expect chain == Chain { away: [0, 1], ending: :dead_end } and chain.status() == :uncovered
+}
