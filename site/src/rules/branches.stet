@@ -1,0 +1,78 @@
+// A branch is a department together with all of its subteams.
+import ./company { Company, DepartmentId, Person, PersonId }
+
+pub spec fn is_within(company: Company, team: DepartmentId, branch: DepartmentId) -> Bool {
+  decreases team
+
+  if team == branch { return true }
+  parent = company.departments.get(team)?.parent else return false
+  is_within(company, parent, branch)
+}
+
+fn contains(company: Company, branch: DepartmentId, team: DepartmentId) -> Bool {
+  require team < company.departments.size
+  claim result == is_within(company, team, branch)
+  claim terminates
+
+  var current = team
+  while current != branch {
+    invariant is_within(company, current, branch) == is_within(company, team, branch)
+
+    current = company.departments[current].parent else return false
+  }
+
+  true
+}
+
+pub fn has_member(company: Company, branch: DepartmentId, id: PersonId) -> Bool {
+  claim result
+    == (id < company.people.size
+      and any team in company.people[id].teams { is_within(company, team, branch) })
+
+  person = company.people.get(id) else return false
+  person.teams.any(team => contains(company, branch, team))
+}
+
+// Counts those of `found` who are in a branch. Adding up its subteams wouldn't do, since someone
+// can be in two of them.
+pub fn headcount(company: Company, branch: DepartmentId, found: [PersonId]) -> Int {
+  proved require found.all_distinct(id => id)
+  claim result == found.filter(id => has_member(company, branch, id)).size
+  claim result <= found.size
+
+  found.count(id => has_member(company, branch, id))
+}
+
+// Whoever is in a subteam is in the department above it too.
+pub proof fn a_branch_includes_its_subteams(
+  company: Company,
+  subteam: DepartmentId,
+  branch: DepartmentId,
+  id: PersonId,
+) {
+  require subteam < company.departments.size, company.departments[subteam].parent == branch
+  require has_member(company, subteam, id)
+  claim has_member(company, branch, id)
+
+  prove every team in company.people[id].teams {
+    if is_within(company, team, subteam) { is_within(company, team, branch) }
+  } by {
+    climbs(company, team, subteam, branch)
+  }
+}
+
+proof fn climbs(company: Company, team: DepartmentId, subteam: DepartmentId, branch: DepartmentId) {
+  require subteam < company.departments.size, company.departments[subteam].parent == branch
+  claim if is_within(company, team, subteam) { is_within(company, team, branch) }
+  decreases team
+
+  if company.departments.get(team)?.parent is some(parent) {
+    climbs(company, parent, subteam, branch)
+  }
+}
+
+// Returns the departments from the top of the company down to `team`.
+pub fn path_to(company: Company, team: DepartmentId) -> List<DepartmentId> {
+  parent = company.departments[team].parent else return [team]
+  path_to(company, parent) + [team]
+}
