@@ -1,0 +1,25 @@
+expect is_near(each("okafr", "okaffor", "okafur", "okafro"), "okafor")
+expect not is_near("okfur", "okafor")
+expect is_near("purchesign", "purchasing") and not is_near("perchesign", "purchasing")
+expect not is_near("tim", "tom")
+expect is_near("иван", "ивян")
+
+type Letter = Char where 'a' <= it <= 'c'
+type Short = List<Letter> where it.size <= 5
+
+// Tries every way of turning one word into the other.
+fn slow_slips(a: [Char], b: [Char]) -> Int {
+  if a.is_empty() or b.is_empty() { return a.size + b.size }
+  var best = slow_slips(a[1..], b[1..]) + Int(a[0] != b[0])
+  best = min(best, min(slow_slips(a[1..], b), slow_slips(a, b[1..])) + 1)
+  if a.size > 1 and b.size > 1 and a[0] == b[1] and a[1] == b[0] {
+    best = min(best, slow_slips(a[2..], b[2..]) + 1)
+  }
+
+  best
+}
+
+test "slips are counted as trying every way would count them" (a: Short, b: Short) {
+  (first, second) = (a.map(c => Char(c)), b.map(c => Char(c)))
+  expect slips(first, second) == slow_slips(first, second)
+}

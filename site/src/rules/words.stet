@@ -1,0 +1,37 @@
+// Cuts text into words, and gives each a key that ignores case, accents and apostrophes.
+import text_search
+import unicode
+
+// A word, or what lies between two words, in which case the key is empty.
+pub data Piece { text: Text, key: Text }
+
+// Joined together, the pieces are `text` again.
+pub fn pieces(text: Str) -> List<Piece> {
+  var found = List<Piece>(), rest = text
+  while not rest.is_empty() {
+    (word, after_word) = unicode.split_prefix_where(rest, is_in_word)
+    (gap, after_gap) = unicode.split_prefix_where(after_word, c => not is_in_word(c))
+    if not word.is_empty() { found.push(Piece { text: word, key: key_of(word) }) }
+    if not gap.is_empty() { found.push(Piece { text: gap, key: "" }) }
+    rest = after_gap
+  }
+
+  found
+}
+
+pub fn keys(text: Str) -> List<Text> {
+  pieces(text).filter(piece => not piece.key.is_empty()).map(piece => piece.key)
+}
+
+fn is_apostrophe(c: Char) -> Bool { c is '\'' | '’' | '‘' | 'ʻ' | 'ʼ' }
+
+fn is_in_word(c: Char) -> Bool { is_apostrophe(c) or (c != '_' and unicode.is_word_char(c)) }
+
+fn key_of(word: Str) -> Text {
+  var letters = ""
+  for c in word.chars {
+    if not is_apostrophe(c) { letters.push_char(c) }
+  }
+
+  text_search.fold(letters)
+}
