@@ -1,0 +1,86 @@
+// How one typed word can match one person.
+import ./branches
+import ./company { Company, Person }
+import ./nicknames
+import ./query { Term }
+import ./spelling
+import ./words
+
+// A lower cost is a closer fit.
+pub table Fit  | cost: Int {
+  exact_name   | 0
+  nickname     | 1
+  part_of_name | 2
+  own_work     | 3
+  team         | 4
+  near_name    | 5
+  near_work    | 6
+}
+
+// `typed` is the key of a typed word, and `found` is that of the person's word which it matched.
+pub data Hit { fit: Fit, typed: Text, found: Text }
+
+// The keys of all the words by which a person can be found.
+pub data Entry {
+  names: List<Text>,
+  // Leads from a nickname to the name that it's for.
+  nicknames: Map<Text, Text>,
+  work: List<Text>,
+  teams: List<Text>,
+}
+
+pub fn Entry.new(company: Company, person: Person) -> Entry {
+  names = name_keys(person.name)
+  pairs = names.flat_map(name => nicknames.of(name).map(nickname => (nickname, name)))
+  departments = person.teams.flat_map(team => branches.path_to(company, team))
+  Entry {
+    names,
+    nicknames: Map.of(pairs, pair => pair),
+    work: words.keys(person.title) + person.duties.flat_map(duty => words.keys(duty)),
+    teams: departments.flat_map(id => words.keys(company.departments[id].name)),
+  }
+}
+
+// Anne-Marie answers to "anne", "marie" and "annemarie".
+fn name_keys(name: Str) -> List<Text> {
+  parts = words.keys(name)
+  parts + words.keys(name.replace("-", "")).filter(key => not parts.has(key))
+}
+
+// Returns the closest match with any of the term's words.
+pub fn Entry.best_hit(self, term: Term) -> Hit? {
+  claim (result is some(hit) and hit.fit == :exact_name) == any typed in term { @names.has(typed) }
+
+  term.filter_map(typed => @hit(typed)).min_by(hit => hit.fit.cost)
+}
+
+fn Entry.hit(self, typed: Str) -> Hit? {
+  claim (result is some(hit) and hit.fit == :exact_name) == @names.has(typed)
+
+  for fit in Fit.all {
+    if @word_that_fits(typed, fit) is some(found) { return Hit { fit, typed, found } }
+  }
+
+  none
+}
+
+// Two letters turn up inside too many names, and four are a slip away from too many plain words.
+const least_inside_name = 3
+const least_near_work = 5
+
+fn Entry.word_that_fits(self, typed: Str, fit: Fit) -> Text? {
+  match fit {
+    :exact_name => if @names.has(typed) { typed } else { none }
+    :nickname => @nicknames.get(typed)
+    :part_of_name => @names.first_where(name => is_part_of(typed, name))
+    :own_work => @work.first_where(word => word.starts_with(typed))
+    :team => @teams.first_where(word => word.starts_with(typed))
+    :near_name => @names.first_where(name => spelling.is_near(typed, name))
+    :near_work if typed.char_count() < least_near_work => none
+    :near_work => (@work + @teams).first_where(word => spelling.is_near(typed, word))
+  }
+}
+
+fn is_part_of(typed: Str, name: Str) -> Bool {
+  name.starts_with(typed) or (typed.char_count() >= least_inside_name and name.contains(typed))
+}

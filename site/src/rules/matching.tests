@@ -1,0 +1,32 @@
+import ./company { Department }
+import ./fixtures { company_of }
+
+fn entry() -> Entry {
+  person = Person {
+    name: "William O’Néill-Okafor",
+    title: "Buyer",
+    duties: ["frozen fish", "billing"],
+    teams: [1],
+  }
+
+  departments = [Department { name: "Purchasing" }, Department { name: "Feed", parent: 0 }]
+  Entry(company_of([person], departments: departments), person)
+}
+
+fn hit_for(term: Term) -> Text? {
+  entry().best_hit(term).map(hit => "{hit.fit.name} {hit.found}")
+}
+
+expect hit_for(["oneill"]) == "exact_name oneill"
+expect hit_for(["oneillokafor"]) == "exact_name oneillokafor"
+expect hit_for([each("bill", "will")]) == "nickname william"
+expect hit_for([each("ok", "afor")]) == "part_of_name okafor"
+expect hit_for(["fro"]) == "own_work frozen"
+expect hit_for(["purch"]) == "team purchasing"
+expect hit_for(["wiliam"]) == "near_name william"
+expect hit_for(["purchsing"]) == "near_work purchasing"
+expect hit_for([each("af", "dish", "zebra")]) is none
+
+test "the closest of several guesses counts, wherever it comes" {
+  expect hit_for(["zebra", "bill", "okafor", "fish"]) == "exact_name okafor"
+}
