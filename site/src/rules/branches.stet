@@ -33,16 +33,6 @@ pub fn has_member(company: Company, branch: DepartmentId, id: PersonId) -> Bool 
   person.teams.any(team => contains(company, branch, team))
 }
 
-// Counts those of `found` who are in a branch. Adding up its subteams wouldn't do, since someone
-// can be in two of them.
-pub fn headcount(company: Company, branch: DepartmentId, found: [PersonId]) -> Int {
-  proved require found.all_distinct(id => id)
-  claim result == found.filter(id => has_member(company, branch, id)).size
-  claim result <= found.size
-
-  found.count(id => has_member(company, branch, id))
-}
-
 // Whoever is in a subteam is in the department above it too.
 pub proof fn a_branch_includes_its_subteams(
   company: Company,

@@ -25,7 +25,7 @@ fn shop() -> Company {
 }
 
 fn counts(found: [PersonId]) -> List<Int> {
-  [top, buying, food, tools, sales].map(branch => headcount(shop(), branch, found))
+  [top, buying, food, tools, sales].map(branch => found.count(id => has_member(shop(), branch, id)))
 }
 
 test "a count includes subteams, and has each person once" {

@@ -1,0 +1,83 @@
+// Joins the matches to their cover, and gives the page every list and count that it shows.
+import time { Date }
+import ./branches
+import ./company { Company, DepartmentId }
+import ./cover { Chain, Status }
+import ./matching { Entry }
+import ./query
+import ./search { Match }
+
+// A company with its words worked out in advance, so that typing stays quick.
+pub type Directory { pub readonly company: Company, entries: List<Entry>, names: Set<Text> }
+  claim @entries.size == @company.people.size
+
+pub fn Directory.new(take company: Company) -> Directory {
+  entries = company.people.map(person => Entry(company, person))
+  names = Set.of(entries.flat_map(entry => entry.names))
+  Directory { company, entries, names }
+}
+
+pub data Row { found: Match, chain: Chain }
+
+// Everyone who matches a search, best first.
+pub type Listing { pub readonly rows: List<Row> }
+  claim @rows.all_distinct(row => row.found.id)
+
+pub fn Directory.look_up(self, typed: Str, day: Date) -> Listing {
+  // Whoever a row says to call is at work that day.
+  claim every row in result.rows {
+    if row.chain.contact() is some(id) {
+      id < @company.people.size and not @company.people[id].schedule.is_away(day)
+    }
+  }
+
+  matches = search.search(@entries, query.parse(typed, @names))
+  Listing {
+    rows: matches.map(found => Row { found, chain: cover.follow(@company, found.id, day) }),
+  }
+}
+
+// A filter that's none lets everyone through.
+pub data Filters { branch: DepartmentId? = none, status: Status? = none }
+
+fn Filters.allow(self, company: Company, row: Row) -> Bool {
+  if @status is some(status) and row.chain.status() != status { return false }
+  branch = @branch else return true
+  branches.has_member(company, branch, row.found.id)
+}
+
+pub fn Listing.narrow(self, company: Company, filters: Filters) -> List<Row> {
+  claim result == @rows.filter(
+    row => (if filters.branch is some(branch) {
+      branches.has_member(company, branch, row.found.id)
+    }) and (if filters.status is some(status) { row.chain.status() == status })
+  )
+  claim result.all_distinct(row => row.found.id)
+
+  @rows.filter(row => filters.allow(company, row))
+}
+
+// Counts people. Adding up a branch's subteams wouldn't do, since someone can be in two of them.
+pub fn Listing.count(self, company: Company, filters: Filters) -> Int {
+  claim result == @narrow(company, filters).size
+
+  @rows.count(row => filters.allow(company, row))
+}
+
+// Whoever is counted for a subteam is counted for the department above it too.
+pub proof fn a_department_lists_its_subteams(
+  listing: Listing,
+  company: Company,
+  subteam: DepartmentId,
+  status: Status?,
+  row: Row,
+) {
+  require subteam < company.departments.size
+  require listing.narrow(company, Filters { branch: subteam, status }).has(row)
+  claim listing.narrow(company, Filters { branch: company.departments[subteam].parent, status })
+    .has(row)
+
+  if company.departments[subteam].parent is some(parent) {
+    branches.a_branch_includes_its_subteams(company, subteam, parent, row.found.id)
+  }
+}
