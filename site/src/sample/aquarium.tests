@@ -1,0 +1,30 @@
+import ../rules/fixtures { january }
+import ../rules/listing { Directory }
+
+test "all leave belongs to somebody, and ends after it begins" {
+  for row in leave_rows {
+    expect person_rows.any(person => person.name == row.name) and row.first <= row.last
+  }
+}
+
+test "everyone has an address of their own" {
+  people = in_week_of(january(4)).people
+  expect Set.of(people.map(person => person.email)).size == 55 and people.size == 55
+}
+
+test "everyone comes first for their own name, in either order, with or without accents" {
+  directory = Directory(in_week_of(january(4)))
+  for id, person in directory.company.people {
+    for typed in [person.name, words.keys(person.name).reversed().join(" ")] {
+      expect directory.look_up(typed, january(4)).rows[0].found.id == id
+    }
+  }
+}
+
+test "on every day of the week, Bill has cover at a remove and Payroll is a circle" {
+  today = january(each(4..=10))
+  directory = Directory(in_week_of(today))
+  bill = directory.look_up("bill purchasing", today).rows[0].chain
+  expect bill.status() == :covered and bill.away.size >= 2
+  expect directory.look_up("payslips", today).rows[0].chain.ending is :circle(_)
+}
