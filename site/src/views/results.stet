@@ -1,0 +1,60 @@
+// The list of matches, under a heading for each tier.
+import avatar { Avatar }
+import icons { Icon }
+import time { Date }
+import ../rules/branches
+import ../rules/listing { Row }
+import ../rules/matching { Hit }
+import ../rules/search { Match, Tier }
+import ../rules/words
+import ../state
+import ./wording
+
+pub view Results(rows: [Row], day: Date) {
+  for tier in Tier.all.sorted_by(it => it.rank) {
+    group = rows.filter(row => row.found.tier() == tier)
+    first = group.first() else continue
+    <section class="tier">
+      <h2>
+        if first.found.hits.is_empty() { "From A to Z" } else { {tier.label} }
+      </h2>
+      <ul>
+        for row in group key row.found.id {
+          <li class="result"><Summary found={row.found} day={day}/></li>
+        }
+      </ul>
+    </section>
+  }
+}
+
+view Summary(found: Match, day: Date) {
+  person = state.company.people[found.id]
+  absence = wording.absence(person.schedule, day, state.today)
+
+  <div class="summary">
+    <Avatar name={person.name} class="face" aria-hidden="true"/>
+    <div class="facts">
+      <div class="headline">
+        <h3><Marked text={person.name} hits={found.hits}/></h3>
+        if absence is some(note) { <span class="badge warning absence">{note}</span> }
+      </div>
+      <p><Marked text="{person.title}: {person.duties.join(", ")}" hits={found.hits}/></p>
+      <p class="teams">
+        for team in person.teams {
+          path = branches.path_to(state.company, team).map(id => state.company.departments[id].name)
+          <span><Marked text={path.join(" › ")} hits={found.hits}/></span>
+        }
+      </p>
+      for i, reason in found.hits.filter_map(hit => wording.explain(hit, person)) key i {
+        <p class="why"><Icon name={icons.lightbulb}/>{reason}</p>
+      }
+    </div>
+  </div>
+}
+
+// Draws `text` with the words that matched highlighted.
+view Marked(text: Str, hits: [Hit]) {
+  for i, piece in words.pieces(text) key i {
+    if hits.any(hit => hit.found == piece.key) { <mark>{piece.text}</mark> } else { {piece.text} }
+  }
+}

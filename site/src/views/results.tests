@@ -1,0 +1,42 @@
+import test_tabs { css }
+import ../visits { names, open_page }
+
+with test_tabs
+
+test "the page opens with everyone, from A to Z" {
+  tab = open_page()
+  expect tab.is_focused("Search") and tab.texts(css(".tier h2")) == ["From A to Z"]
+  expect names(tab).size == 55
+  expect names(tab)[0] == "Alex Tan" and names(tab)[54] == "Zoë Papadakis"
+}
+
+test "Bill comes before William, and William before Jill, and each guess is explained" {
+  tab = open_page()
+  tab.type("Search", "Bill")
+  expect names(tab)
+    == ["Bill Hartley", "Will Abernathy", "William Okafor", "Deborah Klein", "Jill Marsh"]
+  expect tab.texts(css(".tier h2"))
+    == ["Exact name", "Known by another name", "Team or responsibility", "Near spelling"]
+  expect tab.texts(css("mark")) == ["Bill", "Will", "William", "billing", "Jill"]
+  expect tab.texts(css(".why")) == [
+    "“bill” and Will can be the same name",
+    "“bill” and William can be the same name",
+    "“bill” is close to Jill",
+  ]
+}
+
+test "a whole sentence finds the buyer, and says when he's back" {
+  tab = open_page()
+  tab.type("Search", "I need someone in purchasing called Bill, or possibly Will")
+  expect names(tab) == ["William Okafor"]
+  expect tab.texts(css(".absence")) == ["On holiday, back on Mon, Mar 15"]
+  expect tab.texts(css(".teams > span"))
+    == ["Operations › Purchasing › Animal Feed", "Operations › Purchasing › Equipment"]
+}
+
+test "an example fills in the search, which outlasts a reload" {
+  tab = open_page()
+  tab.click("munoz jose")
+  tab.reload()
+  expect tab.value("Search") == "munoz jose" and names(tab) == ["José María Muñoz"]
+}

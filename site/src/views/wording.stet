@@ -1,0 +1,32 @@
+// Puts days, absences and matches into words.
+import locale
+import time { Date }
+import ../rules/company { Person }
+import ../rules/matching { Hit }
+import ../rules/schedule { Schedule }
+import ../rules/words
+
+// Returns words that can end a sentence, such as "today" or "on Mon, Jan 11".
+pub fn when(day: Date, today: Date) -> Text {
+  if day == today { return "today" }
+  date = if day.year == today.year { locale.date(day, :month_and_day) } else { locale.date(day) }
+  "on {locale.date(day, :short_weekday)}, {date}"
+}
+
+// Returns none for someone who is in.
+pub fn absence(schedule: Schedule, day: Date, today: Date) -> Text? {
+  reason = try schedule.absence(day)
+  back = schedule.next_day_in(day) else return reason.label
+  "{reason.label}, back {when(back, today)}"
+}
+
+// Explains a match that the highlighted word doesn't explain by itself.
+pub fn explain(hit: Hit, person: Person) -> Text? {
+  found =
+    words.pieces(person.name).first_where(piece => piece.key == hit.found)?.text else hit.found
+  match hit.fit {
+    :nickname => "“{hit.typed}” and {found} can be the same name"
+    :near_name | :near_work => "“{hit.typed}” is close to {found}"
+    else => none
+  }
+}
