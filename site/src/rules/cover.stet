@@ -76,6 +76,13 @@ pub fn follow(company: Company, start: PersonId, day: Date) -> Chain {
   Chain { away, ending: :reached(current) }
 }
 
+// Returns who in the chain is back soonest, and when. A tie goes to whoever is earlier in it.
+pub fn Chain.first_back(self, company: Company, day: Date) -> (PersonId, Date)? {
+  returns =
+    @away.filter_map(id => company.people[id].schedule.next_day_in(day).map(back => (id, back)))
+  returns.min_by(((_, back)) => back.day_number())
+}
+
 // If everyone in a group is away and names another of the group, none of them has cover.
 pub proof fn a_circle_has_no_cover(
   company: Company,

@@ -40,3 +40,9 @@ test "a chain that just stops has no cover" {
   chain = from_first([away(1), away(none)])
   expect chain == Chain { away: [0, 1], ending: :dead_end } and chain.status() == :uncovered
 }
+
+test "the first one back may be further along the chain" {
+  away_longer = Person { ..away(1), schedule: Schedule { days_off: [1, 2] } }
+  staff = company_of([away_longer, away(2), away(0)])
+  expect follow(staff, 0, monday).first_back(staff, monday) == some((1, january(5)))
+}

@@ -26,6 +26,10 @@ ul {
   background: var(--card);
 }
 
+@container (width > 42rem) {
+  .result { grid-template-columns: minmax(0, 1fr) 21rem }
+}
+
 .summary {
   display: flex;
   gap: 0.8rem;
@@ -45,7 +49,7 @@ ul {
   overflow-wrap: anywhere;
 }
 
-.headline, .teams {
+.headline {
   display: flex;
   flex-wrap: wrap;
   align-items: center;
@@ -55,7 +59,11 @@ ul {
 h3, p { margin: 0 }
 h3 { font-size: 1.1rem }
 .teams, .why { font-size: 0.8rem }
-.teams { color: var(--muted-foreground) }
+
+.teams {
+  display: grid;
+  color: var(--muted-foreground);
+}
 
 .why {
   display: flex;

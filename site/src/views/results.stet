@@ -8,6 +8,7 @@ import ../rules/matching { Hit }
 import ../rules/search { Match, Tier }
 import ../rules/words
 import ../state
+import ./contact { WhoToCall }
 import ./wording
 
 pub view Results(rows: [Row], day: Date) {
@@ -20,7 +21,10 @@ pub view Results(rows: [Row], day: Date) {
       </h2>
       <ul>
         for row in group key row.found.id {
-          <li class="result"><Summary found={row.found} day={day}/></li>
+          <li class="result">
+            <Summary found={row.found} day={day}/>
+            <WhoToCall chain={row.chain} day={day}/>
+          </li>
         }
       </ul>
     </section>

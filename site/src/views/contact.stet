@@ -1,0 +1,65 @@
+// The box beside a person, which says who to call.
+import avatar { Avatar }
+import icons { Icon }
+import time { Date }
+import ../rules/company { Person, PersonId }
+import ../rules/cover { Chain }
+import ../state
+import ./wording
+
+pub view WhoToCall(chain: Chain, day: Date) {
+  when = wording.when(day, state.today)
+
+  <div class="contact {chain.status().name}">
+    match chain.ending {
+      :reached(id) if chain.away.is_empty() => {
+        <p class="verdict"><Icon name={icons.circle_check}/>"In {when}"</p>
+        <Reach person={state.company.people[id]}/>
+      }
+      :reached(id) => {
+        <p class="verdict"><Icon name={icons.corner_down_right}/>"Covering {when}"</p>
+        <StandIn person={state.company.people[id]}/>
+        <Reach person={state.company.people[id]}/>
+        if chain.away.size > 1 {
+          <p class="route">"Passed on by {names(chain.away[1..], ", then ")} (also away)."</p>
+        }
+      }
+      :circle(id) => {
+        <p class="verdict"><Icon name={icons.refresh_cw}/>"No cover {when}"</p>
+        <p class="route">"The stand-ins go in a circle: {names(chain.away + [id], " → ")}."</p>
+        <FirstBack chain={chain} day={day}/>
+      }
+      :dead_end => {
+        <p class="verdict"><Icon name={icons.circle_slash}/>"No cover {when}"</p>
+        <p class="route">"The stand-ins run out: {names(chain.away, " → ")} → nobody."</p>
+        <FirstBack chain={chain} day={day}/>
+      }
+    }
+  </div>
+}
+
+view StandIn(person: Person) {
+  <div class="stand-in">
+    <Avatar name={person.name} aria-hidden="true"/>
+    <p><strong>{person.name}</strong>" "<small>{person.title}</small></p>
+  </div>
+}
+
+view Reach(person: Person) {
+  <p class="reach">
+    <span><Icon name={icons.phone}/>"Ext. {person.extension}"</span>
+    <a href="mailto:{person.email}" aria-label="Email {person.name}">
+      <Icon name={icons.mail}/>"Email"
+    </a>
+  </p>
+}
+
+view FirstBack(chain: Chain, day: Date) {
+  (id, back) = chain.first_back(state.company, day) else return
+
+  <p class="first-back">"Try {state.company.people[id].name} {wording.when(back, state.today)}."</p>
+}
+
+fn names(ids: [PersonId], separator: Str) -> Text {
+  ids.map(id => state.company.people[id].name).join(separator)
+}
