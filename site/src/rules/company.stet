@@ -1,5 +1,6 @@
 // The people and departments of a company. Each is known by its position in the company's lists.
 import ./schedule { Schedule }
+import ./words
 
 pub type PersonId = Size
 pub type DepartmentId = Size
@@ -42,4 +43,8 @@ pub fn Company.of(take departments: List<Department>, take people: List<Person>)
   }
 
   Company { departments, people }
+}
+
+pub fn Company.find_department(self, slug: Str) -> DepartmentId? {
+  @departments.find_where(department => words.slug(department.name) == slug)
 }

@@ -23,6 +23,9 @@ pub fn keys(text: Str) -> List<Text> {
   pieces(text).filter(piece => not piece.key.is_empty()).map(piece => piece.key)
 }
 
+// Returns a name as it's written in an address, such as "cafe-shop".
+pub fn slug(name: Str) -> Text { keys(name).join("-") }
+
 fn is_apostrophe(c: Char) -> Bool { c is '\'' | '’' | '‘' | 'ʻ' | 'ʼ' }
 
 fn is_in_word(c: Char) -> Bool { is_apostrophe(c) or (c != '_' and unicode.is_word_char(c)) }

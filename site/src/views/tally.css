@@ -1,0 +1,19 @@
+.tally {
+  display: flex;
+  flex-wrap: wrap;
+  align-items: center;
+  justify-content: space-between;
+  gap: 0.5rem 1rem;
+  margin-bottom: 0.75rem;
+}
+
+.total {
+  margin: 0;
+  font: 500 1.5rem var(--font-display);
+}
+
+b { font-variant-numeric: tabular-nums }
+.present { color: var(--success) }
+.covered { color: var(--warning) }
+.uncovered { color: var(--destructive) }
+.empty { overflow-wrap: anywhere }
