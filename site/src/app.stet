@@ -1,16 +1,30 @@
+import time { Date }
+import widgets/tooltips
 import ./rules/cover { Status }
 import ./rules/listing { Filters }
 import ./state
+import ./views/days { Days }
 import ./views/departments { Departments }
 import ./views/masthead { Masthead }
 import ./views/results { Results }
 import ./views/tally { NobodyFound, Tally }
 
 // The address holds the search, so that it can be reloaded or shared.
-view Page(edit q: Text = "", edit team: Text = "", edit only: Status? = none) at "/" {
-  live listing = state.directory.look_up(@q, state.today)
+view Page(
+  edit q: Text = "",
+  edit team: Text = "",
+  edit only: Status? = none,
+  edit date: Date? = none,
+) at "/" {
+  live day = @date else state.today
+  live listing = state.directory.look_up(@q, @day)
   live filters = Filters { branch: state.company.find_department(@team), status: @only }
   live rows = @listing.narrow(state.company, @filters)
+
+  // Today is left out of the address, so that a bookmark means today whenever it's opened.
+  fn choose_day(chosen: Date) {
+    @date = if chosen == state.today { none } else { chosen }
+  }
 
   fn clear_filters() {
     @team = ""
@@ -18,10 +32,16 @@ view Page(edit q: Text = "", edit team: Text = "", edit only: Status? = none) at
   }
 
   <title>"Who Can Help Today"</title>
-  <Masthead typed={edit @q}/>
+  <Masthead typed={edit @q} day={@day}/>
   <div class="layout">
     <Departments listing={@listing} filters={@filters} on.select={@team = value}/>
     <main tabindex="-1">
+      <Days
+        listing={@listing}
+        branch={@filters.branch}
+        chosen={@day}
+        on.select={choose_day(value)}
+      />
       <Tally listing={@listing} filters={@filters} on.select={@only = value}/>
       if @rows.is_empty() {
         <NobodyFound
@@ -34,7 +54,8 @@ view Page(edit q: Text = "", edit team: Text = "", edit only: Status? = none) at
           }
         />
       }
-      <Results rows={@rows} day={state.today}/>
+      <Results rows={@rows} day={@day}/>
     </main>
   </div>
+  <tooltips.Tooltips/>
 }

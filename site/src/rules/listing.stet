@@ -37,6 +37,11 @@ pub fn Directory.look_up(self, typed: Str, day: Date) -> Listing {
   }
 }
 
+// Returns the same matches with another day's cover, without searching again.
+pub fn Listing.on_day(self, company: Company, day: Date) -> Listing {
+  Listing { rows: @rows.map(row => Row { ..row, chain: cover.follow(company, row.found.id, day) }) }
+}
+
 // A filter that's none lets everyone through.
 pub data Filters { branch: DepartmentId? = none, status: Status? = none }
 

@@ -13,7 +13,7 @@ pub view WhoToCall(chain: Chain, day: Date) {
   <div class="contact {chain.status().name}">
     match chain.ending {
       :reached(id) if chain.away.is_empty() => {
-        <p class="verdict"><Icon name={icons.circle_check}/>"In {when}"</p>
+        <p class="verdict"><Icon name={icons.circle_check}/>"At work {when}"</p>
         <Reach person={state.company.people[id]}/>
       }
       :reached(id) => {

@@ -5,7 +5,7 @@ with test_tabs
 
 test "someone who is in is the one to call" {
   tab = open_page("/?q=hartley")
-  expect tab.texts(css(".verdict")) == ["In today"]
+  expect tab.texts(css(".verdict")) == ["At work today"]
     and tab.texts(css(".reach > span")) == ["Ext. 206"]
   expect tab.count(css(".stand-in")) == 0
 }

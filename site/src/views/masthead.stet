@@ -1,6 +1,9 @@
 // The page's title and its search box.
 import icons { Icon }
+import time { Date }
 import ../sample/aquarium
+import ../state
+import ./wording
 
 const examples = [
   "someone in purchasing called Bill or Will",
@@ -10,11 +13,11 @@ const examples = [
   "pengiun",
 ]
 
-pub view Masthead(edit typed: Text) {
+pub view Masthead(edit typed: Text, day: Date) {
   <header class="water">
     <div class="inner">
       <p class="company">"{aquarium.name} staff directory"</p>
-      <h1>"Who can help " <em>"today"</em> "?"</h1>
+      <h1>"Who can help " <em>{wording.when(day, state.today)}</em> "?"</h1>
       <div class="search" role="search">
         <Icon name={icons.search}/>
         <input

@@ -1,0 +1,53 @@
+import test_tabs { BrowserTab, css, wait }
+import ../visits { open_page }
+
+with test_tabs
+
+fn stand_ins(tab: BrowserTab) -> List<Text> { tab.texts(css(".stand-in strong")) }
+
+test "the stand-in depends on the day" {
+  tab = open_page("/?q=okafor")
+  expect tab.texts(css(".day")) == ["Today 3", "Thu 4", "Fri 5", "Sat 6", "Sun 7", "Mon 8", "Tue 9"]
+  tab.click(css(".day", text: "Sun 7"))
+  expect stand_ins(tab) == ["Ayşe Yılmaz"]
+    and tab.texts(css("h1")) == ["Who can help on Sun, Mar 7?"]
+  tab.click("Back to today")
+  expect stand_ins(tab) == ["Tomás Ibáñez"] and tab.address() == "/?q=okafor"
+  tab.click("A week later")
+  tab.reload()
+  expect stand_ins(tab) == ["Priya Raman"] and tab.value("Day") == "2027-03-10"
+}
+
+test "a day can be typed, and an emptied field leaves the day as it was" {
+  tab = open_page("/?q=okafor")
+  for entry in ["2027-03-15", ""] {
+    tab.type("Day", entry)
+    tab.focus("Search")
+    expect tab.texts(css(".verdict")) == ["At work on Mon, Mar 15"]
+      and tab.count(css(".absence")) == 0
+  }
+}
+
+test "a day's bar shows that day's cover, for the chosen branch" {
+  tab = open_page("/?team=finance")
+
+  // Only Rajesh works on Saturdays. He covers for three others, but not for the two in Payroll.
+  expect tab.is_visible("Saturday, Mar 6: In 1, Covered 3, No cover 2")
+  widths = ["present", "covered", "uncovered"].map(
+    status => tab.bounding_box(css(".day[aria-label^=Saturday] .{status}")).width
+  )
+  expect widths.map(width => (width / widths[0]).round()) == [1.0, 3.0, 2.0]
+}
+
+test "the days stop at the end of the calendar" {
+  tab = open_page("/?date=9999-12-31")
+  tab.click("A week later")
+  expect tab.texts(css("h1")) == ["Who can help on Fri, Dec 31, 9999?"]
+}
+
+test "a tab that's left open moves on at midnight" {
+  tab = open_page("/?q=hartley")
+  expect tab.texts(css(".verdict")) == ["At work today"]
+  wait(12h + 1m)
+  expect tab.texts(css(".verdict")) == ["Covering today"] and stand_ins(tab) == ["Łukasz Nowak"]
+}
