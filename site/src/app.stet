@@ -6,6 +6,7 @@ import ./state
 import ./views/days { Days }
 import ./views/departments { Departments }
 import ./views/masthead { Masthead }
+import ./views/profile { Profile }
 import ./views/results { Results }
 import ./views/tally { NobodyFound, Tally }
 
@@ -15,6 +16,7 @@ view Page(
   edit team: Text = "",
   edit only: Status? = none,
   edit date: Date? = none,
+  edit person: Text = "",
 ) at "/" {
   live day = @date else state.today
   live listing = state.directory.look_up(@q, @day)
@@ -57,5 +59,8 @@ view Page(
       <Results rows={@rows} day={@day}/>
     </main>
   </div>
+  if state.company.find_person(@person) is some(id) {
+    <Profile id={id} day={@day} on.close={@person = ""}/>
+  }
   <tooltips.Tooltips/>
 }

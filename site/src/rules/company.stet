@@ -48,3 +48,7 @@ pub fn Company.of(take departments: List<Department>, take people: List<Person>)
 pub fn Company.find_department(self, slug: Str) -> DepartmentId? {
   @departments.find_where(department => words.slug(department.name) == slug)
 }
+
+pub fn Company.find_person(self, slug: Str) -> PersonId? {
+  @people.find_where(person => words.slug(person.name) == slug)
+}

@@ -83,6 +83,16 @@ pub fn Chain.first_back(self, company: Company, day: Date) -> (PersonId, Date)? 
   returns.min_by(((_, back)) => back.day_number())
 }
 
+// Returns everyone else whose chain ends at `helper`.
+pub fn covered_by(company: Company, helper: PersonId, day: Date) -> List<PersonId> {
+  var covered = List<PersonId>()
+  for id in 0..company.people.size {
+    if id != helper and follow(company, id, day).contact() == helper { covered.push(id) }
+  }
+
+  covered
+}
+
 // If everyone in a group is away and names another of the group, none of them has cover.
 pub proof fn a_circle_has_no_cover(
   company: Company,

@@ -5,6 +5,7 @@ import time { Date }
 import ../rules/company { Person, PersonId }
 import ../rules/cover { Chain }
 import ../state
+import ./profile_link { ProfileLink }
 import ./wording
 
 pub view WhoToCall(chain: Chain, day: Date) {
@@ -41,7 +42,10 @@ pub view WhoToCall(chain: Chain, day: Date) {
 view StandIn(person: Person) {
   <div class="stand-in">
     <Avatar name={person.name} aria-hidden="true"/>
-    <p><strong>{person.name}</strong>" "<small>{person.title}</small></p>
+    <p>
+      <strong><ProfileLink person={person}>{person.name}</ProfileLink></strong>" "
+      <small>{person.title}</small>
+    </p>
   </div>
 }
 

@@ -2,13 +2,13 @@
 import avatar { Avatar }
 import icons { Icon }
 import time { Date }
-import ../rules/branches
 import ../rules/listing { Row }
 import ../rules/matching { Hit }
 import ../rules/search { Match, Tier }
 import ../rules/words
 import ../state
 import ./contact { WhoToCall }
+import ./profile_link { ProfileLink }
 import ./wording
 
 pub view Results(rows: [Row], day: Date) {
@@ -39,14 +39,15 @@ view Summary(found: Match, day: Date) {
     <Avatar name={person.name} class="face" aria-hidden="true"/>
     <div class="facts">
       <div class="headline">
-        <h3><Marked text={person.name} hits={found.hits}/></h3>
+        <h3>
+          <ProfileLink person={person}><Marked text={person.name} hits={found.hits}/></ProfileLink>
+        </h3>
         if absence is some(note) { <span class="badge warning absence">{note}</span> }
       </div>
       <p><Marked text="{person.title}: {person.duties.join(", ")}" hits={found.hits}/></p>
       <p class="teams">
         for team in person.teams {
-          path = branches.path_to(state.company, team).map(id => state.company.departments[id].name)
-          <span><Marked text={path.join(" › ")} hits={found.hits}/></span>
+          <span><Marked text={wording.team_path(state.company, team)} hits={found.hits}/></span>
         }
       </p>
       for i, reason in found.hits.filter_map(hit => wording.explain(hit, person)) key i {

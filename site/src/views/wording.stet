@@ -1,7 +1,8 @@
 // Puts days, absences and matches into words.
 import locale
 import time { Date }
-import ../rules/company { Person }
+import ../rules/branches
+import ../rules/company { Company, DepartmentId, Person }
 import ../rules/matching { Hit }
 import ../rules/schedule { Schedule }
 import ../rules/words
@@ -18,6 +19,10 @@ pub fn absence(schedule: Schedule, day: Date, today: Date) -> Text? {
   reason = try schedule.absence(day)
   back = schedule.next_day_in(day) else return reason.label
   "{reason.label}, back {when(back, today)}"
+}
+
+pub fn team_path(company: Company, team: DepartmentId) -> Text {
+  branches.path_to(company, team).map(id => company.departments[id].name).join(" › ")
 }
 
 // Explains a match that the highlighted word doesn't explain by itself.

@@ -1,0 +1,49 @@
+import test_tabs { css, role }
+import ../visits { open_page }
+
+with test_tabs
+
+test "a profile has the person's details, and each step to whoever is in" {
+  tab = open_page("/?q=okafor")
+  tab.click("William Okafor")
+  expect tab.texts(css("dialog dd")) == [
+    "purchase orders, new suppliers, frozen fish",
+    "Operations › Purchasing › Animal Feed",
+    "Operations › Purchasing › Equipment",
+    "254",
+    "william.okafor@saltmarsh.example",
+  ]
+  expect tab.texts(css(".step p")) == [
+    "William Okafor On holiday, back on Mon, Mar 15",
+    "Priya Raman On a course, back on Wed, Mar 10",
+    "Tomás Ibáñez At work, on extension 250",
+  ]
+  tab.press("escape")
+  expect not tab.is_visible(role(:dialog)) and tab.address() == "/?q=okafor"
+}
+
+test "a stand-in's profile says who they cover for, and Back retraces the way there" {
+  tab = open_page()
+  tab.type("Search", "okafor")
+  tab.click("William Okafor")
+  tab.click(css(".step.reached button"))
+  expect tab.texts(css(".covering")) == ["Also covering for Priya Raman, William Okafor"]
+  tab.back()
+  expect tab.texts(css("dialog h2")) == ["William Okafor"]
+  tab.back()
+  expect not tab.is_visible(role(:dialog)) and tab.value("Search") == "okafor"
+}
+
+test "only those who are in a circle are drawn inside it" {
+  tab = open_page("/?person=jose-maria-munoz&date=2027-03-10")
+  expect tab.texts(css(".step strong"))[0] == "José María Muñoz"
+  expect tab.texts(css(".circle strong")) == ["Eleanor Frost", "Tāne Parata", "Dmitri Volkov"]
+  expect tab.texts(css(".gap")) == ["No cover: the chain comes back to Eleanor Frost."]
+  tab.click("Close")
+  expect tab.address() == "/?date=2027-03-10"
+}
+
+test "a link to someone who doesn't work here opens the list" {
+  tab = open_page("/?person=nemo")
+  expect tab.count(css("dialog")) == 0 and tab.count(css(".result")) == 55
+}
