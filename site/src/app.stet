@@ -60,7 +60,7 @@ view Page(
     </main>
   </div>
   if state.company.find_person(@person) is some(id) {
-    <Profile id={id} day={@day} on.close={@person = ""}/>
+    <Profile id={id} day={@day} on.select_day={choose_day(value)} on.close={@person = ""}/>
   }
   <tooltips.Tooltips/>
 }

@@ -5,6 +5,7 @@ import time { Date }
 import ../rules/company { DepartmentId }
 import ../rules/cover { Status }
 import ../rules/listing { Filters, Listing }
+import ../rules/schedule
 import ../state
 
 pub view Days(listing: Listing, branch: DepartmentId?, chosen: Date, on.select: Date) {
@@ -17,7 +18,7 @@ pub view Days(listing: Listing, branch: DepartmentId?, chosen: Date, on.select: 
       <button class="ghost icon" aria-label="A week earlier" on.click={move_by(-7)}>
         <Icon name={icons.chevron_left}/>
       </button>
-      for day in week_with(chosen, state.today) key day.day_number() {
+      for day in schedule.period_with(chosen, state.today, 7) key day.day_number() {
         <DayButton
           day={day}
           listing={listing.on_day(state.company, day)}
@@ -67,10 +68,4 @@ view DayButton(day: Date, listing: Listing, branch: DepartmentId?, ...button) {
       }
     </span>
   </button>
-}
-
-// Weeks are counted from today, since the days ahead matter more than those that have gone.
-fn week_with(chosen: Date, today: Date) -> List<Date> {
-  place = time.days_between(today, chosen).floor_mod(7)
-  List.filled_by(7, i => i - place).filter_map(offset => chosen.plus_days(offset))
 }

@@ -6,11 +6,12 @@ import widgets/dialog
 import ../rules/company { Person, PersonId }
 import ../rules/cover
 import ../state
+import ./calendar { Calendar }
 import ./chain { ChainDiagram }
 import ./profile_link { ProfileLink }
 import ./wording
 
-pub view Profile(id: PersonId, day: Date, on.close) {
+pub view Profile(id: PersonId, day: Date, on.select_day: Date, on.close) {
   person = state.company.people[id]
 
   <dialog.Sheet side={:right} class="profile" aria-label={person.name} on.close={on.close()}>
@@ -27,6 +28,10 @@ pub view Profile(id: PersonId, day: Date, on.close) {
         <h3>"Who to call {wording.when(day, state.today)}"</h3>
         <ChainDiagram chain={cover.follow(state.company, id, day)} day={day}/>
         <CoveringFor others={cover.covered_by(state.company, id, day)}/>
+      </section>
+      <section>
+        <h3>"Other days"</h3>
+        <Calendar id={id} chosen={day} on.select={on.select_day(value)}/>
       </section>
     </div>
   </dialog.Sheet>
