@@ -1,10 +1,12 @@
 import time { Date }
+import widgets/dialog
 import widgets/tooltips
 import ./rules/cover { Status }
 import ./rules/listing { Filters }
 import ./state
 import ./views/days { Days }
 import ./views/departments { Departments }
+import ./views/editing { ChangesNotice }
 import ./views/masthead { Masthead }
 import ./views/profile { Profile }
 import ./views/results { Results }
@@ -38,6 +40,7 @@ view Page(
   <div class="layout">
     <Departments listing={@listing} filters={@filters} on.select={@team = value}/>
     <main tabindex="-1">
+      <ChangesNotice/>
       <Days
         listing={@listing}
         branch={@filters.branch}
@@ -62,5 +65,6 @@ view Page(
   if state.company.find_person(@person) is some(id) {
     <Profile id={id} day={@day} on.select_day={choose_day(value)} on.close={@person = ""}/>
   }
+  <dialog.ConfirmDialog/>
   <tooltips.Tooltips/>
 }

@@ -1,12 +1,40 @@
-// What the whole page shares: today's date and the company.
+// What the whole page shares: today's date, and the company with the visitor's changes.
 import locale
+import storage
 import time { Date }
+import ./rules/changes { Absence, Changes }
+import ./rules/company { PersonId }
 import ./rules/listing { Directory }
+import ./rules/words
 import ./sample/aquarium
 
 pub var today = local_today()
-pub live directory = Directory(aquarium.in_week_of(@today))
+
+live original = aquarium.in_week_of(@today)
+live saved = storage.slot("changes", Changes {})
+
+pub live directory = Directory(@saved.value.applied_to(@original))
 pub live company = @directory.company
+pub live change_count = @saved.value.count()
+
+pub fn is_marked_away(id: PersonId, day: Date) -> Bool {
+  @saved.value.absences.has(Absence { person: slug_of(id), day })
+}
+
+pub fn mark_away(id: PersonId, day: Date, is_away: Bool) {
+  absence = Absence { person: slug_of(id), day }
+  @saved.change(it => it.set_away(absence, is_away))
+}
+
+pub fn choose_stand_in(id: PersonId, stand_in: PersonId?) {
+  (person, chosen) = (slug_of(id), slug_of(stand_in))
+  usual = slug_of(@original.people[id].stand_in)
+  @saved.change(it => it.set_stand_in(person, chosen, usual))
+}
+
+pub fn discard_changes() { @saved.set(Changes {}) }
+
+fn slug_of(id: PersonId?) -> Text { id.map(it => words.slug(@original.people[it].name)) else "" }
 
 fn local_today() -> Date { locale.local_date(Clock.now()) else time.date(Clock.now()) }
 

@@ -1,5 +1,5 @@
 // The people and departments of a company. Each is known by its position in the company's lists.
-import ./schedule { Schedule }
+import ./schedule { Leave, Schedule }
 import ./words
 
 pub type PersonId = Size
@@ -51,4 +51,14 @@ pub fn Company.find_department(self, slug: Str) -> DepartmentId? {
 
 pub fn Company.find_person(self, slug: Str) -> PersonId? {
   @people.find_where(person => words.slug(person.name) == slug)
+}
+
+pub fn Company.add_leave(edit self, id: PersonId, leave: Leave) {
+  @people[id].schedule.leave.push(leave)
+}
+
+pub fn Company.set_stand_in(edit self, id: PersonId, stand_in: PersonId?) {
+  require if stand_in is some(other) { other < @people.size }
+
+  @people[id].stand_in = stand_in
 }

@@ -7,6 +7,7 @@ pub table Reason | label: Str {
   training       | "On a course"
   fieldwork      | "On fieldwork"
   leave          | "On leave"
+  marked         | "Marked as away"
   day_off        | "Day off"
 }
 

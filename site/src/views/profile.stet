@@ -8,6 +8,7 @@ import ../rules/cover
 import ../state
 import ./calendar { Calendar }
 import ./chain { ChainDiagram }
+import ./editing { CoverForm }
 import ./profile_link { ProfileLink }
 import ./wording
 
@@ -32,6 +33,10 @@ pub view Profile(id: PersonId, day: Date, on.select_day: Date, on.close) {
       <section>
         <h3>"Other days"</h3>
         <Calendar id={id} chosen={day} on.select={on.select_day(value)}/>
+      </section>
+      <section>
+        <h3>"Know better?"</h3>
+        <CoverForm key={id} id={id} day={day}/>
       </section>
     </div>
   </dialog.Sheet>

@@ -1,0 +1,56 @@
+// The controls that change the company, and the one that puts it back.
+import time { Date }
+import widgets/dialog
+import ../rules/company { PersonId }
+import ../state
+import ./wording
+
+pub view CoverForm(id: PersonId, day: Date) {
+  person = state.company.people[id]
+  is_away = person.schedule.is_away(day)
+
+  <div class="cover-form">
+    <label>
+      <input
+        type="checkbox"
+        role="switch"
+        checked={is_away}
+        disabled={is_away and not state.is_marked_away(id, day)}
+        on.change={state.mark_away(id, day, checked)}
+      />
+      "Away {wording.when(day, state.today)}"
+    </label>
+    <label class="choice">
+      "Stand-in"
+      <select value={person.stand_in} on.change={state.choose_stand_in(id, value)}>
+        <option value="">"Nobody"</option>
+        for other_id, other in state.company.people if other_id != id key other_id {
+          <option value="{other_id}">{other.name}</option>
+        }
+      </select>
+    </label>
+    <small class="muted">"Changes are kept in this browser, and nobody else sees them."</small>
+  </div>
+}
+
+pub view ChangesNotice() {
+  if state.change_count == 0 { return }
+  <div class="changes">
+    <p>"The answers below include {state.change_count.with_noun("change", "changes")} of yours."</p>
+    <button class="link" on.click={discard()}>"Discard my changes"</button>
+  </div>
+}
+
+action discard() {
+  skip if running
+
+  detail = "Everyone gets their usual days and stand-in back."
+  if await dialog.confirm(
+    "Discard your changes?",
+    detail: detail,
+    accept: "Discard",
+    is_destructive: true,
+  ) {
+    state.discard_changes()
+  }
+}

@@ -1,0 +1,58 @@
+import test_tabs { BrowserTab, css, open_tab }
+import ../visits { open_page }
+
+with test_tabs
+
+fn stand_ins(tab: BrowserTab) -> List<Text> { tab.texts(css(".stand-in strong")) }
+
+test "a stand-in who is marked away is passed over, that day only and in every tab" {
+  tab = open_page("/?q=okafor&person=tomas-ibanez")
+  other = open_tab("/?q=okafor")
+  tab.click("Away today")
+
+  // Ayşe is next, but has Wednesdays off.
+  expect stand_ins(other) == ["Catherine Ashby"]
+  expect other.is_visible(
+    "Passed on by Priya Raman, then Tomás Ibáñez, then Ayşe Yılmaz (also away)."
+  )
+  other.visit("/?q=okafor&date=2027-03-04")
+  expect stand_ins(other) == ["Tomás Ibáñez"] and other.count(css(".changes")) == 1
+  tab.click("Away today")
+  expect other.count(css(".changes")) == 0
+}
+
+test "booked leave can't be switched off" {
+  tab = open_page("/?person=william-okafor")
+  expect tab.is_checked("Away today") and tab.is_disabled("Away today")
+}
+
+test "a new stand-in mends a circle, and choosing the usual one again is no change" {
+  tab = open_page("/?q=payslips&person=robert-muller")
+  tab.type("Stand-in", "Rajesh Iyer")
+  expect stand_ins(tab) == ["Rajesh Iyer"]
+  tab.type("Stand-in", "Nobody")
+  expect tab.texts(css(".gap")) == ["No cover: no further stand-in is named."]
+  tab.type("Stand-in", "Anne-Marie Dubois")
+  expect tab.count(css(".circle .step")) == 2 and tab.count(css(".changes")) == 0
+}
+
+test "changes outlast a reload, until discarding them is confirmed" {
+  tab = open_page("/?q=okafor&person=priya-raman")
+  tab.type("Stand-in", "William Okafor")
+  tab.click("Close")
+  tab.reload()
+  expect tab.is_visible("The answers below include 1 change of yours.")
+  tab.click("Discard my changes")
+  tab.click("Cancel")
+  expect tab.texts(css(".verdict")) == ["No cover today"]
+  tab.click("Discard my changes")
+  tab.click("Discard")
+  expect stand_ins(tab) == ["Tomás Ibáñez"]
+}
+
+test "saved text that can't be read is ignored" {
+  tab = open_page("/?q=okafor")
+  tab.store(:local, "changes", "[nonsense")
+  tab.reload()
+  expect stand_ins(tab) == ["Tomás Ibáñez"]
+}
