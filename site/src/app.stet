@@ -53,8 +53,8 @@ view Page(
           typed={@q}
           hidden={@listing.rows.size}
           on.widen={clear_filters()}
-          on.clear={
-            @q = ""
+          on.search={
+            @q = value
             Window.focus("search")
           }
         />

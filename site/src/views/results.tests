@@ -40,3 +40,12 @@ test "an example fills in the search, which outlasts a reload" {
   tab.reload()
   expect tab.value("Search") == "munoz jose" and names(tab) == ["José María Muñoz"]
 }
+
+test "when no one matches every word, the words that do match are offered" {
+  tab = open_page("/?team=finance")
+  tab.type("Search", "my laptop is broken, ask Bill")
+  expect tab.texts(css(".empty button"))
+    == ["Just “laptop”: 1 person", "Just “bill”: 5 people", "Clear the search"]
+  tab.click("Just “laptop”: 1 person")
+  expect names(tab) == ["Nguyễn Thị Lan"]
+}

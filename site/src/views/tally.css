@@ -17,3 +17,4 @@ b { font-variant-numeric: tabular-nums }
 .covered { color: var(--warning) }
 .uncovered { color: var(--destructive) }
 .empty { overflow-wrap: anywhere }
+.ways-on { justify-content: center }

@@ -23,7 +23,7 @@ pub view Tally(listing: Listing, filters: Filters, on.select: Status?) {
 }
 
 // `hidden` is the number of matches that the filters left out.
-pub view NobodyFound(typed: Str, hidden: Int, on.widen, on.clear) {
+pub view NobodyFound(typed: Str, hidden: Int, on.widen, on.search: Text) {
   <div class="empty">
     <Icon name={icons.fish_off}/>
     if hidden > 0 {
@@ -34,7 +34,19 @@ pub view NobodyFound(typed: Str, hidden: Int, on.widen, on.clear) {
     } else {
       <h2>"Nobody matches “{typed.trim()}”"</h2>
       <p>"Every word has to match. Try fewer words, or put “or” between two guesses."</p>
-      <button on.click={on.clear()}>"Clear the search"</button>
+      <div class="row ways-on">
+        for word, count in state.directory.suggestions(typed) {
+          <button
+            on.click={
+              on.widen()
+              on.search(word)
+            }
+          >
+            "Just “{word}”: {count.with_noun("person", "people")}"
+          </button>
+        }
+        <button class="ghost" on.click={on.search("")}>"Clear the search"</button>
+      </div>
     }
   </div>
 }
