@@ -1,4 +1,5 @@
 // How one typed word can match one person.
+import unicode
 import ./branches
 import ./company { Company, Person }
 import ./nicknames
@@ -30,21 +31,29 @@ pub data Entry {
 }
 
 pub fn Entry.new(company: Company, person: Person) -> Entry {
-  names = name_keys(person.name)
-  pairs = names.flat_map(name => nicknames.of(name).map(nickname => (nickname, name)))
+  // A last name has no nicknames: Mr. Al-Farsi isn't an Alexander.
+  (first_names, _) = person.name.cut_last(' ')
+  pairs =
+    words.keys(first_names).flat_map(name => nicknames.of(name).map(nickname => (nickname, name)))
   departments = person.teams.flat_map(team => branches.path_to(company, team))
   Entry {
-    names,
+    names: name_keys(person.name),
     nicknames: Map.of(pairs, pair => pair),
     work: words.keys(person.title) + person.duties.flat_map(duty => words.keys(duty)),
     teams: departments.flat_map(id => words.keys(company.departments[id].name)),
   }
 }
 
-// Anne-Marie answers to "anne", "marie" and "annemarie".
+// Anne-Marie de Vries answers to each of her four words, and to "annemarie" and "devries".
 fn name_keys(name: Str) -> List<Text> {
+  var joined = ""
+  for part in name.replace("-", "").split(' ') {
+    is_particle = part.chars.list().all(unicode.is_lower)
+    joined.add(if is_particle { part } else { "{part} " })
+  }
+
   parts = words.keys(name)
-  parts + words.keys(name.replace("-", "")).filter(key => not parts.has(key))
+  parts + words.keys(joined).filter(key => not parts.has(key))
 }
 
 // Returns the closest match with any of the term's words.
@@ -64,8 +73,9 @@ fn Entry.hit(self, typed: Str) -> Hit? {
   none
 }
 
-// Two letters turn up inside too many names, and four are a slip away from too many plain words.
+// Two letters turn up in too many words, and four are a slip away from too many.
 const least_inside_name = 3
+const least_stem = 3
 const least_near_work = 5
 
 fn Entry.word_that_fits(self, typed: Str, fit: Fit) -> Text? {
@@ -73,14 +83,27 @@ fn Entry.word_that_fits(self, typed: Str, fit: Fit) -> Text? {
     :exact_name => if @names.has(typed) { typed } else { none }
     :nickname => @nicknames.get(typed)
     :part_of_name => @names.first_where(name => is_part_of(typed, name))
-    :own_work => @work.first_where(word => word.starts_with(typed))
-    :team => @teams.first_where(word => word.starts_with(typed))
-    :near_name => @names.first_where(name => spelling.is_near(typed, name))
+    :own_work => @work.first_where(word => word.starts_with(stem(typed)))
+    :team => @teams.first_where(word => word.starts_with(stem(typed)))
+    :near_name => @names.first_where(name => is_nearly(typed, name))
     :near_work if typed.char_count() < least_near_work => none
-    :near_work => (@work + @teams).first_where(word => spelling.is_near(typed, word))
+    :near_work => (@work + @teams).first_where(word => is_nearly(typed, word))
   }
 }
 
 fn is_part_of(typed: Str, name: Str) -> Bool {
   name.starts_with(typed) or (typed.char_count() >= least_inside_name and name.contains(typed))
+}
+
+fn is_nearly(typed: Str, word: Str) -> Bool {
+  spelling.is_near(typed, word) or spelling.is_near_start(typed, word)
+}
+
+// Takes off a common ending, so that "buys" and "buying" find a buyer.
+fn stem(typed: Str) -> Str {
+  for ending in ["ing", "s"] {
+    if typed.strip_suffix(ending) is some(rest) and rest.char_count() >= least_stem { return rest }
+  }
+
+  typed
 }

@@ -22,11 +22,20 @@ expect hit_for(["oneillokafor"]) == "exact_name oneillokafor"
 expect hit_for([each("bill", "will")]) == "nickname william"
 expect hit_for([each("ok", "afor")]) == "part_of_name okafor"
 expect hit_for(["fro"]) == "own_work frozen"
-expect hit_for(["purch"]) == "team purchasing"
+expect hit_for([each("purch", "purchs")]) == "team purchasing"
 expect hit_for(["wiliam"]) == "near_name william"
 expect hit_for(["purchsing"]) == "near_work purchasing"
+expect hit_for([each("buys", "buying")]) == "own_work buyer"
+expect hit_for(["prucha"]) == "near_work purchasing"
 expect hit_for([each("af", "dish", "zebra")]) is none
 
 test "the closest of several guesses counts, wherever it comes" {
   expect hit_for(["zebra", "bill", "okafor", "fish"]) == "exact_name okafor"
+}
+
+expect name_keys("Anne-Marie de Vries") == ["anne", "marie", "de", "vries", "annemarie", "devries"]
+
+test "a last name has no nicknames" {
+  found = Entry(company_of([]), Person { name: "Robert Thomas" })
+  expect found.best_hit(["bob"]) is not none and found.best_hit(["tommy"]) is none
 }

@@ -11,7 +11,7 @@ antonio toni tonio
 barbara barb babs basia
 beatriz bea bia
 benjamin ben benny benji
-catherine cathy cath cat kate katie kit
+catherine cathy kathy cath cat kate katie kit
 charles charlie chuck chas
 charlotte charlie lottie
 christina chris tina chrissy
@@ -45,7 +45,7 @@ jonathan jon jonny
 jose pepe
 joseph joe joey
 josephine jo josie
-katarzyna kasia
+katarzyna kasia kat kate
 katherine kate katie kathy kath kat kit
 lawrence larry laurie
 malgorzata gosia
@@ -67,7 +67,7 @@ richard rich rick ricky dick
 robert rob robbie bob bobby bert
 samantha sam sammy
 samuel sam sammy
-stephen steve stevie
+stephen steven steve stevie
 susan sue susie
 theodore theo ted teddy
 thomas tom tommy

@@ -18,15 +18,37 @@ pub fn parse(typed: Str, names: Set<Text>) -> List<Term> {
   // A word on its own may be the start of something, as "the" is of Theodore.
   if keys.size == 1 { return [keys] }
 
-  var terms = List<Term>(), follows_or = false
-  for key in keys {
-    if filler.has(key) and not names.has(key) {
-      if key == "or" { follows_or = true }
-      continue
-    }
+  guesses = split_at_or(keys, names)
 
-    if follows_or and edit terms.last() is some(term) { term.push(key) } else { terms.push([key]) }
-    follows_or = false
+  // "Bill Hartley or Will Okafor" is two whole guesses, and has to find both people.
+  if guesses is [first, _, ..] and guesses.all(guess => guess.size == first.size) {
+    return List.filled_by(first.size, i => guesses.map(guess => guess[i]))
+  }
+
+  join_at_edges(guesses)
+}
+
+// Drops the filler, and returns the runs of words that "or" separates. None of them is empty.
+fn split_at_or(keys: [Text], names: Set<Text>) -> List<List<Text>> {
+  var runs: List<List<Text>> = [[]]
+  for key in keys {
+    if names.has(key) or not filler.has(key) {
+      runs[runs.size - 1].push(key)
+    } else if key == "or" {
+      runs.push([])
+    }
+  }
+
+  runs.filter(run => not run.is_empty())
+}
+
+// In "purchasing Bill or Will", only the words on either side of "or" are alternatives.
+fn join_at_edges(guesses: [List<Text>]) -> List<Term> {
+  var terms = List<Term>()
+  for guess in guesses {
+    for i, key in guess {
+      if i == 0 and edit terms.last() is some(term) { term.push(key) } else { terms.push([key]) }
+    }
   }
 
   terms

@@ -4,6 +4,7 @@ fn read(typed: Str, names: [Text] = []) -> Text {
 
 expect read("I need someone in Purchasing called Bill, or possibly Will") == "purchasing bill|will"
 expect read("Okafor, Bill/Will") == "okafor bill|will"
+expect read("Bill Hartley or maybe Will Okafor") == "bill|will hartley|okafor"
 expect read("who can help with IT?") == "it"
 expect read(each("", "  ", "?", "who can help")) == ""
 

@@ -7,10 +7,21 @@ table allowed_slips(letters: Int) -> Int {
   else  => 2
 }
 
+const least_start = 5
+
 pub fn is_near(typed: Str, word: Str) -> Bool {
   allowed = allowed_slips(typed.char_count())
   if (typed.char_count() - word.char_count()).abs() > allowed { return false }
   slips(typed.chars.list(), word.chars.list()) <= allowed
+}
+
+// Whether `typed` is one slip from the start of `word`, as it is when a word is half typed.
+pub fn is_near_start(typed: Str, word: Str) -> Bool {
+  (letters, whole) = (typed.chars.list(), word.chars.list())
+  if letters.size < least_start { return false }
+  [letters.size, letters.size + 1].any(
+    size => size <= whole.size and slips(letters, whole[..size]) <= 1
+  )
 }
 
 // A slip is a letter that's added, dropped or changed, or two neighbors that are swapped.

@@ -3,6 +3,8 @@ expect not is_near("okfur", "okafor")
 expect is_near("purchesign", "purchasing") and not is_near("perchesign", "purchasing")
 expect not is_near("tim", "tom")
 expect is_near("иван", "ивян")
+expect is_near_start(each("purchs", "prucha", "perch"), "purchasing")
+expect not is_near_start(each("perc", "perchs"), "purchasing")
 
 type Letter = Char where 'a' <= it <= 'c'
 type Short = List<Letter> where it.size <= 5

@@ -28,3 +28,14 @@ test "on every day of the week, Bill has cover at a remove and Payroll is a circ
   expect bill.status() == :covered and bill.away.size >= 2
   expect directory.look_up("payslips", today).rows[0].chain.ending is :circle(_)
 }
+
+fn found(typed: Str) -> Text {
+  directory = Directory(in_week_of(january(4)))
+  rows = directory.look_up(typed, january(4)).rows
+  rows.map(row => directory.company.people[row.found.id].name).join(", ")
+}
+
+expect found("steven clarke") == "Stephen Clarke, Steven Clark"
+expect found("who buys fish") == "William Okafor"
+expect found("pengiun") == "Elizabeth Moyo, Kenji Watanabe, Søren Dahl, Zoë Papadakis"
+expect found("Bill Hartley or Will Okafor") == "Bill Hartley, William Okafor"
