@@ -13,3 +13,10 @@
 }
 
 main { outline: none }
+
+footer {
+  padding-bottom: 2rem;
+  color: var(--muted-foreground);
+  font-size: 0.85rem;
+  text-align: center;
+}

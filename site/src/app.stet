@@ -1,5 +1,6 @@
 import time { Date }
 import widgets/dialog
+import widgets/shortcuts
 import widgets/tooltips
 import ./rules/cover { Status }
 import ./rules/listing { Filters }
@@ -12,6 +13,8 @@ import ./views/profile { Profile }
 import ./views/results { Results }
 import ./views/tally { NobodyFound, Tally }
 
+const commands = [shortcuts.Command { id: "search", label: "Search", keys: "/" }]
+
 // The address holds the search, so that it can be reloaded or shared.
 view Page(
   edit q: Text = "",
@@ -20,6 +23,7 @@ view Page(
   edit date: Date? = none,
   edit person: Text = "",
 ) at "/" {
+  var keys = shortcuts.Listener()
   live day = @date else state.today
   live listing = state.directory.look_up(@q, @day)
   live filters = Filters { branch: state.company.find_department(@team), status: @only }
@@ -36,35 +40,38 @@ view Page(
   }
 
   <title>"Who Can Help Today"</title>
-  <Masthead typed={edit @q} day={@day}/>
-  <div class="layout">
-    <Departments listing={@listing} filters={@filters} on.select={@team = value}/>
-    <main tabindex="-1">
-      <ChangesNotice/>
-      <Days
-        listing={@listing}
-        branch={@filters.branch}
-        chosen={@day}
-        on.select={choose_day(value)}
-      />
-      <Tally listing={@listing} filters={@filters} on.select={@only = value}/>
-      if @rows.is_empty() {
-        <NobodyFound
-          typed={@q}
-          hidden={@listing.rows.size}
-          on.widen={clear_filters()}
-          on.search={
-            @q = value
-            Window.focus("search")
-          }
+  <div on.keydown={if @keys.press(event, commands) is not none { Window.focus("search") }}>
+    <Masthead typed={edit @q} day={@day}/>
+    <div class="layout">
+      <Departments listing={@listing} filters={@filters} on.select={@team = value}/>
+      <main tabindex="-1">
+        <ChangesNotice/>
+        <Days
+          listing={@listing}
+          branch={@filters.branch}
+          chosen={@day}
+          on.select={choose_day(value)}
         />
-      }
-      <Results rows={@rows} day={@day}/>
-    </main>
+        <Tally listing={@listing} filters={@filters} on.select={@only = value}/>
+        if @rows.is_empty() {
+          <NobodyFound
+            typed={@q}
+            hidden={@listing.rows.size}
+            on.widen={clear_filters()}
+            on.search={
+              @q = value
+              Window.focus("search")
+            }
+          />
+        }
+        <Results rows={@rows} day={@day}/>
+      </main>
+    </div>
+    <footer>"Everyone here is made up. Press " <shortcuts.KeyCaps keys="/"/> " to search."</footer>
+    if state.company.find_person(@person) is some(id) {
+      <Profile id={id} day={@day} on.select_day={choose_day(value)} on.close={@person = ""}/>
+    }
+    <dialog.ConfirmDialog/>
+    <tooltips.Tooltips/>
   </div>
-  if state.company.find_person(@person) is some(id) {
-    <Profile id={id} day={@day} on.select_day={choose_day(value)} on.close={@person = ""}/>
-  }
-  <dialog.ConfirmDialog/>
-  <tooltips.Tooltips/>
 }

@@ -11,7 +11,8 @@ button {
   display: block;
   height: 2.1rem;
   border-radius: 0.4rem;
-  font-size: 0.85rem;
+  font-size: clamp(0.7rem, 3vw, 0.85rem);
+  line-height: 1;
   text-align: center;
 }
 

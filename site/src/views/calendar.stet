@@ -11,28 +11,30 @@ const days_shown = 28
 pub view Calendar(id: PersonId, chosen: Date, on.select: Date) {
   days = schedule.period_with(chosen, state.today.monday(), days_shown)
 
-  <div class="calendar">
-    for day in days[..min(7, days.size)] key day.weekday() {
-      <small aria-hidden="true">{locale.date(day, :short_weekday)}</small>
-    }
-    for i, day in days key day.day_number() {
-      chain = cover.follow(state.company, id, day)
-      date = locale.date(day, :month_and_day)
-      <button
-        class="plain {chain.status().name}"
-        aria-label="{date}: {describe(chain)}"
-        aria-pressed={day == chosen}
-        aria-current={if day == state.today { "date" }}
-        data-tip={describe(chain)}
-        on.click={on.select(day)}
-      >
-        if i == 0 or day.day == 1 { {date} } else { "{day.day}" }
-      </button>
-    }
-  </div>
-  <p class="legend">
-    for status in Status.all { <span class="{status.name}">{status.label}</span> }
-  </p>
+  <section aria-label="Cover by day">
+    <div class="calendar">
+      for day in days[..min(7, days.size)] key day.weekday() {
+        <small aria-hidden="true">{locale.date(day, :short_weekday)}</small>
+      }
+      for i, day in days key day.day_number() {
+        chain = cover.follow(state.company, id, day)
+        date = locale.date(day, :month_and_day)
+        <button
+          class="plain {chain.status().name}"
+          aria-label="{date}: {describe(chain)}"
+          aria-pressed={day == chosen}
+          aria-current={if day == state.today { "date" }}
+          data-tip={describe(chain)}
+          on.click={on.select(day)}
+        >
+          if i == 0 or day.day == 1 { {date} } else { "{day.day}" }
+        </button>
+      }
+    </div>
+    <p class="legend">
+      for status in Status.all { <span class="{status.name}">{status.label}</span> }
+    </p>
+  </section>
 }
 
 fn describe(chain: Chain) -> Text {

@@ -8,7 +8,7 @@
 
 .week {
   display: flex;
-  flex: 999 1 30rem;
+  flex: 999 1 24rem;
   align-items: center;
   gap: clamp(0.15rem, 0.6vw, 0.4rem);
   min-width: 0;

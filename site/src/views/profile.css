@@ -38,7 +38,7 @@ h2 {
 .body {
   display: grid;
   grid-template-columns: minmax(0, 1fr);
-  gap: 1.5rem;
+  gap: 1.1rem;
   margin: 0;
   padding: 1.25rem 1.5rem 2rem;
 }
@@ -48,8 +48,11 @@ h3 { margin: 0 0 0.6rem }
 dl {
   display: grid;
   grid-template-columns: auto minmax(0, 1fr);
+  align-items: baseline;
   gap: 0.3rem 1.2rem;
   margin: 0;
+  padding-top: 1.1rem;
+  border-top: 1px solid var(--border);
 }
 
 dt { color: var(--muted-foreground) }

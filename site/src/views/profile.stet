@@ -24,20 +24,15 @@ pub view Profile(id: PersonId, day: Date, on.select_day: Date, on.close) {
       </button>
     </header>
     <div class="body">
-      <Details person={person}/>
+      // The controls come before the chain, so they stay under the pointer as its length changes.
+      <Calendar id={id} chosen={day} on.select={on.select_day(value)}/>
+      <CoverForm key={id} id={id} day={day}/>
       <section>
         <h3>"Who to call {wording.when(day, state.today)}"</h3>
         <ChainDiagram chain={cover.follow(state.company, id, day)} day={day}/>
         <CoveringFor others={cover.covered_by(state.company, id, day)}/>
       </section>
-      <section>
-        <h3>"Other days"</h3>
-        <Calendar id={id} chosen={day} on.select={on.select_day(value)}/>
-      </section>
-      <section>
-        <h3>"Know better?"</h3>
-        <CoverForm key={id} id={id} day={day}/>
-      </section>
+      <Details person={person}/>
     </div>
   </dialog.Sheet>
 }

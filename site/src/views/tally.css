@@ -17,4 +17,8 @@ b { font-variant-numeric: tabular-nums }
 .covered { color: var(--warning) }
 .uncovered { color: var(--destructive) }
 .empty { overflow-wrap: anywhere }
-.ways-on { justify-content: center }
+
+.ways-on {
+  justify-content: center;
+  margin-top: 0.75rem;
+}
