@@ -24,6 +24,12 @@ pub type Listing { pub readonly rows: List<Row> }
   claim @rows.all_distinct(row => row.found.id)
 
 pub fn Directory.look_up(self, typed: Str, day: Date) -> Listing {
+  // The rows keep the search's order, and each has its own person's chain.
+  claim result.rows.map(row => row.found) == search.search(@entries, query.parse(typed, @names))
+  claim every row in result.rows {
+    row.found.id < @company.people.size and row.chain == cover.follow(@company, row.found.id, day)
+  }
+
   // Whoever a row says to call is at work that day.
   claim every row in result.rows {
     if row.chain.contact() is some(id) {
