@@ -16,6 +16,7 @@ fn contains(company: Company, branch: DepartmentId, team: DepartmentId) -> Bool 
 
   var current = team
   while current != branch {
+    // Climbing to the parent never changes the answer.
     invariant is_within(company, current, branch) == is_within(company, team, branch)
 
     current = company.departments[current].parent else return false

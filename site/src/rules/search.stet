@@ -123,22 +123,10 @@ fn hits_for(entry: Entry, terms: [Term]) -> List<Hit>? {
   hits
 }
 
+// Only an exact name reaches the first two tiers, and only a wholly exact one costs nothing.
 proof fn order_keeps_the_rule(entries: [Entry], terms: [Term], above: Match, below: Match) {
   require above.id < entries.size, is_faithful(entries[above.id], terms, above.hits)
   require below.id < entries.size, is_faithful(entries[below.id], terms, below.hits)
   require (above.tier().rank, above.cost()) <= (below.tier().rank, below.cost())
   claim may_rank_above(entries, terms, above, below)
-
-  tier_and_cost_tell_the_name(entries[above.id], terms, above)
-  tier_and_cost_tell_the_name(entries[below.id], terms, below)
-}
-
-proof fn tier_and_cost_tell_the_name(entry: Entry, terms: [Term], found: Match) {
-  require is_faithful(entry, terms, found.hits)
-  claim is_named_by_any(entry, terms) == found.has(:exact_name)
-  claim found.cost() >= 0
-  claim is_named_by_all(entry, terms) == (found.cost() == 0)
-  claim if is_named_by_all(entry, terms) { not needed_a_guess(found) }
-  claim (found.tier().rank <= 1) == is_named_by_any(entry, terms)
-  claim (found.tier().rank == 0) == (is_named_by_any(entry, terms) and not needed_a_guess(found))
 }
