@@ -36,3 +36,8 @@ test "a chain that runs out has no cover" {
     "Try Renée Fontaine on Tue, Mar 9.",
   ]
 }
+
+test "the first one back is counted from the chosen day" {
+  tab = open_page("/?q=payslips&date=2027-03-13")
+  expect tab.texts(css(".first-back")) == ["Try Robert Müller on Mon, Mar 15."]
+}

@@ -56,3 +56,12 @@ test "saved text that can't be read is ignored" {
   tab.reload()
   expect stand_ins(tab) == ["Tomás Ibáñez"]
 }
+
+test "a mark is made on the chosen day" {
+  tab = open_page("/?person=tomas-ibanez&date=2027-03-04")
+  tab.click("Away on Thu, Mar 4")
+  expect tab.texts(css(".step small"))[0] == "Marked as away, back on Fri, Mar 5"
+
+  // Ayşe has Thursdays off too.
+  expect tab.is_visible("Mar 3: In") and tab.is_visible("Mar 4: Covered by Catherine Ashby")
+}

@@ -47,3 +47,12 @@ test "a link to someone who doesn't work here opens the list" {
   tab = open_page("/?person=nemo")
   expect tab.count(css("dialog")) == 0 and tab.count(css(".result")) == 55
 }
+
+test "a profile is about the chosen day, and not today" {
+  tab = open_page("/?person=tomas-ibanez&date=2027-03-08")
+  expect tab.texts(css(".step small"))
+    == ["Day off, back on Tue, Mar 9", "At work, on extension 205"]
+  tab.click(css(".step.reached button"))
+  expect tab.texts(css(".covering"))
+    == ["Also covering for Priya Raman, Tomás Ibáñez, William Okafor"]
+}
