@@ -49,3 +49,38 @@ test "when no one matches every word, the words that do match are offered" {
   tab.click("Just “laptop”: 1 person")
   expect names(tab) == ["Nguyễn Thị Lan"]
 }
+
+test "one more true detail beside 'or' still finds just the buyer" {
+  tab = open_page()
+  for typed in [
+    "a buyer called Bill or Will in purchasing",
+    "someone in purchasing called Bill or Will Okafor",
+    "someone in purchasing called Bill, or possibly Will",
+  ] {
+    tab.type("Search", typed)
+    expect names(tab) == ["William Okafor"]
+    expect tab.texts(css(".stand-in strong")) == ["Tomás Ibáñez"]
+    branches = tab.texts(css(".branch"))
+    expect ["Everyone 1", "Purchasing 1", "Life Support 0"].all(count => branches.has(count))
+  }
+}
+
+test "two full names of different lengths find both people" {
+  tab = open_page()
+  tab.type("Search", "Bill Hartley or Anne-Marie Dubois")
+  expect names(tab) == ["Anne-Marie Dubois", "Bill Hartley"]
+  expect tab.texts(css(".tier h2")) == ["Exact name"]
+}
+
+test "a person is listed once, ranked and explained by the guess that fits them best" {
+  tab = open_page()
+  tab.type("Search", "Will Okafor or Will Abernathy")
+  expect names(tab) == ["Will Abernathy", "William Okafor"]
+  expect tab.texts(css(".why")) == ["“will” and William can be the same name"]
+
+  for typed in ["Bill Okafor or William Okafor", "William Okafor or Bill Okafor"] {
+    tab.type("Search", typed)
+    expect names(tab) == ["William Okafor"]
+    expect tab.texts(css(".tier h2")) == ["Exact name"] and tab.count(css(".why")) == 0
+  }
+}
