@@ -32,3 +32,40 @@ test "a count follows the search and both filters" {
   expect bills().count(shop(), Filters { status: :uncovered }) == 1
   expect bills().count(shop(), Filters { branch: 0, status: :uncovered }) == 0
 }
+
+// Every first name goes with every last name, so somebody matches half of any two guesses.
+fn namesakes() -> Directory {
+  var people = List<Person>()
+  for first in ["Jill", "William", "Will", "Bill"] {
+    for last in ["Smyth", "Smith", "Oak"] {
+      duties: List<Text> = if people.size % 5 == 0 { ["billing"] } else { [] }
+      people.push(Person { name: "{first} {last}", teams: [people.size % 2], duties })
+    }
+  }
+
+  departments = [Department { name: "Purchasing" }, Department { name: "Sales" }]
+  Directory(company_of(people, departments: departments))
+}
+
+fn matches(directory: Directory, typed: Str) -> List<Match> {
+  directory.look_up(typed, january(4)).rows.map(row => row.found)
+}
+
+type KnownWord = bill | will | william | smith | smyth | oak | purchasing | sales
+type WholeGuess = List<KnownWord> where 2 <= it.size <= 3
+type WholeGuesses = List<WholeGuess> where 2 <= it.size <= 3
+
+test "whole guesses find whoever one finds alone, at their best" (guesses: WholeGuesses) {
+  directory = namesakes()
+  sides = guesses.map(guess => guess.map(word => Text(word.name)).join(" "))
+  ranked = sides
+    .flat_map(side => matches(directory, side))
+    .sorted_by(found => (found.tier().rank, found.hits.sum(hit => hit.fit.cost), found.id))
+
+  var expected = List<Match>()
+  for found in ranked {
+    if not expected.any(better => better.id == found.id) { expected.push(found) }
+  }
+
+  expect matches(directory, sides.join(each(" or ", ", or maybe ", "/"))) == expected
+}
