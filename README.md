@@ -21,18 +21,46 @@ server, written in Stet, whose pages are experimental.
 
 The address holds the search, the filters, the day and the open profile.
 
+## How a sentence is read
+
+No rule can read every sentence as it was meant, so these are simple. Every word has to match, apart
+from filler such as "someone" or "called".
+
+**"Or"**, for which a slash will do too:
+
+- When every side has two or more words, not counting filler, each side is a whole guess, whatever
+  its length: "Bill Hartley or Anne-Marie Dubois". A person is listed if they match every word of at
+  least one side. They appear once, ranked and explained by the side that fits them best, or by the
+  first of two that fit equally well.
+- Otherwise only the words next to "or" are alternatives, and every other word has to match:
+  "purchasing, Bill or Will".
+
+The limits:
+
+- Whole guesses share no words. "A buyer called Bill or Will Abernathy" lists Will Abernathy too,
+  though he isn't a buyer.
+- One side with a single word changes how all are read. "Bill Hartley or Deborah" looks for a Bill
+  who is also a Hartley or a Deborah. A hyphen separates words, so "Anne-Marie" counts as two.
+
 ## The rules that it keeps
 
 The proofs are about the functions in site/src/rules, and hold for any company.
 
 **An exact name ranks above a nickname or a near spelling** (search.stet).
 
-- Proved: someone whose name has every word of the search, in any order, is always found, and comes
-  before everyone else. Someone whose name has one of the words comes before anyone whose name has
-  none. Unless another part of their own name was guessed, they also come before anyone whose name
-  was matched by a nickname or a near spelling. Nobody is listed twice.
+- Proved, whichever side of "or" the name is on: someone whose name has every word of the search, or
+  of one whole guess, in any order, is always found, and comes before anyone whose name doesn't.
+  Someone whose name has a word of a guess that they match comes before anyone whose name has none.
+  Unless a nickname or a near spelling matched another part of their own name, they also come before
+  anyone whose name was matched that way.
 - Only tested: turning a name or a typed sentence into words without case or accents, and deciding
   what counts as a nickname, a fragment, a near spelling or a match on work.
+
+**Whole guesses list just the people who match all of one, each once** (search.stet).
+
+- Proved: everyone who matches every word of a guess is listed, nobody else is, and nobody twice. So
+  half of one guess and half of another is never enough.
+- Only tested: dividing a sentence into guesses, and that a person is explained by their best one.
 
 **The suggested stand-in is never away on the chosen day, and a circle has no cover** (cover.stet).
 
@@ -56,8 +84,7 @@ sample. The page tests compare its lists, counts, chains and bars with answers w
 
 - A name is exact whatever its case, accents or apostrophes. Ties go from A to Z, and being away
   doesn't lower anyone's rank.
-- Every word has to match, apart from filler such as "someone" or "called". "Or" joins the words on
-  either side of it, or pairs up two guesses of the same length, word by word.
+- A side of "or" that's empty, or has only filler, doesn't count as a side.
 - A near spelling is one slip in four to seven letters, or two in more. From five letters on, it can
   also be one slip from the start of a word.
 - The aquarium opens every day. Everyone has two days off a week, which count as away.

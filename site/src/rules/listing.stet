@@ -45,8 +45,8 @@ pub fn Directory.look_up(self, typed: Str, day: Date) -> Listing {
 
 // Returns each typed word that finds somebody by itself, with the number that it finds.
 pub fn Directory.suggestions(self, typed: Str) -> Map<Text, Int> {
-  keys = query.parse(typed, @names).flat_map(term => term)
-  var found = Map.of(keys, key => (key, Int(search.search(@entries, [[key]]).size)))
+  keys = query.parse(typed, @names).flat_map(guess => guess.flat_map(term => term))
+  var found = Map.of(keys, key => (key, Int(search.search(@entries, [[[key]]]).size)))
   found.retain((_, count) => count > 0)
   found
 }

@@ -4,6 +4,9 @@ import ./words
 // The keys of words that were joined by "or". A person has to match one of them.
 pub type Term = List<Text>
 
+// One whole description of a person, who has to match all of its terms.
+pub type Guess = List<Term>
+
 const filler = words.keys("""
   a about an and anybody anyone at ask called can could deals does find for from handles has help
   i I'm in is it's knows like looking looks after maybe me my name named need needs of on or our
@@ -12,20 +15,20 @@ const filler = words.keys("""
   """)
 
 // `names` has the keys of people's names, which are never dropped: An and Can are names too.
-pub fn parse(typed: Str, names: Set<Text>) -> List<Term> {
+pub fn parse(typed: Str, names: Set<Text>) -> List<Guess> {
   keys = words.keys(typed.replace("/", " or "))
 
   // A word on its own may be the start of something, as "the" is of Theodore.
-  if keys.size == 1 { return [keys] }
+  if keys.size == 1 { return [[keys]] }
 
-  guesses = split_at_or(keys, names)
+  sides = split_at_or(keys, names)
 
-  // "Bill Hartley or Will Okafor" is two whole guesses, and has to find both people.
-  if guesses is [first, _, ..] and guesses.all(guess => guess.size == first.size) {
-    return List.filled_by(first.size, i => guesses.map(guess => guess[i]))
+  // "Bill Hartley or Anne-Marie Dubois" is two whole guesses.
+  if sides.size >= 2 and sides.all(side => side.size >= 2) {
+    return sides.map(side => side.map(key => [key]))
   }
 
-  join_at_edges(guesses)
+  [join_at_edges(sides)]
 }
 
 // Drops the filler, and returns the runs of words that "or" separates. None of them is empty.
@@ -43,10 +46,10 @@ fn split_at_or(keys: [Text], names: Set<Text>) -> List<List<Text>> {
 }
 
 // In "purchasing Bill or Will", only the words on either side of "or" are alternatives.
-fn join_at_edges(guesses: [List<Text>]) -> List<Term> {
+fn join_at_edges(sides: [List<Text>]) -> Guess {
   var terms = List<Term>()
-  for guess in guesses {
-    for i, key in guess {
+  for side in sides {
+    for i, key in side {
       if i == 0 and edit terms.last() is some(term) { term.push(key) } else { terms.push([key]) }
     }
   }

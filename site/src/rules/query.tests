@@ -1,15 +1,22 @@
 fn read(typed: Str, names: [Text] = []) -> Text {
-  parse(typed, Set.of(names)).map(term => term.join("|")).join(" ")
+  parse(typed, Set.of(names)).map(guess => guess.map(term => term.join("|")).join(" ")).join("; ")
 }
 
 expect read("I need someone in Purchasing called Bill, or possibly Will") == "purchasing bill|will"
 expect read("Okafor, Bill/Will") == "okafor bill|will"
-expect read("Bill Hartley or maybe Will Okafor") == "bill|will hartley|okafor"
+expect read("Bill Hartley or maybe Will Okafor") == "bill hartley; will okafor"
+expect read("Bill Hartley or Anne-Marie Dubois") == "bill hartley; anne marie dubois"
 expect read("who can help with IT?") == "it"
 expect read(each("", "  ", "?", "who can help")) == ""
 
+test "one side with a single word makes only the words beside 'or' alternatives" {
+  expect read("someone called Bill or Will Okafor") == "bill|will okafor"
+  expect read("buyer Bill or Jim or Will Okafor") == "buyer bill|jim|will okafor"
+}
+
 test "an 'or' with nothing on one side is dropped" {
   expect read(each("or bill", "bill or", "bill or maybe")) == "bill"
+  expect read("Bill Hartley or Will Okafor or someone") == "bill hartley; will okafor"
 }
 
 test "a small word is kept if it's alone, or is somebody's name" {

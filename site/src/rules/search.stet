@@ -1,7 +1,7 @@
-// Finds the people who match every term, and ranks them.
+// Finds the people who match every term of a guess, and ranks them.
 import ./company { PersonId }
 import ./matching { Entry, Fit, Hit }
-import ./query { Term }
+import ./query { Guess, Term }
 
 pub table Tier | rank: Int | label: Str {
   exact        | 0         | "Exact name"
@@ -12,19 +12,19 @@ pub table Tier | rank: Int | label: Str {
   near         | 5         | "Near spelling"
 }
 
-// `hits` has one for each term.
+// `hits` has one for each term of the guess that fits the person best.
 pub data Match { key id: PersonId, hits: List<Hit> }
 
 fn Match.has(self, fit: Fit) -> Bool { @hits.any(hit => hit.fit == fit) }
 
-fn Match.guesses_name(self) -> Bool { @has(:nickname) or @has(:near_name) }
+fn Match.has_inexact_name(self) -> Bool { @has(:nickname) or @has(:near_name) }
 
 fn Match.cost(self) -> Int { @hits.sum(hit => hit.fit.cost) }
 
 // How the name matched decides the tier, so a slip in a team's name doesn't lower it.
 pub fn Match.tier(self) -> Tier {
   if @has(:exact_name) {
-    return if @guesses_name() { :partly_exact } else { :exact }
+    return if @has_inexact_name() { :partly_exact } else { :exact }
   }
 
   if @has(:near_name) { return :near }
@@ -33,100 +33,157 @@ pub fn Match.tier(self) -> Tier {
   if @has(:near_work) { :near } else { :work }
 }
 
+// A better match has a lower place.
+fn Match.place(self) -> (Int, Int) { (@tier().rank, @cost()) }
+
+spec fn fits(entry: Entry, guess: Guess) -> Bool {
+  every term in guess { entry.best_hit(term) is not none }
+}
+
 spec fn is_named(entry: Entry, term: Term) -> Bool {
   any typed in term { entry.names.has(typed) }
 }
 
-spec fn is_named_by_any(entry: Entry, terms: [Term]) -> Bool {
-  any term in terms { is_named(entry, term) }
+spec fn is_partly_named(entry: Entry, guesses: [Guess]) -> Bool {
+  any guess in guesses {
+    fits(entry, guess) and any term in guess { is_named(entry, term) }
+  }
 }
 
-spec fn is_named_by_all(entry: Entry, terms: [Term]) -> Bool {
-  every term in terms { is_named(entry, term) }
+spec fn is_wholly_named(entry: Entry, guesses: [Guess]) -> Bool {
+  any guess in guesses {
+    every term in guess { is_named(entry, term) }
+  }
 }
 
-spec fn needed_a_guess(found: Match) -> Bool {
+spec fn is_inexact(found: Match) -> Bool {
   any hit in found.hits { hit.fit is :nickname | :near_name }
 }
 
 // `entries` has one for each person, in the company's order, which is kept for ties.
-pub fn search(entries: [Entry], terms: [Term]) -> List<Match> {
+pub fn search(entries: [Entry], guesses: [Guess]) -> List<Match> {
   // Nobody is listed twice, and nobody whose name was typed, in any order, is left out.
   claim result.all_distinct(found => found.id)
   claim every found in result { found.id < entries.size }
   claim every id, entry in entries {
-    if is_named_by_all(entry, terms) {
+    if is_wholly_named(entry, guesses) {
       any found in result { found.id == id }
     }
   }
 
-  claim every below in 0..result.size {
-    every above in 0..below { may_rank_above(entries, terms, result[above], result[below]) }
+  // It lists just those who match all of one guess, so half of one and half of another won't do.
+  claim every id, entry in entries {
+    (any found in result { found.id == id }) == any guess in guesses { fits(entry, guess) }
   }
 
-  var matches = find_all(entries, terms)
-  matches.sort_by(found => (found.tier().rank, found.cost()))
+  claim every below in 0..result.size {
+    every above in 0..below {
+      may_rank_above(entries, guesses, result[above], result[below])
+    }
+  }
+
+  var matches = find_all(entries, guesses)
+  matches.sort_by(found => found.place())
   prove every below in 0..matches.size {
     every above in 0..below {
-      may_rank_above(entries, terms, matches[above], matches[below])
+      may_rank_above(entries, guesses, matches[above], matches[below])
     }
   } by {
-    order_keeps_the_rule(entries, terms, matches[above], matches[below])
+    order_keeps_the_rule(entries, guesses, matches[above], matches[below])
   }
 
   matches
 }
 
 // The rule that an exact name ranks first, in terms of what was typed and what people are called.
-spec fn may_rank_above(entries: [Entry], terms: [Term], above: Match, below: Match) -> Bool {
+spec fn may_rank_above(entries: [Entry], guesses: [Guess], above: Match, below: Match) -> Bool {
   upper = entries.get(above.id) else return false
   lower = entries.get(below.id) else return false
-  (if is_named_by_all(lower, terms) { is_named_by_all(upper, terms) })
-    and (if is_named_by_any(lower, terms) { is_named_by_any(upper, terms) })
-    and (if is_named_by_any(lower, terms) and needed_a_guess(above) { needed_a_guess(below) })
+  (if is_wholly_named(lower, guesses) { is_wholly_named(upper, guesses) })
+    and (if is_partly_named(lower, guesses) { is_partly_named(upper, guesses) })
+    and (if is_partly_named(lower, guesses) and is_inexact(above) { is_inexact(below) })
 }
 
-spec fn is_faithful(entry: Entry, terms: [Term], hits: [Hit]) -> Bool {
-  hits.size == terms.size
-    and every i, term in terms { (hits[i].fit == :exact_name) == is_named(entry, term) }
+spec fn is_faithful(entry: Entry, guess: Guess, hits: [Hit]) -> Bool {
+  hits.size == guess.size
+    and every i, term in guess { (hits[i].fit == :exact_name) == is_named(entry, term) }
 }
 
-fn find_all(entries: [Entry], terms: [Term]) -> List<Match> {
+// Only an exact name reaches the first two tiers, and only a wholly exact one costs nothing.
+spec fn is_placed_by_name(entry: Entry, guesses: [Guess], found: Match) -> Bool {
+  (found.tier().rank <= 1) == is_partly_named(entry, guesses)
+    and (if found.cost() == 0 { is_wholly_named(entry, guesses) })
+    and (if is_wholly_named(entry, guesses) {
+      found.place() == (0, 0) or any guess in guesses { guess.is_empty() }
+    })
+}
+
+fn find_all(entries: [Entry], guesses: [Guess]) -> List<Match> {
   claim result.all_distinct(found => found.id)
   claim every found in result {
-    found.id < entries.size and is_faithful(entries[found.id], terms, found.hits)
+    found.id < entries.size and is_placed_by_name(entries[found.id], guesses, found)
   }
 
   claim every id, entry in entries {
-    if is_named_by_all(entry, terms) {
+    (any found in result { found.id == id }) == any guess in guesses { fits(entry, guess) }
+  }
+
+  claim every id, entry in entries {
+    if is_wholly_named(entry, guesses) {
       any found in result { found.id == id }
     }
   }
 
   var matches = List<Match>()
   for id, entry in entries {
-    if hits_for(entry, terms) is some(hits) { matches.push(Match { id, hits }) }
+    invariant matches.all_distinct(found => found.id) and every found in matches { found.id < id }
+
+    if best_match(id, entry, guesses) is some(found) { matches.push(found) }
   }
 
   matches
 }
 
-fn hits_for(entry: Entry, terms: [Term]) -> List<Hit>? {
+// Of two guesses that fit equally well, the first counts.
+fn best_match(id: PersonId, entry: Entry, guesses: [Guess]) -> Match? {
+  claim (result is not none) == any guess in guesses { fits(entry, guess) }
+  claim if is_wholly_named(entry, guesses) { result is not none }
+  claim if result is some(found) { found.id == id and is_placed_by_name(entry, guesses, found) }
+
+  guesses.filter_map(guess => match_for(id, entry, guess)).min_by(found => found.place())
+}
+
+fn match_for(id: PersonId, entry: Entry, guess: Guess) -> Match? {
+  claim (result is not none) == fits(entry, guess)
+  claim if result is some(found) {
+    found.id == id
+      and (found.tier().rank <= 1) == (any term in guess { is_named(entry, term) })
+      and (found.cost() == 0) == every term in guess { is_named(entry, term) }
+  }
+
+  claim if every term in guess { is_named(entry, term) } {
+    result is some(found) and (found.place() == (0, 0) or guess.is_empty())
+  }
+
+  Match { id, hits: try hits_for(entry, guess) }
+}
+
+fn hits_for(entry: Entry, guess: Guess) -> List<Hit>? {
+  claim (result is not none) == fits(entry, guess)
   claim if result is some(hits) {
-    is_faithful(entry, terms, hits)
+    is_faithful(entry, guess, hits)
   } else {
-    not is_named_by_all(entry, terms)
+    not every term in guess { is_named(entry, term) }
   }
 
   var hits = List<Hit>()
-  for term in terms { hits.push(try entry.best_hit(term)) }
+  for term in guess { hits.push(try entry.best_hit(term)) }
   hits
 }
 
-// Only an exact name reaches the first two tiers, and only a wholly exact one costs nothing.
-proof fn order_keeps_the_rule(entries: [Entry], terms: [Term], above: Match, below: Match) {
-  require above.id < entries.size, is_faithful(entries[above.id], terms, above.hits)
-  require below.id < entries.size, is_faithful(entries[below.id], terms, below.hits)
-  require (above.tier().rank, above.cost()) <= (below.tier().rank, below.cost())
-  claim may_rank_above(entries, terms, above, below)
+proof fn order_keeps_the_rule(entries: [Entry], guesses: [Guess], above: Match, below: Match) {
+  require above.id < entries.size, is_placed_by_name(entries[above.id], guesses, above)
+  require below.id < entries.size, is_placed_by_name(entries[below.id], guesses, below)
+  require above.place() <= below.place()
+  claim may_rank_above(entries, guesses, above, below)
 }

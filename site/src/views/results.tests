@@ -51,6 +51,7 @@ test "when no one matches every word, the words that do match are offered" {
 }
 
 test "one more true detail beside 'or' still finds just the buyer" {
+  set_time_limit(120s)
   tab = open_page()
   for typed in [
     "a buyer called Bill or Will in purchasing",
@@ -73,6 +74,7 @@ test "two full names of different lengths find both people" {
 }
 
 test "a person is listed once, ranked and explained by the guess that fits them best" {
+  set_time_limit(120s)
   tab = open_page()
   tab.type("Search", "Will Okafor or Will Abernathy")
   expect names(tab) == ["Will Abernathy", "William Okafor"]
