@@ -86,3 +86,18 @@ test "a person is listed once, ranked and explained by the guess that fits them 
     expect tab.texts(css(".tier h2")) == ["Exact name"] and tab.count(css(".why")) == 0
   }
 }
+
+test "an everyday word doesn't empty the list" {
+  set_time_limit(120s)
+  tab = open_page()
+  for (typed, name) in [
+    ("someone in the purchasing department called Bill", "William Okafor"),
+    ("purchasing department, Jim or Bill", "William Okafor"),
+    ("I forgot my password", "Nguyễn Thị Lan"),
+    ("who do I ask about expenses", "Deborah Klein"),
+    ("Mr Okafor", "William Okafor"),
+  ] {
+    tab.type("Search", typed)
+    expect names(tab) == [name]
+  }
+}
