@@ -69,3 +69,39 @@ test "whole guesses find whoever one finds alone, at their best" (guesses: Whole
 
   expect matches(directory, sides.join(each(" or ", ", or maybe ", "/"))) == expected
 }
+
+type Token = known(KnownWord) | zebra | quokka | someone | do | or_word
+type Sentence = List<Token> where 2 <= it.size <= 7
+
+fn spell(tokens: [Token]) -> Text {
+  tokens
+    .map(token => Text(match token {
+      :known(word) => word.name
+      :zebra => "zebra"
+      :quokka => "quokka"
+      :someone => "someone"
+      :do => "do"
+      :or_word => "or"
+    }))
+    .join(" ")
+}
+
+// "Find me" keeps a lone "or" from being read as part of a name.
+fn matches_of_every_word(directory: Directory, tokens: [Token]) -> List<Match> {
+  search.search(directory.entries, query.parse("find me {spell(tokens)}", Set()))
+}
+
+test "unknown words are left out just when that turns nobody into somebody" (sentence: Sentence) {
+  directory = namesakes()
+  tokens = sentence.filter(token => token is not :someone | :do)
+  var kept = List<Token>()
+  for i, token in tokens {
+    is_guess = tokens.get(i - 1) == :or_word or tokens.get(i + 1) == :or_word
+    if is_guess or token is not :zebra | :quokka { kept.push(token) }
+  }
+
+  as_typed = matches_of_every_word(directory, tokens)
+  shortened = matches_of_every_word(directory, kept)
+  is_loosened = as_typed.is_empty() and not kept.is_empty() and not shortened.is_empty()
+  expect matches(directory, spell(sentence)) == if is_loosened { shortened } else { as_typed }
+}
