@@ -24,7 +24,7 @@ The address holds the search, the filters, the day and the open profile.
 ## How a sentence is read
 
 No rule can read every sentence as it was meant, so these are simple. Every word has to match, apart
-from filler such as "someone" or "called".
+from filler such as "someone", "called" or "do".
 
 **"Or"**, for which a slash will do too:
 
@@ -35,12 +35,29 @@ from filler such as "someone" or "called".
 - Otherwise only the words next to "or" are alternatives, and every other word has to match:
   "purchasing, Bill or Will".
 
-The limits:
+**Words that the directory doesn't know:**
+
+- When a search finds nobody in the whole company, each word that matches nobody by itself is left
+  out, and the search is made again as if it hadn't been typed. A word next to "or", not counting
+  filler, is a guess, and stays.
+- If that finds people, they're listed below a notice of the words that were left out. The
+  department counts, the day bars and the availability counts go by this list.
+- If only filler is left, or there's still nobody, the page says that nobody matches, and offers
+  each word that finds somebody by itself.
+- The chosen department, day and availability never decide which words are left out.
+
+**The limits:**
 
 - Whole guesses share no words. "A buyer called Bill or Will Abernathy" lists Will Abernathy too,
   though he isn't a buyer.
-- One side with a single word changes how all are read. "Bill Hartley or Deborah" looks for a Bill
-  who is also a Hartley or a Deborah. A hyphen separates words, so "Anne-Marie" counts as two.
+- One side with a single word changes how all are read. "Bill Hartley or Priya" looks for a Bill who
+  is also a Hartley or a Priya. Leaving a word out can shorten a side in this way. A hyphen
+  separates words, so "Anne-Marie" counts as two.
+- An unknown word that stays spoils its guess. "Mr Okafor or Mr Hartley" finds nobody, and "Mr Bill
+  Hartley or Will Okafor" finds only William Okafor.
+- A word that matches anyone, even by accident, stays. "My laptop is broken, ask Bill" finds nobody,
+  since no Bill looks after laptops.
+- What a word means plays no part: "not Bill" lists the Bills, and says that "not" was left out.
 
 ## The rules that it keeps
 
@@ -61,6 +78,15 @@ The proofs are about the functions in site/src/rules, and hold for any company.
 - Proved: everyone who matches every word of a guess is listed, nobody else is, and nobody twice. So
   half of one guess and half of another is never enough.
 - Only tested: dividing a sentence into guesses, and that a person is explained by their best one.
+
+**A search that finds somebody is never loosened, and no word but filler is left out silently**
+(loosening.stet, listing.stet).
+
+- Proved: if the words as typed find somebody, that's the list, and nothing is left out. Otherwise
+  the list is that of the words that match somebody or are next to "or", and is empty if there are
+  none. Either way, it's the search for all the words apart from those reported as left out, and
+  each of those was typed and matches nobody. The day and the filters play no part.
+- Only tested: which words are filler or next to "or", and that the guesses use all the other words.
 
 **The suggested stand-in is never away on the chosen day, and a circle has no cover** (cover.stet).
 
@@ -84,7 +110,9 @@ sample. The page tests compare its lists, counts, chains and bars with answers w
 
 - A name is exact whatever its case, accents or apostrophes. Ties go from A to Z, and being away
   doesn't lower anyone's rank.
-- A side of "or" that's empty, or has only filler, doesn't count as a side.
+- A side of "or" that's empty, or has only filler, doesn't count as a side. The word next to that
+  "or" is still a guess, so "Bill Smith or something" finds nobody, and offers just "bill".
+- The notice of words that were left out stays when the filters hide everyone who was found.
 - A near spelling is one slip in four to seven letters, or two in more. From five letters on, it can
   also be one slip from the start of a word.
 - The aquarium opens every day. Everyone has two days off a week, which count as away.

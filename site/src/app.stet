@@ -11,7 +11,7 @@ import ./views/editing { ChangesNotice }
 import ./views/masthead { Masthead }
 import ./views/profile { Profile }
 import ./views/results { Results }
-import ./views/tally { NobodyFound, Tally }
+import ./views/tally { LeftOutNotice, NobodyFound, Tally }
 
 const commands = [shortcuts.Command { id: "search", label: "Search", keys: "/" }]
 
@@ -45,6 +45,7 @@ view Page(
     <div class="layout">
       <Departments listing={@listing} filters={@filters} on.select={@team = value}/>
       <main tabindex="-1">
+        <LeftOutNotice keys={@listing.left_out}/>
         <ChangesNotice/>
         <Days
           listing={@listing}

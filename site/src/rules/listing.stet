@@ -3,6 +3,7 @@ import time { Date }
 import ./branches
 import ./company { Company, DepartmentId }
 import ./cover { Chain, Status }
+import ./loosening
 import ./matching { Entry }
 import ./query
 import ./search { Match }
@@ -19,16 +20,20 @@ pub fn Directory.new(take company: Company) -> Directory {
 
 pub data Row { found: Match, chain: Chain }
 
-// Everyone who matches a search, best first.
-pub type Listing { pub readonly rows: List<Row> }
+// Everyone who matches a search, best first, and the words that were left out to find them.
+pub type Listing { pub readonly rows: List<Row>, pub readonly left_out: List<Text> }
   claim @rows.all_distinct(row => row.found.id)
 
 pub fn Directory.look_up(self, typed: Str, day: Date) -> Listing {
   // The rows keep the search's order, and each has its own person's chain.
-  claim result.rows.map(row => row.found) == search.search(@entries, query.parse(typed, @names))
+  claim result.rows.map(row => row.found)
+    == loosening.find(@entries, query.parse(typed, @names)).matches
   claim every row in result.rows {
     row.found.id < @company.people.size and row.chain == cover.follow(@company, row.found.id, day)
   }
+
+  // The day has no say in which words are left out.
+  claim result.left_out == loosening.find(@entries, query.parse(typed, @names)).left_out
 
   // Whoever a row says to call is at work that day.
   claim every row in result.rows {
@@ -37,15 +42,16 @@ pub fn Directory.look_up(self, typed: Str, day: Date) -> Listing {
     }
   }
 
-  matches = search.search(@entries, query.parse(typed, @names))
+  outcome = loosening.find(@entries, query.parse(typed, @names))
   Listing {
-    rows: matches.map(found => Row { found, chain: cover.follow(@company, found.id, day) }),
+    rows: outcome.matches.map(found => Row { found, chain: cover.follow(@company, found.id, day) }),
+    left_out: outcome.left_out,
   }
 }
 
 // Returns each typed word that finds somebody by itself, with the number that it finds.
 pub fn Directory.suggestions(self, typed: Str) -> Map<Text, Int> {
-  keys = query.parse(typed, @names).flat_map(guess => guess.flat_map(term => term))
+  keys = query.parse(typed, @names).map(word => word.key)
   var found = Map.of(keys, key => (key, Int(search.search(@entries, [[[key]]]).size)))
   found.retain((_, count) => count > 0)
   found
@@ -53,7 +59,10 @@ pub fn Directory.suggestions(self, typed: Str) -> Map<Text, Int> {
 
 // Returns the same matches with another day's cover, without searching again.
 pub fn Listing.on_day(self, company: Company, day: Date) -> Listing {
-  Listing { rows: @rows.map(row => Row { ..row, chain: cover.follow(company, row.found.id, day) }) }
+  Listing {
+    left_out: @left_out,
+    rows: @rows.map(row => Row { ..row, chain: cover.follow(company, row.found.id, day) }),
+  }
 }
 
 // A filter that's none lets everyone through.

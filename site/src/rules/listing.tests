@@ -88,20 +88,27 @@ fn spell(tokens: [Token]) -> Text {
 
 // "Find me" keeps a lone "or" from being read as part of a name.
 fn matches_of_every_word(directory: Directory, tokens: [Token]) -> List<Match> {
-  search.search(directory.entries, query.parse("find me {spell(tokens)}", Set()))
+  search.search(directory.entries, query.guesses(query.parse("find me {spell(tokens)}", Set())))
 }
 
 test "unknown words are left out just when that turns nobody into somebody" (sentence: Sentence) {
   directory = namesakes()
   tokens = sentence.filter(token => token is not :someone | :do)
-  var kept = List<Token>()
+  var kept = List<Token>(), unknown = List<Text>()
   for i, token in tokens {
     is_guess = tokens.get(i - 1) == :or_word or tokens.get(i + 1) == :or_word
-    if is_guess or token is not :zebra | :quokka { kept.push(token) }
+    if is_guess or token is not :zebra | :quokka {
+      kept.push(token)
+    } else {
+      unknown.push(spell([token]))
+    }
   }
 
   as_typed = matches_of_every_word(directory, tokens)
   shortened = matches_of_every_word(directory, kept)
   is_loosened = as_typed.is_empty() and not kept.is_empty() and not shortened.is_empty()
   expect matches(directory, spell(sentence)) == if is_loosened { shortened } else { as_typed }
+
+  left_out = directory.look_up(spell(sentence), january(4)).left_out
+  expect if is_loosened { left_out == unknown } else { left_out.is_empty() }
 }

@@ -7,21 +7,41 @@ pub type Term = List<Text>
 // One whole description of a person, who has to match all of its terms.
 pub type Guess = List<Term>
 
+// A typed word that isn't filler. Filler may come between it and an "or".
+pub data Word { key: Text, follows_or: Bool = false, precedes_or: Bool = false }
+
+pub fn Word.is_beside_or(self) -> Bool { @follows_or or @precedes_or }
+
 const filler = words.keys("""
-  a about an and anybody anyone at ask called can could deals does find for from handles has help
+  a about an and anybody anyone at ask called can could deals do does find for from handles has help
   i I'm in is it's knows like looking looks after maybe me my name named need needs of on or our
   perhaps person please possibly probably runs somebody someone something speak talk team the
   think to today who who's with works
   """)
 
 // `names` has the keys of people's names, which are never dropped: An and Can are names too.
-pub fn parse(typed: Str, names: Set<Text>) -> List<Guess> {
+pub fn parse(typed: Str, names: Set<Text>) -> List<Word> {
   keys = words.keys(typed.replace("/", " or "))
 
   // A word on its own may be the start of something, as "the" is of Theodore.
-  if keys.size == 1 { return [[keys]] }
+  if keys is [key] { return [Word { key }] }
 
-  sides = split_at_or(keys, names)
+  var found = List<Word>(), follows_or = false
+  for key in keys {
+    if names.has(key) or not filler.has(key) {
+      found.push(Word { key, follows_or })
+      follows_or = false
+    } else if key == "or" {
+      if edit found.last() is some(word) { word.precedes_or = true }
+      follows_or = true
+    }
+  }
+
+  found
+}
+
+pub fn guesses(typed: [Word]) -> List<Guess> {
+  sides = split_at_or(typed)
 
   // "Bill Hartley or Anne-Marie Dubois" is two whole guesses.
   if sides.size >= 2 and sides.all(side => side.size >= 2) {
@@ -31,18 +51,15 @@ pub fn parse(typed: Str, names: Set<Text>) -> List<Guess> {
   [join_at_edges(sides)]
 }
 
-// Drops the filler, and returns the runs of words that "or" separates. None of them is empty.
-fn split_at_or(keys: [Text], names: Set<Text>) -> List<List<Text>> {
-  var runs: List<List<Text>> = [[]]
-  for key in keys {
-    if names.has(key) or not filler.has(key) {
-      runs[runs.size - 1].push(key)
-    } else if key == "or" {
-      runs.push([])
-    }
+// Returns the runs of keys that "or" separates. None of them is empty.
+fn split_at_or(typed: [Word]) -> List<List<Text>> {
+  var sides = List<List<Text>>()
+  for word in typed {
+    if word.follows_or or sides.is_empty() { sides.push([]) }
+    sides[sides.size - 1].push(word.key)
   }
 
-  runs.filter(run => not run.is_empty())
+  sides
 }
 
 // In "purchasing Bill or Will", only the words on either side of "or" are alternatives.

@@ -1,5 +1,7 @@
 fn read(typed: Str, names: [Text] = []) -> Text {
-  parse(typed, Set.of(names)).map(guess => guess.map(term => term.join("|")).join(" ")).join("; ")
+  guesses(parse(typed, Set.of(names)))
+    .map(guess => guess.map(term => term.join("|")).join(" "))
+    .join("; ")
 }
 
 expect read("I need someone in Purchasing called Bill, or possibly Will") == "purchasing bill|will"
@@ -7,6 +9,7 @@ expect read("Okafor, Bill/Will") == "okafor bill|will"
 expect read("Bill Hartley or maybe Will Okafor") == "bill hartley; will okafor"
 expect read("Bill Hartley or Anne-Marie Dubois") == "bill hartley; anne marie dubois"
 expect read("who can help with IT?") == "it"
+expect read("who do I ask about expenses") == "expenses"
 expect read(each("", "  ", "?", "who can help")) == ""
 
 test "one side with a single word makes only the words beside 'or' alternatives" {
@@ -20,7 +23,7 @@ test "an 'or' with nothing on one side is dropped" {
 }
 
 test "a small word is kept if it's alone, or is somebody's name" {
-  expect read("the") == "the"
+  expect read("the") == "the" and read("do") == "do"
   expect read("an tran") == "tran"
   expect read("an tran", names: ["an"]) == "an tran"
 }

@@ -39,3 +39,13 @@ expect found("steven clarke") == "Stephen Clarke, Steven Clark"
 expect found("who buys fish") == "William Okafor"
 expect found("pengiun") == "Elizabeth Moyo, Kenji Watanabe, Søren Dahl, Zoë Papadakis"
 expect found("Bill Hartley or Will Okafor") == "Bill Hartley, William Okafor"
+
+test "an unknown word stays if it's next to 'or', or if another guess finds somebody" {
+  expect found(each("Mr Okafor or maybe Mr Hartley", "Bill Smith or something")) == ""
+  expect found("Mr Bill Hartley or Will Okafor") == "William Okafor"
+}
+
+test "once a word is left out, the sides of 'or' are counted again" {
+  expect found("Mr Bill or Hartley in purchasing") == "William Okafor"
+  expect found("Mr Hartley or Okafor in science") == ""
+}

@@ -87,17 +87,20 @@ test "a person is listed once, ranked and explained by the guess that fits them 
   }
 }
 
-test "an everyday word doesn't empty the list" {
+test "an everyday word doesn't empty the list, and the page says that it was left out" {
   set_time_limit(120s)
   tab = open_page()
-  for (typed, name) in [
-    ("someone in the purchasing department called Bill", "William Okafor"),
-    ("purchasing department, Jim or Bill", "William Okafor"),
-    ("I forgot my password", "Nguyễn Thị Lan"),
-    ("who do I ask about expenses", "Deborah Klein"),
-    ("Mr Okafor", "William Okafor"),
-  ] {
+  cases: List<(Str, Str, List<Text>)> = [
+    ("someone in the purchasing department called Bill", "William Okafor", ["department"]),
+    ("purchasing department, Jim or Bill", "William Okafor", ["department"]),
+    ("I forgot my password", "Nguyễn Thị Lan", ["forgot"]),
+    ("who do I ask about expenses", "Deborah Klein", []),
+    ("Mr Okafor", "William Okafor", ["mr"]),
+  ]
+  for (typed, name, left_out) in cases {
     tab.type("Search", typed)
     expect names(tab) == [name]
+    expect tab.texts(css(".left-out"))
+      == left_out.map(word => "Nobody matches “{word}”, so that word was left out.")
   }
 }

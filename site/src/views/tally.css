@@ -16,7 +16,8 @@ b { font-variant-numeric: tabular-nums }
 .present { color: var(--success) }
 .covered { color: var(--warning) }
 .uncovered { color: var(--destructive) }
-.empty { overflow-wrap: anywhere }
+.empty, .left-out { overflow-wrap: anywhere }
+.left-out { margin: 0 0 1rem }
 
 .ways-on {
   justify-content: center;

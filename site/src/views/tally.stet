@@ -1,5 +1,6 @@
-// Says how many people were found, and what to try if there were none.
+// Says how many people were found, which words were left out, and what to try if there were none.
 import icons { Icon }
+import locale
 import ../rules/cover { Status }
 import ../rules/listing { Filters, Listing }
 import ../state
@@ -19,6 +20,24 @@ pub view Tally(listing: Listing, filters: Filters, on.select: Status?) {
         </button>
       }
     </div>
+  </div>
+}
+
+// The outer element is always there, so that a screen reader announces what appears in it.
+pub view LeftOutNotice(keys: [Text]) {
+  quoted = Set.of(keys).map(key => "“{key}”")
+  subject = if quoted.size == 1 { "that word was" } else { "those words were" }
+
+  <div role="status">
+    if not quoted.is_empty() {
+      <p class="alert warning left-out">
+        <Icon name={icons.search_x}/>
+        <span>
+          <strong>"Nobody matches {locale.list(quoted, :disjunction)}"</strong>
+          ", so {subject} left out."
+        </span>
+      </p>
+    }
   </div>
 }
 
