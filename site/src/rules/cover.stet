@@ -78,6 +78,22 @@ pub fn follow(company: Company, start: PersonId, day: Date) -> Chain {
 
 // Returns who in the chain is back soonest, and when. A tie goes to whoever is earlier in it.
 pub fn Chain.first_back(self, company: Company, day: Date) -> (PersonId, Date)? {
+  require every id in @away { id < company.people.size }
+
+  // Whoever is named is in the chain, and is at work on a later day.
+  claim if result is some((id, back)) {
+    @away.has(id) and day < back and not company.people[id].schedule.is_away(back)
+  }
+
+  // Nobody in the chain is at work any sooner.
+  claim every id in @away {
+    every later: Date {
+      if day < later and not company.people[id].schedule.is_away(later) {
+        result is some((_, back)) and back <= later
+      }
+    }
+  }
+
   returns =
     @away.filter_map(id => company.people[id].schedule.next_day_in(day).map(back => (id, back)))
   returns.min_by(((_, back)) => back.day_number())

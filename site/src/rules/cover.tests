@@ -46,3 +46,12 @@ test "the first one back may be further along the chain" {
   staff = company_of([away_longer, away(2), away(0)])
   expect follow(staff, 0, monday).first_back(staff, monday) == some((1, january(5)))
 }
+
+test "someone who is never back isn't the first one back" {
+  gone = Person { ..away(1), schedule: Schedule { days_off: [1, 2, 3, 4, 5, 6, 7] } }
+  staff = company_of([gone, away(0)])
+  expect follow(staff, 0, monday).first_back(staff, monday) == some((1, january(5)))
+
+  nobody = company_of([gone, gone])
+  expect follow(nobody, 0, monday).first_back(nobody, monday) is none
+}

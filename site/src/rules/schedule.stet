@@ -36,13 +36,32 @@ pub fn Schedule.is_away(self, day: Date) -> Bool {
   @absence(day) is not none
 }
 
+const weekdays: List<Weekday> = [1, 2, 3, 4, 5, 6, 7]
+const last_date = Date { year: 9999, month: 12, day: 31 }
+
 // Returns the first working day after `day`, or none if there will never be one.
 pub fn Schedule.next_day_in(self, day: Date) -> Date? {
-  claim if result is some(back) { not @is_away(back) }
+  claim terminates
+  claim if result is some(back) { day < back and not @is_away(back) }
 
-  if Set.of(@days_off).size == 7 { return none }
+  // No working day is passed over, so the answer is only none if every later day is spent away.
+  claim every later: Date {
+    if day < later and not @is_away(later) { result is some(back) and back <= later }
+  }
+
+  if weekdays.all(weekday => @days_off.has(weekday)) { return none }
   var next = try day.plus_days(1)
-  while @is_away(next) { next = try next.plus_days(1) }
+  while @is_away(next) {
+    invariant day.day_number() < next.day_number()
+    invariant every between: Date {
+      if day.day_number() < between.day_number() < next.day_number() { @is_away(between) }
+    }
+
+    decreases last_date.day_number() - next.day_number()
+
+    next = try next.plus_days(1)
+  }
+
   next
 }
 

@@ -21,6 +21,14 @@ test "the day back skips days off and further leave, in whatever order that's li
   expect schedule.next_day_in(january(5)) == january(13)
 }
 
+test "the day back is after the day that's asked about, even if that's a working day" {
+  expect Schedule {}.next_day_in(january(4)) == january(5)
+}
+
+test "one working day a week is enough, even if a day off is listed twice" {
+  expect Schedule { days_off: [1, 2, 3, 4, 5, 6, 6] }.next_day_in(january(4)) == january(10)
+}
+
 test "someone may never be back" {
   expect Schedule { days_off: [1, 2, 3, 4, 5, 6, 7] }.next_day_in(january(4)) is none
   expect Schedule {}.next_day_in(Date { year: 9999, month: 12, day: 31 }) is none
