@@ -20,10 +20,15 @@ pub table Status | label: Str {
 
 // Returns who to call, or none if there's no cover.
 pub fn Chain.contact(self) -> PersonId? {
+  // The page draws whoever the ending names, so what's claimed of the contact has to be about them.
+  claim every id: PersonId { (result == id) == (@ending == :reached(id)) }
+
   if @ending is :reached(id) { id } else { none }
 }
 
 pub fn Chain.status(self) -> Status {
+  claim (result == :uncovered) == (@ending is :circle(_) | :dead_end)
+
   if @contact() is none { :uncovered } else if @away.is_empty() { :present } else { :covered }
 }
 
@@ -63,6 +68,9 @@ pub fn follow(company: Company, start: PersonId, day: Date) -> Chain {
   claim result.away.all_distinct(id => id)
   claim if result.ending is :circle(id) { result.away.has(id) }
 
+  // "In" is for just those who are at work themselves.
+  claim (result.status() == :present) == not company.people[start].schedule.is_away(day)
+
   var away = List<PersonId>(), current = start
   while company.people[current].schedule.is_away(day) {
     decreases company.people.size - away.size
@@ -101,6 +109,15 @@ pub fn Chain.first_back(self, company: Company, day: Date) -> (PersonId, Date)? 
 
 // Returns everyone else whose chain ends at `helper`.
 pub fn covered_by(company: Company, helper: PersonId, day: Date) -> List<PersonId> {
+  claim every id: PersonId {
+    result.has(id)
+      == (id < company.people.size
+        and id != helper
+        and follow(company, id, day).contact() == helper)
+  }
+
+  claim result.all_distinct(id => id)
+
   var covered = List<PersonId>()
   for id in 0..company.people.size {
     if id != helper and follow(company, id, day).contact() == helper { covered.push(id) }

@@ -59,10 +59,21 @@ pub fn Directory.suggestions(self, typed: Str) -> Map<Text, Int> {
 
 // Returns the same matches with another day's cover, without searching again.
 pub fn Listing.on_day(self, company: Company, day: Date) -> Listing {
+  require every row in @rows { row.found.id < company.people.size }
+  claim result.rows.map(row => row.found) == @rows.map(row => row.found)
+  claim every row in result.rows { row.chain == cover.follow(company, row.found.id, day) }
+  claim result.left_out == @left_out
+
   Listing {
     left_out: @left_out,
     rows: @rows.map(row => Row { ..row, chain: cover.follow(company, row.found.id, day) }),
   }
+}
+
+// A day's bar is drawn from the very listing that choosing that day would give.
+pub proof fn a_bar_foretells_its_day(directory: Directory, typed: Str, chosen: Date, day: Date) {
+  claim directory.look_up(typed, chosen).on_day(directory.company, day)
+    == directory.look_up(typed, day)
 }
 
 // A filter that's none lets everyone through.
@@ -108,4 +119,12 @@ pub proof fn a_department_lists_its_subteams(
   if company.departments[subteam].parent is some(parent) {
     branches.a_branch_includes_its_subteams(company, subteam, parent, row.found.id)
   }
+}
+
+// The three parts of a bar have everyone in the branch, once each.
+pub proof fn a_bar_adds_up(listing: Listing, company: Company, branch: DepartmentId?) {
+  claim listing.count(company, Filters { branch })
+    == listing.count(company, Filters { branch, status: :present })
+      + listing.count(company, Filters { branch, status: :covered })
+      + listing.count(company, Filters { branch, status: :uncovered })
 }

@@ -39,6 +39,19 @@ test "a day's bar shows that day's cover, for the chosen branch" {
   expect widths.map(width => (width / widths[0]).round()) == [1.0, 3.0, 2.0]
 }
 
+test "each day's bar has the counts that choosing that day gives, whatever the availability" {
+  set_time_limit(120s)
+  tab = open_page("/?q=buyer&team=animal-feed&only=uncovered&date=2027-03-10")
+
+  // Priya is back on the 10th and William on the 15th. Both have weekends off.
+  days: List<(Str, Int)> = [("Saturday, Mar 13", 0), ("Monday, Mar 15", 2), ("Friday, Mar 12", 1)]
+  for (day, present) in days {
+    tab.click("{day}: In {present}, Covered {2 - present}, No cover 0")
+    expect tab.texts(css(".tally button"))
+      == ["All 2", "In {present}", "Covered {2 - present}", "No cover 0"]
+  }
+}
+
 test "the days stop at the end of the calendar" {
   tab = open_page("/?date=9999-12-31")
   tab.click("A week later")
