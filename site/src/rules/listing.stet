@@ -10,9 +10,19 @@ import ./search { Match }
 
 // A company with its words worked out in advance, so that typing stays quick.
 pub type Directory { pub readonly company: Company, entries: List<Entry>, names: Set<Text> }
+  // Each entry is made from the person in the same position, and holds their names.
   claim @entries.size == @company.people.size
+  claim every id, person in @company.people {
+    identical(@entries[id], Entry(@company, person)) and @entries[id].has_names_of(person)
+  }
+  // A word is saved from being filler just when it's somebody's name.
+  claim every key: Text {
+    @names.has(key) == any entry in @entries { entry.names.has(key) }
+  }
 
 pub fn Directory.new(take company: Company) -> Directory {
+  claim result.company == old company
+
   entries = company.people.map(person => Entry(company, person))
   names = Set.of(entries.flat_map(entry => entry.names))
   Directory { company, entries, names }

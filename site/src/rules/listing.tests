@@ -33,6 +33,13 @@ test "a count follows the search and both filters" {
   expect bills().count(shop(), Filters { branch: 0, status: :uncovered }) == 0
 }
 
+test "a name that's also filler is searched for, but a duty that's filler isn't" {
+  people = [Person { name: "Bao Tran", duties: ["the help desk"] }, Person { name: "An Tran" }]
+  directory = Directory(company_of(people))
+  expect matches(directory, "An Tran").map(found => found.id) == [1]
+  expect matches(directory, "help Tran").map(found => found.id) == [0, 1]
+}
+
 // Every first name goes with every last name, so somebody matches half of any two guesses.
 fn namesakes() -> Directory {
   var people = List<Person>()

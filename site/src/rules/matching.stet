@@ -30,7 +30,14 @@ pub data Entry {
   teams: List<Text>,
 }
 
+// The entry has every word of the person's name, and no name that they don't answer to.
+pub spec fn Entry.has_names_of(self, person: Person) -> Bool {
+  @names == name_keys(person.name) and every key in words.keys(person.name) { @names.has(key) }
+}
+
 pub fn Entry.new(company: Company, person: Person) -> Entry {
+  claim result.has_names_of(person)
+
   // A last name has no nicknames: Mr. Al-Farsi isn't an Alexander.
   (first_names, _) = person.name.cut_last(' ')
   pairs =
