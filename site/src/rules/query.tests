@@ -12,6 +12,11 @@ expect read("who can help with IT?") == "it"
 expect read("who do I ask about expenses") == "expenses"
 expect read(each("", "  ", "?", "who can help")) == ""
 
+test "any number of sides can be whole guesses, unless one of them is a single word" {
+  expect read("aa bb or cc dd ee or ff gg") == "aa bb; cc dd ee; ff gg"
+  expect read("aa bb or cc dd or ee") == "aa bb|cc dd|ee"
+}
+
 test "one side with a single word makes only the words beside 'or' alternatives" {
   expect read("someone called Bill or Will Okafor") == "bill|will okafor"
   expect read("buyer Bill or Jim or Will Okafor") == "buyer bill|jim|will okafor"
