@@ -23,8 +23,8 @@ const filler = words.keys("""
 pub fn parse(typed: Str, names: Set<Text>) -> List<Word> {
   keys = words.keys(typed.replace("/", " or "))
 
-  // A word on its own may be the start of something, as "the" is of Theodore.
-  if keys is [key] { return [Word { key }] }
+  // A word on its own may be the start of something, as "the" is of Theodore. A slash can't be.
+  if keys is [key] and not typed.has('/') { return [Word { key }] }
 
   var found = List<Word>(), follows_or = false
   for key in keys {

@@ -27,6 +27,11 @@ test "an 'or' with nothing on one side is dropped" {
   expect read("Bill Hartley or Will Okafor or someone") == "bill hartley; will okafor"
 }
 
+test "a slash on its own isn't a search for the word 'or'" {
+  expect read(each("/", " / ", "//")) == ""
+  expect read("or") == "or"
+}
+
 test "a small word is kept if it's alone, or is somebody's name" {
   expect read("the") == "the" and read("do") == "do"
   expect read("an tran") == "tran"
