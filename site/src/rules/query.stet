@@ -19,15 +19,92 @@ const filler = words.keys("""
   think to today who who's with works
   """)
 
+spec fn is_word(key: Text, names: Set<Text>) -> Bool { names.has(key) or not filler.has(key) }
+
+spec fn is_all_filler(keys: [Text], names: Set<Text>, from: Int, to: Int) -> Bool {
+  require 0 <= from, to <= keys.size
+
+  every at in from..to { not is_word(keys[at], names) }
+}
+
+// The word at `at`, which is beside an "or" if only filler comes between them.
+spec fn word_at(keys: [Text], names: Set<Text>, at: Int) -> Word {
+  require 0 <= at < keys.size
+
+  Word {
+    key: keys[at],
+    follows_or: any before in 0..at {
+      keys[before] == "or" and is_all_filler(keys, names, before, at)
+    },
+    precedes_or: any after in at + 1..keys.size {
+      keys[after] == "or" and is_all_filler(keys, names, at + 1, after + 1)
+    },
+  }
+}
+
+// Where the words are among the first `count` keys.
+spec fn word_places(keys: [Text], names: Set<Text>, count: Int) -> [Int] {
+  require 0 <= count <= keys.size
+  claim every at in result { 0 <= at < count }
+
+  range_list(0, count).filter(at => is_word(keys[at], names))
+}
+
+spec fn are_words_of(keys: [Text], names: Set<Text>, found: [Word]) -> Bool {
+  places = word_places(keys, names, keys.size)
+  found.size == places.size and every i, at in places { found[i] == word_at(keys, names, at) }
+}
+
 // `names` has the keys of people's names, which are never dropped: An and Can are names too.
 pub fn parse(typed: Str, names: Set<Text>) -> List<Word> {
+  spec all = words.keys(typed.replace("/", " or "))
+  spec is_lone_word = all.size == 1 and not typed.has('/')
+  claim if is_lone_word { result == [Word { key: all[0] }] }
+
+  // Just the filler is dropped, the order is kept, and each word knows where an "or" is beside it.
+  claim is_lone_word or result.map(word => word.key) == all.filter(key => is_word(key, names))
+  claim is_lone_word or are_words_of(all, names, result)
+
+  // No part of anybody's name is ever dropped.
+  claim every key in all {
+    if names.has(key) {
+      any word in result { word.key == key }
+    }
+  }
+
   keys = words.keys(typed.replace("/", " or "))
 
   // A word on its own may be the start of something, as "the" is of Theodore. A slash can't be.
   if keys is [key] and not typed.has('/') { return [Word { key }] }
 
+  drop_filler(keys, names)
+}
+
+fn drop_filler(keys: [Text], names: Set<Text>) -> List<Word> {
+  claim result.map(word => word.key) == keys.filter(key => is_word(key, names))
+  claim are_words_of(keys, names, result)
+
   var found = List<Word>(), follows_or = false
-  for key in keys {
+  for at, key in keys {
+    invariant found.map(word => word.key) == keys[..at].filter(it => is_word(it, names))
+    invariant found.size == word_places(keys, names, at).size
+    invariant follows_or == any before in 0..at {
+      keys[before] == "or" and is_all_filler(keys, names, before, at)
+    }
+
+    invariant every i in 0..found.size - 1 {
+      found[i] == word_at(keys, names, word_places(keys, names, at)[i])
+    }
+
+    invariant if word_places(keys, names, at).last() is some(last) {
+      is_all_filler(keys, names, last + 1, at)
+        and found[found.size - 1].key == keys[last]
+        and found[found.size - 1].follows_or == word_at(keys, names, last).follows_or
+        and found[found.size - 1].precedes_or == any after in last + 1..at {
+          keys[after] == "or" and is_all_filler(keys, names, last + 1, after + 1)
+        }
+    }
+
     if names.has(key) or not filler.has(key) {
       found.push(Word { key, follows_or })
       follows_or = false

@@ -37,3 +37,25 @@ test "a small word is kept if it's alone, or is somebody's name" {
   expect read("an tran") == "tran"
   expect read("an tran", names: ["an"]) == "an tran"
 }
+
+test "filler may come between a word and its 'or'" {
+  expect parse("buyer Bill maybe or perhaps Will Okafor", Set()) == [
+    Word { key: "buyer" },
+    Word { key: "bill", precedes_or: true },
+    Word { key: "will", follows_or: true },
+    Word { key: "okafor" },
+  ]
+}
+
+test "the usual ways of asking leave just what's asked about" {
+  expect read(
+    each(
+      "I'm looking for a person who handles krill, please",
+      "find me somebody who deals with krill today",
+      "who's on the team who looks after our krill",
+      "can I speak to anyone who knows about krill",
+      "I think it's probably something like krill",
+      "talk to anybody who runs krill",
+    )
+  ) == "krill"
+}
