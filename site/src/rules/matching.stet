@@ -18,6 +18,9 @@ pub table Fit  | cost: Int {
   near_work    | 6
 }
 
+claim Fit.exact_name.cost < Fit.nickname.cost < Fit.part_of_name.cost < Fit.own_work.cost
+claim Fit.own_work.cost < Fit.team.cost < Fit.near_name.cost < Fit.near_work.cost
+
 // `typed` is the key of a typed word, and `found` is that of the person's word which it matched.
 pub data Hit { fit: Fit, typed: Text, found: Text }
 
@@ -63,15 +66,37 @@ fn name_keys(name: Str) -> List<Text> {
   parts + words.keys(joined).filter(key => not parts.has(key))
 }
 
+// The word that was found is this person's own, and is of the kind that the hit says.
+spec fn Entry.is_true_hit(self, hit: Hit) -> Bool {
+  @word_that_fits(hit.typed, hit.fit) == hit.found and match hit.fit {
+    :exact_name => @names.has(hit.found) and hit.found == hit.typed
+    :nickname => @nicknames.get(hit.typed) == hit.found
+    :part_of_name | :near_name => @names.has(hit.found)
+    :own_work => @work.has(hit.found)
+    :team => @teams.has(hit.found)
+    :near_work => @work.has(hit.found) or @teams.has(hit.found)
+  }
+}
+
+spec fn Entry.has_none_closer(self, typed: Str, best: Hit?) -> Bool {
+  every fit: Fit {
+    if @word_that_fits(typed, fit) is not none { best is some(hit) and hit.fit.cost <= fit.cost }
+  }
+}
+
 // Returns the closest match with any of the term's words.
 pub fn Entry.best_hit(self, term: Term) -> Hit? {
   claim (result is some(hit) and hit.fit == :exact_name) == any typed in term { @names.has(typed) }
+  claim if result is some(hit) { term.has(hit.typed) and @is_true_hit(hit) }
+  claim every typed in term { @has_none_closer(typed, result) }
 
   term.filter_map(typed => @hit(typed)).min_by(hit => hit.fit.cost)
 }
 
 fn Entry.hit(self, typed: Str) -> Hit? {
   claim (result is some(hit) and hit.fit == :exact_name) == @names.has(typed)
+  claim if result is some(hit) { hit.typed == typed and @is_true_hit(hit) }
+  claim @has_none_closer(typed, result)
 
   for fit in Fit.all {
     if @word_that_fits(typed, fit) is some(found) { return Hit { fit, typed, found } }

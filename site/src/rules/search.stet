@@ -12,6 +12,9 @@ pub table Tier | rank: Int | label: Str {
   near         | 5         | "Near spelling"
 }
 
+claim Tier.exact.rank < Tier.partly_exact.rank < Tier.nickname.rank < Tier.part_of_name.rank
+claim Tier.part_of_name.rank < Tier.work.rank < Tier.near.rank
+
 // `hits` has one for each term of the guess that fits the person best.
 pub data Match { key id: PersonId, hits: List<Hit> }
 
@@ -23,6 +26,16 @@ fn Match.cost(self) -> Int { @hits.sum(hit => hit.fit.cost) }
 
 // How the name matched decides the tier, so a slip in a team's name doesn't lower it.
 pub fn Match.tier(self) -> Tier {
+  spec has_exact = any hit in @hits { hit.fit == :exact_name }
+  spec has_slip = any hit in @hits { hit.fit == :near_name }
+  spec has_nickname = any hit in @hits { hit.fit == :nickname }
+  spec has_fragment = any hit in @hits { hit.fit == :part_of_name }
+  claim (result == :exact) == (has_exact and not has_slip and not has_nickname)
+  claim (result == :partly_exact) == (has_exact and (has_slip or has_nickname))
+  claim (result == :nickname) == (has_nickname and not has_exact and not has_slip)
+  claim (result == :part_of_name) == (has_fragment and not (has_exact or has_slip or has_nickname))
+  claim (result == :work) == every hit in @hits { hit.fit is :own_work | :team }
+
   if @has(:exact_name) {
     return if @has_inexact_name() { :partly_exact } else { :exact }
   }
@@ -60,6 +73,22 @@ spec fn is_inexact(found: Match) -> Bool {
   any hit in found.hits { hit.fit is :nickname | :near_name }
 }
 
+// The tier decides, and then how closely the words fit in all.
+pub spec fn is_closer(first: Match, second: Match) -> Bool {
+  if first.tier() != second.tier() { return first.tier().rank < second.tier().rank }
+  first.hits.sum(hit => hit.fit.cost) < second.hits.sum(hit => hit.fit.cost)
+}
+
+// Ties go by the company's order, so this leaves just one way to order any matches.
+pub spec fn is_best_first(matches: [Match]) -> Bool {
+  every below in 0..matches.size {
+    every above in 0..below {
+      is_closer(matches[above], matches[below])
+        or (not is_closer(matches[below], matches[above]) and matches[above].id < matches[below].id)
+    }
+  }
+}
+
 // `entries` has one for each person, in the company's order, which is kept for ties.
 pub fn search(entries: [Entry], guesses: [Guess]) -> List<Match> {
   // Nobody is listed twice, and nobody whose name was typed, in any order, is left out.
@@ -81,6 +110,8 @@ pub fn search(entries: [Entry], guesses: [Guess]) -> List<Match> {
       may_rank_above(entries, guesses, result[above], result[below])
     }
   }
+
+  claim is_best_first(result)
 
   var matches = find_all(entries, guesses)
   matches.sort_by(found => found.place())
@@ -120,6 +151,10 @@ spec fn is_placed_by_name(entry: Entry, guesses: [Guess], found: Match) -> Bool 
 
 fn find_all(entries: [Entry], guesses: [Guess]) -> List<Match> {
   claim result.all_distinct(found => found.id)
+  claim every below in 0..result.size {
+    every above in 0..below { result[above].id < result[below].id }
+  }
+
   claim every found in result {
     found.id < entries.size and is_placed_by_name(entries[found.id], guesses, found)
   }

@@ -27,6 +27,18 @@ test "an exact name comes before a nickname, a fragment, a duty and a near spell
   ]
 }
 
+test "with no name typed, someone's own work comes before their team's, and a slip comes last" {
+  staff = [
+    Person { name: "Ann", duties: ["drill"] },
+    Person { name: "Bo", teams: [0] },
+    Person { name: "Cy", duties: ["krill"] },
+    Person { name: "Di", teams: [0] },
+  ]
+  feed = company_of(staff, departments: [Department { name: "Krill" }])
+  expect search(staff.map(person => Entry(feed, person)), [[["krill"]]]).map(it => it.id)
+    == [2, 1, 3, 0]
+}
+
 test "a whole name comes first, in either order" {
   expect found(each("Bill Smith", "smith, bill")) == [
     "Bill Smith: exact", "Bill Smithson: exact", "William Smith: partly_exact",
