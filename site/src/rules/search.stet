@@ -89,6 +89,17 @@ pub spec fn is_best_first(matches: [Match]) -> Bool {
   }
 }
 
+spec fn has_hits_for(entry: Entry, guess: Guess, found: Match) -> Bool {
+  found.hits.size == guess.size and every i, term in guess { entry.best_hit(term) == found.hits[i] }
+}
+
+// The hits are those of one guess, and no other guess would rank the person higher.
+spec fn is_at_their_best(entry: Entry, guesses: [Guess], found: Match) -> Bool {
+  (any guess in guesses { has_hits_for(entry, guess, found) }) and every guess in guesses {
+    if match_for(found.id, entry, guess) is some(rival) { not is_closer(rival, found) }
+  }
+}
+
 // `entries` has one for each person, in the company's order, which is kept for ties.
 pub fn search(entries: [Entry], guesses: [Guess]) -> List<Match> {
   // Nobody is listed twice, and nobody whose name was typed, in any order, is left out.
@@ -112,6 +123,7 @@ pub fn search(entries: [Entry], guesses: [Guess]) -> List<Match> {
   }
 
   claim is_best_first(result)
+  claim every found in result { is_at_their_best(entries[found.id], guesses, found) }
 
   var matches = find_all(entries, guesses)
   matches.sort_by(found => found.place())
@@ -169,6 +181,8 @@ fn find_all(entries: [Entry], guesses: [Guess]) -> List<Match> {
     }
   }
 
+  claim every found in result { is_at_their_best(entries[found.id], guesses, found) }
+
   var matches = List<Match>()
   for id, entry in entries {
     invariant matches.all_distinct(found => found.id) and every found in matches { found.id < id }
@@ -184,12 +198,14 @@ fn best_match(id: PersonId, entry: Entry, guesses: [Guess]) -> Match? {
   claim (result is not none) == any guess in guesses { fits(entry, guess) }
   claim if is_wholly_named(entry, guesses) { result is not none }
   claim if result is some(found) { found.id == id and is_placed_by_name(entry, guesses, found) }
+  claim if result is some(found) { is_at_their_best(entry, guesses, found) }
 
   guesses.filter_map(guess => match_for(id, entry, guess)).min_by(found => found.place())
 }
 
 fn match_for(id: PersonId, entry: Entry, guess: Guess) -> Match? {
   claim (result is not none) == fits(entry, guess)
+  claim if result is some(found) { has_hits_for(entry, guess, found) }
   claim if result is some(found) {
     found.id == id
       and (found.tier().rank <= 1) == (any term in guess { is_named(entry, term) })
