@@ -6,7 +6,7 @@ import ./cover { Chain, Status }
 import ./loosening
 import ./matching { Entry }
 import ./query
-import ./search { Match }
+import ./search { Match, Tier }
 
 // A company with its words worked out in advance, so that typing stays quick.
 pub type Directory { pub readonly company: Company, entries: List<Entry>, names: Set<Text> }
@@ -33,6 +33,9 @@ pub data Row { found: Match, chain: Chain }
 // Everyone who matches a search, best first, and the words that were left out to find them.
 pub type Listing { pub readonly rows: List<Row>, pub readonly left_out: List<Text> }
   claim @rows.all_distinct(row => row.found.id)
+  claim is_best_first(@rows)
+
+spec fn is_best_first(rows: [Row]) -> Bool { search.is_best_first(rows.map(row => row.found)) }
 
 pub fn Directory.look_up(self, typed: Str, day: Date) -> Listing {
   // The rows keep the search's order, and each has its own person's chain.
@@ -102,8 +105,43 @@ pub fn Listing.narrow(self, company: Company, filters: Filters) -> List<Row> {
     }) and (if filters.status is some(status) { row.chain.status() == status })
   )
   claim result.all_distinct(row => row.found.id)
+  claim is_best_first(result)
 
   @rows.filter(row => filters.allow(company, row))
+}
+
+// The rows that go under one heading.
+pub data Section { key tier: Tier, rows: List<Row> }
+
+pub fn sections(rows: [Row]) -> List<Section> {
+  // Read from top to bottom, the sections are the list itself.
+  claim result.flat_map(section => section.rows) == rows
+  claim every section in result {
+    not section.rows.is_empty() and every row in section.rows { row.found.tier() == section.tier }
+  }
+
+  // No heading comes twice.
+  claim if is_best_first(rows) { result.all_distinct(section => section.tier) }
+
+  var found = List<Section>()
+  for at, row in rows {
+    invariant found.flat_map(section => section.rows) == rows[..at]
+    invariant found.is_empty() == (at == 0)
+    invariant if at > 0 { found[found.size - 1].tier == rows[at - 1].found.tier() }
+    invariant if is_best_first(rows) {
+      found.all_distinct(section => section.tier)
+        and every section in found { section.tier.rank <= rows[at - 1].found.tier().rank }
+    }
+
+    tier = row.found.tier()
+    if edit found.last() is some(section) and section.tier == tier {
+      section.rows.push(row)
+    } else {
+      found.push(Section { tier, rows: [row] })
+    }
+  }
+
+  found
 }
 
 // Counts people. Adding up a branch's subteams wouldn't do, since someone can be in two of them.

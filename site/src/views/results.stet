@@ -4,7 +4,7 @@ import icons { Icon }
 import time { Date }
 import ../rules/listing { Row }
 import ../rules/matching { Hit }
-import ../rules/search { Match, Tier }
+import ../rules/search { Match }
 import ../rules/words
 import ../state
 import ./contact { WhoToCall }
@@ -12,15 +12,13 @@ import ./profile_link { ProfileLink }
 import ./wording
 
 pub view Results(rows: [Row], day: Date) {
-  for tier in Tier.all.sorted_by(it => it.rank) {
-    group = rows.filter(row => row.found.tier() == tier)
-    first = group.first() else continue
+  for section in listing.sections(rows) {
     <section class="tier">
       <h2>
-        if first.found.hits.is_empty() { "From A to Z" } else { {tier.label} }
+        if section.rows[0].found.hits.is_empty() { "From A to Z" } else { {section.tier.label} }
       </h2>
       <ul>
-        for row in group key row.found.id {
+        for row in section.rows key row.found.id {
           <li class="result">
             <Summary found={row.found} day={day}/>
             <WhoToCall chain={row.chain} day={day}/>

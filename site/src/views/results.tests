@@ -25,6 +25,26 @@ test "Bill comes before William, and William before Jill, and each guess is expl
   ]
 }
 
+test "all six headings come in order, each above its own person" {
+  tab = open_page()
+  tab.type("Search", "wiliam buyer/krill buyer/hart engineer/bob payroll/Kate Ashby/Mei Chen")
+  expect tab.texts(css(".tier h2, .tier h3")) == [
+    "Exact name", "Mei Chen",
+    "Almost the exact name", "Catherine Ashby",
+    "Known by another name", "Robert Müller",
+    "Part of the name", "Bill Hartley",
+    "Team or responsibility", "Priya Raman",
+    "Near spelling", "William Okafor",
+  ]
+}
+
+test "the same people change places on screen when the search changes" {
+  tab = open_page("/?q=Bill")
+  expect names(tab)[..3] == ["Bill Hartley", "Will Abernathy", "William Okafor"]
+  tab.type("Search", "William")
+  expect names(tab) == ["William Okafor", "Bill Hartley", "Will Abernathy"]
+}
+
 test "a whole sentence finds the buyer, and says when he's back" {
   tab = open_page()
   tab.type("Search", "I need someone in purchasing called Bill, or possibly Will")
