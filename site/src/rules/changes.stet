@@ -2,8 +2,8 @@
 // which stay the same when somebody joins or leaves.
 import json { Json }
 import time { Date }
-import ./company { Company }
-import ./schedule { Leave }
+import ./company { Company, Person }
+import ./schedule { Leave, Schedule }
 
 pub data Absence { person: Text, day: Date }
 pub Absence is Json
@@ -24,8 +24,23 @@ pub fn Changes.set_stand_in(edit self, person: Str, stand_in: Str, usual: Str) {
   if stand_in == usual { _ = @stand_ins.swap_remove(person) } else { @stand_ins[person] = stand_in }
 }
 
+spec fn is_same_but_for_cover(person: Person, usual: Person) -> Bool {
+  person == Person {
+    ..usual,
+    schedule: Schedule { ..usual.schedule, leave: person.schedule.leave },
+    stand_in: person.stand_in,
+  }
+}
+
 // A change to someone who has left is ignored, and a stand-in who has left is no stand-in.
 pub fn Changes.applied_to(self, take company: Company) -> Company {
+  spec usual = old company
+
+  // Only leave and stand-ins change, so everyone keeps their name, their teams and their position.
+  claim result.departments == usual.departments and result.people.size == usual.people.size
+  claim every id, person in result.people { is_same_but_for_cover(person, usual.people[id]) }
+  claim if usual.is_a_to_z() { result.is_a_to_z() }
+
   for absence in @absences {
     id = company.find_person(absence.person) else continue
     company.add_leave(id, Leave { reason: :marked, first: absence.day, last: absence.day })

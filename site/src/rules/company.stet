@@ -33,6 +33,10 @@ pub type Company { pub readonly departments: List<Department>, pub readonly peop
 
 // Returns none if a link leads nowhere, or if a department doesn't come after its parent.
 pub fn Company.of(take departments: List<Department>, take people: List<Person>) -> Company? {
+  claim if result is some(company) {
+    company.departments == old departments and company.people == old people
+  }
+
   for id, department in departments {
     if department.parent is some(parent) and parent >= id { return none }
   }
@@ -43,6 +47,15 @@ pub fn Company.of(take departments: List<Department>, take people: List<Person>)
   }
 
   Company { departments, people }
+}
+
+// By the first word of each name and then the next, whatever their case and accents.
+pub spec fn Company.is_a_to_z(self) -> Bool {
+  every later in 0..@people.size {
+    every earlier in 0..later {
+      words.keys(@people[earlier].name) <= words.keys(@people[later].name)
+    }
+  }
 }
 
 pub fn Company.find_department(self, slug: Str) -> DepartmentId? {

@@ -7,6 +7,7 @@ import ./loosening
 import ./matching { Entry }
 import ./query
 import ./search { Match, Tier }
+import ./words
 
 // A company with its words worked out in advance, so that typing stays quick.
 pub type Directory { pub readonly company: Company, entries: List<Entry>, names: Set<Text> }
@@ -37,12 +38,27 @@ pub type Listing { pub readonly rows: List<Row>, pub readonly left_out: List<Tex
 
 spec fn is_best_first(rows: [Row]) -> Bool { search.is_best_first(rows.map(row => row.found)) }
 
+spec fn is_closer_or_a_to_z(company: Company, above: Match, below: Match) -> Bool {
+  upper = company.people.get(above.id) else return false
+  lower = company.people.get(below.id) else return false
+  search.is_closer(above, below) or words.keys(upper.name) <= words.keys(lower.name)
+}
+
 pub fn Directory.look_up(self, typed: Str, day: Date) -> Listing {
   // The rows keep the search's order, and each has its own person's chain.
   claim result.rows.map(row => row.found)
     == loosening.find(@entries, query.parse(typed, @names)).matches
   claim every row in result.rows {
     row.found.id < @company.people.size and row.chain == cover.follow(@company, row.found.id, day)
+  }
+
+  // Ties go from A to Z, as long as the company does.
+  claim if @company.is_a_to_z() {
+    every below in 0..result.rows.size {
+      every above in 0..below {
+        is_closer_or_a_to_z(@company, result.rows[above].found, result.rows[below].found)
+      }
+    }
   }
 
   // The day has no say in which words are left out.

@@ -12,6 +12,16 @@ test "everyone has an address of their own" {
   expect Set.of(people.map(person => person.email)).size == 55 and people.size == 55
 }
 
+// The proof that ties go from A to Z starts from this.
+test "the people are in order from A to Z, whatever their accents" {
+  names = in_week_of(january(4)).people.map(person => person.name)
+  for i in 1..names.size { expect words.keys(names[i - 1]) < words.keys(names[i]) }
+
+  expect names[..3] == ["Alex Tan", "Alexander Reid", "Alexandra Petrova"]
+  expect names.join(", ").contains("Leilani Kahale, Łukasz Nowak, Margaret Lindqvist")
+  expect names.join(", ").contains("Søren Dahl, Stephen Clarke, Steven Clark, Tāne Parata")
+}
+
 test "everyone comes first for their own name, in either order, with or without accents" {
   directory = Directory(in_week_of(january(4)))
   for id, person in directory.company.people {
