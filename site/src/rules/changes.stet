@@ -2,7 +2,7 @@
 // which stay the same when somebody joins or leaves.
 import json { Json }
 import time { Date }
-import ./company { Company, Person }
+import ./company { Company, Person, PersonId }
 import ./schedule { Leave, Schedule }
 
 pub data Absence { person: Text, day: Date }
@@ -15,12 +15,30 @@ pub Changes is Json
 pub fn Changes.count(self) -> Int { @absences.size + @stand_ins.size }
 
 pub fn Changes.set_away(edit self, absence: Absence, is_away: Bool) {
+  claim every other: Absence {
+    @absences.has(other) == if other == absence { is_away } else { (old @absences).has(other) }
+  }
+
+  claim identical(@stand_ins, old @stand_ins)
+
   @absences.retain(other => other != absence)
   if is_away { @absences.push(absence) }
 }
 
 // Going back to the `usual` stand-in leaves no change behind.
 pub fn Changes.set_stand_in(edit self, person: Str, stand_in: Str, usual: Str) {
+  claim if stand_in == usual {
+    not @stand_ins.has(person)
+  } else {
+    @stand_ins.get(person) == stand_in
+  }
+
+  claim every other: Text {
+    other == person or @stand_ins.get(other) == (old @stand_ins).get(other)
+  }
+
+  claim @absences == old @absences
+
   if stand_in == usual { _ = @stand_ins.swap_remove(person) } else { @stand_ins[person] = stand_in }
 }
 
@@ -32,23 +50,84 @@ spec fn is_same_but_for_cover(person: Person, usual: Person) -> Bool {
   }
 }
 
-// A change to someone who has left is ignored, and a stand-in who has left is no stand-in.
-pub fn Changes.applied_to(self, take company: Company) -> Company {
-  spec usual = old company
+spec fn is_marked(absences: [Absence], company: Company, id: PersonId, day: Date) -> Bool {
+  any absence in absences {
+    absence.day == day and company.find_person(absence.person) == id
+  }
+}
 
+spec fn is_chosen(
+  stand_ins: Map<Text, Text>,
+  company: Company,
+  id: PersonId,
+  stand_in: PersonId?,
+) -> Bool {
+  any slug, chosen in stand_ins {
+    company.find_person(slug) == id and company.find_person(chosen) == stand_in
+  }
+}
+
+// A change to someone who has left is ignored, and a stand-in who has left is no stand-in.
+pub fn Changes.applied_to(self, usual: Company) -> Company {
   // Only leave and stand-ins change, so everyone keeps their name, their teams and their position.
   claim result.departments == usual.departments and result.people.size == usual.people.size
   claim every id, person in result.people { is_same_but_for_cover(person, usual.people[id]) }
   claim if usual.is_a_to_z() { result.is_a_to_z() }
 
-  for absence in @absences {
-    id = company.find_person(absence.person) else continue
-    company.add_leave(id, Leave { reason: :marked, first: absence.day, last: absence.day })
+  // Someone is away on just their usual days and those that they're marked for.
+  claim every id, person in result.people {
+    every day: Date {
+      person.schedule.is_away(day)
+        == (usual.people[id].schedule.is_away(day) or is_marked(@absences, usual, id, day))
+    }
   }
 
-  for person, stand_in in @stand_ins {
-    id = company.find_person(person) else continue
-    company.set_stand_in(id, company.find_person(stand_in))
+  // They have a stand-in who was chosen for them, or else their usual one.
+  claim every id, person in result.people {
+    if any slug, _ in @stand_ins { usual.find_person(slug) == id } {
+      is_chosen(@stand_ins, usual, id, person.stand_in)
+    } else {
+      person.stand_in == usual.people[id].stand_in
+    }
+  }
+
+  var company = usual
+  for slug, chosen in @stand_ins {
+    invariant company.departments == usual.departments and company.people.size == usual.people.size
+    invariant every other, person in company.people {
+      person == Person { ..usual.people[other], stand_in: person.stand_in }
+    }
+
+    invariant every other, person in company.people {
+      if any done, _ in @stand_ins { not _rest.has(done) and usual.find_person(done) == other } {
+        is_chosen(@stand_ins, usual, other, person.stand_in)
+      } else {
+        person.stand_in == usual.people[other].stand_in
+      }
+    }
+
+    id = usual.find_person(slug) else continue
+    company.set_stand_in(id, usual.find_person(chosen))
+  }
+
+  spec unmarked = company
+  for at, absence in @absences {
+    invariant company.departments == usual.departments and company.people.size == usual.people.size
+    invariant every other, person in company.people {
+      is_same_but_for_cover(person, usual.people[other])
+        and person.stand_in == unmarked.people[other].stand_in
+    }
+
+    invariant every other, person in company.people {
+      every day: Date {
+        person.schedule.is_away(day)
+          == (usual.people[other].schedule.is_away(day)
+            or is_marked(@absences[..at], usual, other, day))
+      }
+    }
+
+    id = usual.find_person(absence.person) else continue
+    company.add_leave(id, Leave { reason: :marked, first: absence.day, last: absence.day })
   }
 
   company

@@ -63,6 +63,12 @@ pub fn Company.find_department(self, slug: Str) -> DepartmentId? {
 }
 
 pub fn Company.find_person(self, slug: Str) -> PersonId? {
+  claim if result is some(id) {
+    id < @people.size and words.slug(@people[id].name) == slug
+  } else {
+    every person in @people { words.slug(person.name) != slug }
+  }
+
   @people.find_where(person => words.slug(person.name) == slug)
 }
 

@@ -12,6 +12,17 @@ test "everyone has an address of their own" {
   expect Set.of(people.map(person => person.email)).size == 55 and people.size == 55
 }
 
+// Addresses and saved changes go by slugs, and an empty one stands for nobody, or no filter.
+test "a slug leads back to its own person or department" {
+  company = in_week_of(january(4))
+  for id, person in company.people { expect company.find_person(words.slug(person.name)) == id }
+  for id, department in company.departments {
+    expect company.find_department(words.slug(department.name)) == id
+  }
+
+  expect company.find_person("") is none and company.find_department("") is none
+}
+
 // The proof that ties go from A to Z starts from this.
 test "the people are in order from A to Z, whatever their accents" {
   names = in_week_of(january(4)).people.map(person => person.name)

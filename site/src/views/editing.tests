@@ -21,6 +21,21 @@ test "a stand-in who is marked away is passed over, that day only and in every t
   expect other.count(css(".changes")) == 0
 }
 
+test "two tabs that take turns at making changes keep each other's" {
+  set_time_limit(120s)
+  tab = open_page("/?q=okafor&person=tomas-ibanez")
+  other = open_tab("/?q=okafor&person=mei-chen&date=2027-03-04")
+  tab.click("Away today")
+  other.click("Away on Thu, Mar 4")
+  tab.type("Stand-in", "Mei Chen")
+  other.type("Stand-in", "Alex Tan")
+
+  // Mei has Wednesdays off.
+  expect stand_ins(tab) == ["Alex Tan"] and stand_ins(other) == ["Tomás Ibáñez"]
+  notice = "The answers below include 4 changes of yours."
+  expect tab.texts(css(".changes p")) == [notice] and other.texts(css(".changes p")) == [notice]
+}
+
 test "booked leave can't be switched off" {
   tab = open_page("/?person=william-okafor")
   expect tab.is_checked("Away today") and tab.is_disabled("Away today")
