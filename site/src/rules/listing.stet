@@ -1,7 +1,7 @@
 // Joins the matches to their cover, and gives the page every list and count that it shows.
 import time { Date }
 import ./branches
-import ./company { Company, DepartmentId }
+import ./company { Company, DepartmentId, PersonId }
 import ./cover { Chain, Status }
 import ./loosening
 import ./matching { Entry }
@@ -75,6 +75,54 @@ pub fn Directory.look_up(self, typed: Str, day: Date) -> Listing {
   Listing {
     rows: outcome.matches.map(found => Row { found, chain: cover.follow(@company, found.id, day) }),
     left_out: outcome.left_out,
+  }
+}
+
+// From the search box to the rows: if just words of someone's name are typed, in any order, that
+// person is listed, and anyone above them answers to all of those words too.
+pub proof fn a_typed_name_comes_first(directory: Directory, typed: Str, day: Date, id: PersonId) {
+  spec people = directory.company.people
+
+  require id < people.size
+  require every key in query.keys_in(typed) { words.keys(people[id].name).has(key) }
+
+  spec rows = directory.look_up(typed, day).rows
+  claim any row in rows { row.found.id == id }
+  claim every at, row in rows {
+    if row.found.id == id {
+      every above in 0..at {
+        every key in query.keys_in(typed) { matching.answers_to(people[rows[above].found.id], key) }
+      }
+    }
+  }
+
+  parsed = query.parse(typed, directory.names)
+  guesses = query.guesses(parsed)
+  prove directory.entries[id].has_names_of(people[id])
+  prove every key in query.keys_in(typed) {
+    directory.entries[id].names.has(key) and directory.names.has(key)
+  }
+
+  prove every word in parsed { not word.follows_or and query.keys_in(typed).has(word.key) }
+  prove every key in query.keys_in(typed) {
+    any word in parsed { word.key == key }
+  }
+
+  prove guesses == [parsed.map(word => [word.key])]
+  prove every entry in directory.entries {
+    search.is_wholly_named(entry, guesses) == every word in parsed { entry.names.has(word.key) }
+  }
+
+  prove search.is_wholly_named(directory.entries[id], guesses)
+  matches = search.search(directory.entries, guesses)
+  prove any found in matches { found.id == id }
+  prove rows.map(row => row.found) == matches
+  prove every at, found in matches {
+    if found.id == id {
+      every above in 0..at {
+        search.is_wholly_named(directory.entries[matches[above].id], guesses)
+      }
+    }
   }
 }
 

@@ -33,6 +33,8 @@ pub data Entry {
   teams: List<Text>,
 }
 
+pub spec fn answers_to(person: Person, key: Text) -> Bool { name_keys(person.name).has(key) }
+
 // The entry has every word of the person's name, and no name that they don't answer to.
 pub spec fn Entry.has_names_of(self, person: Person) -> Bool {
   @names == name_keys(person.name) and every key in words.keys(person.name) { @names.has(key) }

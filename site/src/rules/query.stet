@@ -19,6 +19,8 @@ const filler = words.keys("""
   think to today who who's with works
   """)
 
+pub spec fn keys_in(typed: Str) -> [Text] { words.keys(typed.replace("/", " or ")) }
+
 spec fn is_word(key: Text, names: Set<Text>) -> Bool { names.has(key) or not filler.has(key) }
 
 spec fn is_all_filler(keys: [Text], names: Set<Text>, from: Int, to: Int) -> Bool {
@@ -57,7 +59,7 @@ spec fn are_words_of(keys: [Text], names: Set<Text>, found: [Word]) -> Bool {
 
 // `names` has the keys of people's names, which are never dropped: An and Can are names too.
 pub fn parse(typed: Str, names: Set<Text>) -> List<Word> {
-  spec all = words.keys(typed.replace("/", " or "))
+  spec all = keys_in(typed)
   spec is_lone_word = all.size == 1 and not typed.has('/')
   claim if is_lone_word { result == [Word { key: all[0] }] }
 
@@ -187,6 +189,9 @@ pub fn guesses(typed: [Word]) -> List<Guess> {
     }
   }
 
+  // With no "or", each word has to match by itself.
+  claim if every word in typed { not word.follows_or } { result == [typed.map(word => [word.key])] }
+
   // A guess with no terms would match everybody.
   claim result.size >= 1 and every guess in result { guess.is_empty() == typed.is_empty() }
 
@@ -218,12 +223,20 @@ fn split(typed: [Word], cut: Cut) -> List<List<Text>> {
     has_whole_guesses(typed) == (result.size >= 2 and every run in result { run.size >= 2 })
   }
 
+  claim if every word in typed { cut.comes_before(word) } {
+    result == typed.map(word => [word.key])
+  }
+
   var runs = List<List<Text>>()
   for at, word in typed {
     invariant runs.size == if at == 0 { 0 } else { cuts_up_to(typed, cut, at - 1) + 1 }
     invariant every done in 0..at {
       cuts_up_to(typed, cut, done) < runs.size
         and runs[cuts_up_to(typed, cut, done)].has(typed[done].key)
+    }
+
+    invariant if every other in typed { cut.comes_before(other) } {
+      runs == typed[..at].map(done => [done.key])
     }
 
     invariant every cuts, run in runs { run == run_after(typed, cut, cuts, at) }

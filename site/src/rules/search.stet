@@ -63,7 +63,7 @@ spec fn is_partly_named(entry: Entry, guesses: [Guess]) -> Bool {
   }
 }
 
-spec fn is_wholly_named(entry: Entry, guesses: [Guess]) -> Bool {
+pub spec fn is_wholly_named(entry: Entry, guesses: [Guess]) -> Bool {
   any guess in guesses {
     every term in guess { is_named(entry, term) }
   }
