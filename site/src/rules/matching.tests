@@ -39,3 +39,20 @@ test "a last name has no nicknames" {
   found = Entry(company_of([]), Person { name: "Robert Thomas" })
   expect found.best_hit(["bob"]) is not none and found.best_hit(["tommy"]) is none
 }
+
+test "every name before the last has its nicknames" {
+  found = Entry(company_of([]), Person { name: "Robert William Ash" })
+  expect found.best_hit([each("bob", "bill")])?.fit == Fit.nickname
+}
+
+test "a fragment from inside a name needs three letters, and work only matches from its start" {
+  expect hit_for(["kaf"]) == "part_of_name okafor"
+  expect hit_for([each("ka", "ozen", "chas")]) is none
+}
+
+test "an ending only comes off if three letters are left" {
+  expect hit_for(["fees"]) == "team feed"
+  expect hit_for([each("bus", "fring")]) is none
+}
+
+test "a half-typed name may have a slip" { expect hit_for(["wilil"]) == "near_name william" }

@@ -55,6 +55,10 @@ test "the usual ways of asking leave just what's asked about" {
       "who's on the team who looks after our krill",
       "can I speak to anyone who knows about krill",
       "I think it's probably something like krill",
+      "anyone named Krill",
+      "who needs to talk of krill",
+      "could I perhaps ask who works at krill",
+      "who has the krill",
       "talk to anybody who runs krill",
     )
   ) == "krill"

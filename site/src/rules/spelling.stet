@@ -19,7 +19,7 @@ pub fn is_near(typed: Str, word: Str) -> Bool {
 pub fn is_near_start(typed: Str, word: Str) -> Bool {
   (letters, whole) = (typed.chars.list(), word.chars.list())
   if letters.size < least_start { return false }
-  [letters.size, letters.size + 1].any(
+  [letters.size - 1, letters.size, letters.size + 1].any(
     size => size <= whole.size and slips(letters, whole[..size]) <= 1
   )
 }

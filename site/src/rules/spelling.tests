@@ -6,6 +6,22 @@ expect is_near("иван", "ивян")
 expect is_near_start(each("purchs", "prucha", "perch"), "purchasing")
 expect not is_near_start(each("perc", "perchs"), "purchasing")
 
+test "four to seven typed letters may have one slip, and more may have two" {
+  for (letters, allowed) in [(3, 0), (4, 1), (7, 1), (8, 2), (12, 2)] {
+    typed = "a".repeat(letters)
+    for count in 0..=3 {
+      (kept, wrong) = ("a".repeat(letters - count), "x".repeat(count))
+      for word in [kept, kept + wrong, typed + wrong] {
+        expect is_near(typed, word) == (count <= allowed)
+      }
+    }
+  }
+}
+
+test "a half-typed word may have a letter dropped, added or changed" {
+  expect is_near_start(each("prchas", "puurchas", "parchas"), "purchasing")
+}
+
 type Letter = Char where 'a' <= it <= 'c'
 type Short = List<Letter> where it.size <= 5
 
@@ -24,4 +40,17 @@ fn slow_slips(a: [Char], b: [Char]) -> Int {
 test "slips are counted as trying every way would count them" (a: Short, b: Short) {
   (first, second) = (a.map(c => Char(c)), b.map(c => Char(c)))
   expect slips(first, second) == slow_slips(first, second)
+}
+
+test "a start is near just when some start of the word, of any length, is one slip away" {
+  word = "abbabaab"
+  whole = word.chars.list()
+  var typings: List<Text> = [""]
+  for length in 1..=6 {
+    typings = typings.map(typed => typed + "a") + typings.map(typed => typed + "b")
+    for typed in typings {
+      starts = List.filled_by(whole.size + 1, size => slow_slips(typed.chars.list(), whole[..size]))
+      expect is_near_start(typed, word) == (length >= 5 and starts.any(count => count <= 1))
+    }
+  }
 }

@@ -1,5 +1,7 @@
 expect keys("Søren Łukasz Weiß NGUYỄN Yılmaz") == ["soren", "lukasz", "weiss", "nguyen", "yilmaz"]
 expect keys("O’Brien, O'Brien; obrien") == ["obrien", "obrien", "obrien"]
+expect keys(each("Ka‘iulani", "Kaʻiulani", "Kaʼiulani")) == ["kaiulani"]
+expect keys(each("bill_hartley", "bill.hartley")) == ["bill", "hartley"]
 expect keys("  Anne-Marie (R&D) ") == ["anne", "marie", "r", "d"]
 expect keys(each("", " ", "' ?!", "🐧")).is_empty()
 

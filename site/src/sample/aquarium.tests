@@ -1,5 +1,8 @@
+import ../rules/company { DepartmentId }
 import ../rules/fixtures { january }
 import ../rules/listing { Directory }
+import ../rules/matching { Entry }
+import ../rules/query
 
 test "all leave belongs to somebody, and ends after it begins" {
   for row in leave_rows {
@@ -42,6 +45,34 @@ test "everyone comes first for their own name, in either order, with or without 
   }
 }
 
+test "everyone is found by each word of their title, their duties and the departments above them" {
+  company = in_week_of(january(4))
+  for person in company.people {
+    entry = Entry(company, person)
+    var phrases = person.duties + [person.title]
+    for team in person.teams {
+      var above: DepartmentId? = team
+      while above is some(id) {
+        phrases.push(company.departments[id].name)
+        above = company.departments[id].parent
+      }
+    }
+
+    for key in phrases.flat_map(phrase => words.keys(phrase)) {
+      expect entry.best_hit([key]) is some(hit) and hit.fit is not :near_name | :near_work
+    }
+  }
+}
+
+test "no duty, title or department is all filler, which would list everybody" {
+  company = in_week_of(january(4))
+  phrases = company.people.flat_map(person => person.duties + [person.title])
+    + company.departments.map(department => department.name)
+  for phrase in phrases {
+    expect not query.parse("who handles {phrase}", Set()).is_empty()
+  }
+}
+
 test "on every day of the week, Bill has cover at a remove and Payroll is a circle" {
   today = january(each(4..=10))
   directory = Directory(in_week_of(today))
@@ -57,6 +88,7 @@ fn found(typed: Str) -> Text {
 }
 
 expect found("steven clarke") == "Stephen Clarke, Steven Clark"
+expect found(each("abbern", "abbernath", "abbernathy")) == "Will Abernathy"
 expect found("who buys fish") == "William Okafor"
 expect found("pengiun") == "Elizabeth Moyo, Kenji Watanabe, Søren Dahl, Zoë Papadakis"
 expect found("Bill Hartley or Will Okafor") == "Bill Hartley, William Okafor"
