@@ -28,6 +28,16 @@ test "a circle has no cover, and offers nobody's number" {
   ]
 }
 
+test "a circle that's joined from outside closes where it really does" {
+  tab = open_page("/?q=munoz&date=2027-03-10")
+  route = "José María Muñoz → Eleanor Frost → Tāne Parata → Dmitri Volkov → Eleanor Frost"
+  expect tab.texts(css(".contact p")) == [
+    "No cover on Wed, Mar 10",
+    "The stand-ins go in a circle: {route}.",
+    "Try José María Muñoz on Fri, Mar 12.",
+  ]
+}
+
 test "a chain that runs out has no cover" {
   tab = open_page("/?q=filming")
   expect tab.texts(css(".contact p")) == [

@@ -18,6 +18,11 @@ test "the stand-in depends on the day" {
   expect stand_ins(tab) == ["Priya Raman"] and tab.value("Day") == "2027-03-10"
 }
 
+test "the buttons that are pressed are those of the chosen day and availability" {
+  tab = open_page("/?q=okafor&date=2027-03-05&only=covered")
+  expect tab.texts(css("[aria-pressed=true]")) == ["Fri 5", "Covered 1"]
+}
+
 test "a day can be typed, and an emptied field leaves the day as it was" {
   tab = open_page("/?q=okafor")
   for entry in ["2027-03-15", ""] {

@@ -36,6 +36,13 @@ test "two tabs that take turns at making changes keep each other's" {
   expect tab.texts(css(".changes p")) == [notice] and other.texts(css(".changes p")) == [notice]
 }
 
+test "the choice of stand-in shows the present one, and offers nobody or anybody else" {
+  tab = open_page("/?q=okafor&person=william-okafor")
+  expect tab.texts(css("select option:checked")) == ["Priya Raman"]
+  offered = tab.texts(css("select option"))
+  expect offered.size == 55 and offered[0] == "Nobody" and not offered.has("William Okafor")
+}
+
 test "booked leave can't be switched off" {
   tab = open_page("/?person=william-okafor")
   expect tab.is_checked("Away today") and tab.is_disabled("Away today")
