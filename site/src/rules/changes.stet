@@ -93,7 +93,6 @@ pub fn Changes.applied_to(self, usual: Company) -> Company {
 
   var company = usual
   for slug, chosen in @stand_ins {
-    invariant company.departments == usual.departments and company.people.size == usual.people.size
     invariant every other, person in company.people {
       person == Person { ..usual.people[other], stand_in: person.stand_in }
     }
@@ -111,19 +110,10 @@ pub fn Changes.applied_to(self, usual: Company) -> Company {
   }
 
   spec unmarked = company
-  for at, absence in @absences {
-    invariant company.departments == usual.departments and company.people.size == usual.people.size
+  for absence in @absences {
     invariant every other, person in company.people {
       is_same_but_for_cover(person, usual.people[other])
         and person.stand_in == unmarked.people[other].stand_in
-    }
-
-    invariant every other, person in company.people {
-      every day: Date {
-        person.schedule.is_away(day)
-          == (usual.people[other].schedule.is_away(day)
-            or is_marked(@absences[..at], usual, other, day))
-      }
     }
 
     id = usual.find_person(absence.person) else continue

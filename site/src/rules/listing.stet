@@ -96,6 +96,7 @@ pub proof fn a_typed_name_comes_first(directory: Directory, typed: Str, day: Dat
     }
   }
 
+  // Names are never filler, so the search is one guess with every typed word.
   parsed = query.parse(typed, directory.names)
   guesses = query.guesses(parsed)
   prove directory.entries[id].has_names_of(people[id])
@@ -113,6 +114,7 @@ pub proof fn a_typed_name_comes_first(directory: Directory, typed: Str, day: Dat
     search.is_wholly_named(entry, guesses) == every word in parsed { entry.names.has(word.key) }
   }
 
+  // That finds the person, so it isn't loosened, and the search's rule about order applies.
   prove search.is_wholly_named(directory.entries[id], guesses)
   matches = search.search(directory.entries, guesses)
   prove any found in matches { found.id == id }

@@ -94,6 +94,7 @@ fn drop_filler(keys: [Text], names: Set<Text>) -> List<Word> {
       keys[before] == "or" and is_all_filler(keys, names, before, at)
     }
 
+    // Every word is finished but the last, which may yet turn out to come before an "or".
     invariant every i in 0..found.size - 1 {
       found[i] == word_at(keys, names, word_places(keys, names, at)[i])
     }
@@ -229,6 +230,7 @@ fn split(typed: [Word], cut: Cut) -> List<List<Text>> {
 
   var runs = List<List<Text>>()
   for at, word in typed {
+    // The runs hold just the words so far, each in the run that its cuts lead to.
     invariant runs.size == if at == 0 { 0 } else { cuts_up_to(typed, cut, at - 1) + 1 }
     invariant every done in 0..at {
       cuts_up_to(typed, cut, done) < runs.size
@@ -246,6 +248,7 @@ fn split(typed: [Word], cut: Cut) -> List<List<Text>> {
       }
     }
 
+    // These three follow whether there are several sides, and whether one has a single word.
     invariant if cut == :at_or {
       (runs.size >= 2) == any done in 1..at { typed[done].follows_or }
     }

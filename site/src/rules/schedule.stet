@@ -52,7 +52,6 @@ pub fn Schedule.next_day_in(self, day: Date) -> Date? {
   if weekdays.all(weekday => @days_off.has(weekday)) { return none }
   var next = try day.plus_days(1)
   while @is_away(next) {
-    invariant day.day_number() < next.day_number()
     invariant every between: Date {
       if day.day_number() < between.day_number() < next.day_number() { @is_away(between) }
     }
