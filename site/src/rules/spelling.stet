@@ -18,14 +18,15 @@ pub fn is_near(typed: Str, word: Str) -> Bool {
 // Whether `typed` is one slip from the start of `word`, as it is when a word is half typed.
 pub fn is_near_start(typed: Str, word: Str) -> Bool {
   (letters, whole) = (typed.chars.list(), word.chars.list())
-  if letters.size < least_start { return false }
-  [letters.size - 1, letters.size, letters.size + 1].any(
-    size => size <= whole.size and slips(letters, whole[..size]) <= 1
-  )
+  if letters.size < least_start or whole.size < letters.size - 1 { return false }
+  slips_to_starts(letters, whole[..min(letters.size + 1, whole.size)]).any(count => count <= 1)
 }
 
 // A slip is a letter that's added, dropped or changed, or two neighbors that are swapped.
-fn slips(a: [Char], b: [Char]) -> Int {
+fn slips(a: [Char], b: [Char]) -> Int { slips_to_starts(a, b)[b.size] }
+
+// Returns the slips between `a` and each start of `b`, from the empty one to the whole.
+fn slips_to_starts(a: [Char], b: [Char]) -> List<Int> {
   // costs[i][j] is the answer for the first i letters of `a` and the first j of `b`.
   var costs = List.filled_by(a.size + 1, i => List.filled_by(b.size + 1, j => Int(i) + j))
   for i in 1..=a.size {
@@ -38,5 +39,5 @@ fn slips(a: [Char], b: [Char]) -> Int {
     }
   }
 
-  costs[a.size][b.size]
+  costs[a.size]
 }
