@@ -63,48 +63,80 @@ from filler such as "someone", "called" or "do".
 
 The proofs are about the functions in site/src/rules, and hold for any company.
 
-**An exact name ranks above a nickname or a near spelling** (search.stet).
+**An exact name ranks above a nickname or a near spelling** (search.stet, listing.stet).
 
+- Proved, from the typed text to the rows: if you type just words of someone's name, in any order,
+  they're listed, and anyone above them has all of those words in their name too. The names that a
+  person is searched by are made from their own name, and include every word of it.
 - Proved, whichever side of "or" the name is on: someone whose name has every word of the search, or
   of one whole guess, in any order, is always found, and comes before anyone whose name doesn't.
   Someone whose name has a word of a guess that they match comes before anyone whose name has none.
   Unless a nickname or a near spelling matched another part of their own name, they also come before
   anyone whose name was matched that way.
-- Only tested: turning a name or a typed sentence into words without case or accents, and deciding
-  what counts as a nickname, a fragment, a near spelling or a match on work.
+- Only tested: turning a name or a typed sentence into words without case or accents, the joined
+  forms such as "devries" that count as words of a name, and deciding what counts as a nickname, a
+  fragment, a near spelling or a match on work.
 
-**Whole guesses list just the people who match all of one, each once** (search.stet).
+**The closest match comes first, and ties go from A to Z** (search.stet, listing.stet).
 
-- Proved: everyone who matches every word of a guess is listed, nobody else is, and nobody twice. So
-  half of one guess and half of another is never enough.
-- Only tested: dividing a sentence into guesses, and that a person is explained by their best one.
+- Proved: the list goes by tier: an exact name, an almost exact one, a nickname, part of a name, a
+  team or responsibility, and a near spelling. Within a tier it goes by how closely the words fit in
+  all, each at its closest, and then by the company's order. So ties go from A to Z if the company
+  does. Filters keep that order. The sections that the page is given to draw are that same list,
+  with each person under their own tier, and no tier twice.
+- Only tested: that the sample company is in order from A to Z.
+
+**Whole guesses list just the people who match all of one, each once** (query.stet, search.stet).
+
+- Proved: the words are divided at "or" by the two rules above. None is lost, added or put on the
+  wrong side. Everyone who matches every word of a guess is listed, nobody else is, and nobody
+  twice. So half of one guess and half of another is never enough. A person is ranked and explained
+  by one guess, and no other would rank them higher.
+- Only tested: that the first of two equally good guesses is the one that explains them.
 
 **A search that finds somebody is never loosened, and no word but filler is left out silently**
-(loosening.stet, listing.stet).
+(query.stet, loosening.stet, listing.stet).
 
+- Proved: reading a sentence drops just the words that are on the filler list and aren't anybody's
+  name, unless one is typed alone. A word is next to "or" just when only filler comes between them.
 - Proved: if the words as typed find somebody, that's the list, and nothing is left out. Otherwise
   the list is that of the words that match somebody or are next to "or", and is empty if there are
   none. Either way, it's the search for all the words apart from those reported as left out, and
   each of those was typed and matches nobody. The day and the filters play no part.
-- Only tested: which words are filler or next to "or", and that the guesses use all the other words.
+- Only tested: what's on the filler list, and the words that are offered when nobody matches.
 
-**The suggested stand-in is never away on the chosen day, and a circle has no cover** (cover.stet).
+**The suggested stand-in is never away on the chosen day, and a circle has no cover** (cover.stet,
+schedule.stet).
 
 - Proved: whoever is suggested has neither leave nor a day off that day, and is the first such
   person along the chain. Following a chain always ends. If a group are all away and name only each
   other, each is reported as having no cover. "No cover" is never the answer while the chain leads
-  to someone who is in.
-- Only tested: the date when someone is back, who is back first, whom a person covers for, and how
-  your own changes are applied.
+  to someone who is in, and "In" is the answer for just those who are at work. A person is said to
+  cover for just the others whose chain ends at them.
+- Proved: the date when someone is back is their first working day after the chosen one, and is only
+  missing if they have none. Nobody in a chain is back sooner than the one who is named as first.
+- Only tested: the reason that's given for an absence, and who is named if two are back together.
+
+**Your changes reach the right person, and nobody else** (changes.stet).
+
+- Proved: once the changes are applied, a person is away on just their usual days and those that
+  they're marked for. They have a stand-in that you chose for them, or else their usual one. Names,
+  teams and the company's order stay as they were. Making one change leaves the others alone.
+- Only tested: that no two people in the sample share the short name that a change is saved under.
 
 **Department counts include subteams and count each person once** (branches.stet, listing.stet).
 
 - Proved: a department lists just those matches who are in it or in a team at any depth below it,
   and who pass the availability filter. It keeps their order and has nobody twice. Its count is the
   length of that list.
+- Proved: a day's bar is counted from the same rows that choosing that day would give, and its three
+  parts add up to the department's count with no availability filter.
 
-All that the page draws is only tested, as are its handlers, its storage and the loading of the
-sample. The page tests compare its lists, counts, chains and bars with answers worked out by hand.
+**Where the proofs stop.** All that the page draws is only tested, as are its handlers, the values
+that it passes to the rules, its storage, the choice of days to show and the loading of the sample.
+The page tests compare its lists, counts, chains and bars with answers worked out by hand. The
+proofs are about calls that return, and don't rule out a panic. An index or a `require` that the
+compiler can't prove, such as that a person is in the company, is checked at run time.
 
 ## Where the brief was silent
 
@@ -112,6 +144,8 @@ sample. The page tests compare its lists, counts, chains and bars with answers w
   doesn't lower anyone's rank.
 - A side of "or" that's empty, or has only filler, doesn't count as a side. The word next to that
   "or" is still a guess, so "Bill Smith or something" finds nobody, and offers just "bill".
+- A filler word that's typed alone is searched for, since "the" may be the start of Theodore. A
+  slash alone lists everyone.
 - The notice of words that were left out stays when the filters hide everyone who was found.
 - A near spelling is one slip in four to seven letters, or two in more. From five letters on, it can
   also be one slip from the start of a word.
