@@ -10,6 +10,13 @@ test "a slash goes to the search box, and isn't typed there" {
   expect tab.is_focused("Search") and tab.value("Search") == "payslips"
 }
 
+test "a slash goes to the search box after a department has been chosen" {
+  tab = open_page("/?q=okafor")
+  tab.click(css(".branch .label", text: "Purchasing"))
+  tab.press("/")
+  expect tab.is_focused("Search") and tab.address() == "/?q=okafor&team=purchasing"
+}
+
 test "on a small phone everything fits, and the departments unfold" {
   tab = open_page("/?q=bill")
   tab.resize(340, 700)
