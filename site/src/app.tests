@@ -17,6 +17,20 @@ test "a slash goes to the search box after a department has been chosen" {
   expect tab.is_focused("Search") and tab.address() == "/?q=okafor&team=purchasing"
 }
 
+test "a slash goes to the search box from every control that Tab reaches, apart from a field" {
+  set_time_limit(120s)
+  tab = open_page("/?q=okafor&date=2027-03-04")
+  for stops in 1..=40 {
+    for _ in 0..stops { tab.press("tab") }
+    is_last = tab.is_focused("Email Tomás Ibáñez")
+    if tab.is_focused("Day") { tab.focus("Search") } else { tab.press("/") }
+    expect tab.is_focused("Search") and tab.value("Search") == "okafor"
+    if is_last { return }
+  }
+
+  panic("Tab never reached the last control")
+}
+
 test "on a small phone everything fits, and the departments unfold" {
   tab = open_page("/?q=bill")
   tab.resize(340, 700)
