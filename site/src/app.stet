@@ -39,11 +39,21 @@ view Page(
     @only = none
   }
 
+  fn run_shortcut(key: KeyEvent) {
+    if @keys.press(key, commands) is not none { Window.focus("search") }
+  }
+
   <title>"Who Can Help Today"</title>
-  <div on.keydown={if @keys.press(event, commands) is not none { Window.focus("search") }}>
+  <div on.keydown={run_shortcut(event)}>
     <Masthead typed={edit @q} day={@day}/>
     <div class="layout">
-      <Departments listing={@listing} filters={@filters} on.select={@team = value}/>
+      // The tree keeps what's typed in it from the elements around it.
+      <Departments
+        listing={@listing}
+        filters={@filters}
+        on.select={@team = value}
+        on.keydown={run_shortcut(event)}
+      />
       <main tabindex="-1">
         <LeftOutNotice keys={@listing.left_out}/>
         <ChangesNotice/>

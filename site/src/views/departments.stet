@@ -9,8 +9,8 @@ import ../state
 // No department's slug can be this.
 const everyone = "*"
 
-// `on.select` gets a department's slug, or "" for the whole company.
-pub view Departments(listing: Listing, filters: Filters, on.select: Text) {
+// `on.select` gets a department's slug, or "" for the whole company. Other handlers go on the tree.
+pub view Departments(listing: Listing, filters: Filters, on.select: Text, ...div) {
   // This only matters on a narrow screen, since a wide one always shows the tree.
   var is_unfolded = false
   live root = item_for(listing, Filters { ..filters, branch: none })
@@ -28,6 +28,7 @@ pub view Departments(listing: Listing, filters: Filters, on.select: Text) {
         selected={id_of(filters.branch)}
         selects_branches={true}
         on.select={on.select(if value == everyone { "" } else { value })}
+        ...
       >
         view text(row) {
           <span class="branch" class.vacant={row.detail == "0"}>
