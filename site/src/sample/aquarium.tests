@@ -93,6 +93,14 @@ expect found("who buys fish") == "William Okafor"
 expect found("pengiun") == "Elizabeth Moyo, Kenji Watanabe, Søren Dahl, Zoë Papadakis"
 expect found("Bill Hartley or Will Okafor") == "Bill Hartley, William Okafor"
 
+test "the press officer comes before a vet who writes prescriptions" {
+  expect found("press") == "Renée Fontaine, Katarzyna Wójcik"
+}
+
+test "the Animal Feed team comes before a keeper in Animal Care who does the feeding" {
+  expect found("Animal Feed") == "Ayşe Yılmaz, Priya Raman, William Okafor, Kenji Watanabe"
+}
+
 test "an unknown word stays if it's next to 'or', or if another guess finds somebody" {
   expect found(each("Mr Okafor or maybe Mr Hartley", "Bill Smith or something")) == ""
   expect found("Mr Bill Hartley or Will Okafor") == "William Okafor"
