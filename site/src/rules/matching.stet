@@ -95,6 +95,16 @@ pub fn Entry.best_hit(self, term: Term) -> Hit? {
   term.filter_map(typed => @hit(typed)).min_by(hit => hit.fit.cost)
 }
 
+// Someone whose work or team has the very word that was typed fits it more closely than someone
+// whose work and teams don't, unless it matched that person's name.
+pub proof fn a_whole_word_fits_best(owner: Entry, other: Entry, typed: Text) {
+  require owner.work.has(typed) or owner.teams.has(typed)
+  require not other.work.has(typed), not other.teams.has(typed)
+  claim owner.best_hit([typed]) is some(whole) and if other.best_hit([typed]) is some(rival) {
+    whole.fit.cost < rival.fit.cost or rival.fit is :exact_name | :nickname | :part_of_name
+  }
+}
+
 fn Entry.hit(self, typed: Str) -> Hit? {
   claim (result is some(hit) and hit.fit == :exact_name) == @names.has(typed)
   claim if result is some(hit) { hit.typed == typed and @is_true_hit(hit) }

@@ -64,12 +64,31 @@ test "everyone is found by each word of their title, their duties and the depart
   }
 }
 
-test "no duty, title or department is all filler, which would list everybody" {
-  company = in_week_of(january(4))
-  phrases = company.people.flat_map(person => person.duties + [person.title])
+fn work_phrases(company: Company) -> List<Text> {
+  company.people.flat_map(person => person.duties + [person.title])
     + company.departments.map(department => department.name)
-  for phrase in phrases {
+}
+
+test "no duty, title or department is all filler, which would list everybody" {
+  for phrase in work_phrases(in_week_of(january(4))) {
     expect not query.parse("who handles {phrase}", Set()).is_empty()
+  }
+}
+
+test "whoever has every word of a duty, title or department leads the others in their tier" {
+  company = in_week_of(january(4))
+  directory = Directory(company)
+  for phrase in work_phrases(company) {
+    for typed in words.keys(phrase) + [phrase] {
+      wanted = query.parse(typed, Set())
+      places = directory.look_up(typed, january(4)).rows.map(row => {
+        entry = Entry(company, company.people[row.found.id])
+        lacks_a_word = wanted.any(word => not (entry.work + entry.teams).has(word.key))
+        (row.found.tier().rank, lacks_a_word)
+      })
+
+      expect (typed, places) == (typed, places.sorted())
+    }
   }
 }
 
