@@ -84,7 +84,10 @@ The proofs are about the functions in site/src/rules, and hold for any company.
   all, each at its closest, and then by the company's order. So ties go from A to Z if the company
   does. Filters keep that order. The sections that the page is given to draw are that same list,
   with each person under their own tier, and no tier twice.
-- Only tested: that the sample company is in order from A to Z.
+- Proved: a word that's in someone's title, duties or departments fits them more closely than it
+  fits anyone who doesn't have it there, unless it's that person's name, a nickname or part of one.
+- Only tested: that the sample company is in order from A to Z, and that for each of its duties,
+  titles and departments, those who have every word lead their tier.
 
 **Whole guesses list just the people who match all of one, each once** (query.stet, search.stet).
 

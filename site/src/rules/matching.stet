@@ -14,12 +14,15 @@ pub table Fit  | cost: Int {
   part_of_name | 2
   own_work     | 3
   team         | 4
-  near_name    | 5
-  near_work    | 6
+  part_of_work | 5
+  part_of_team | 6
+  near_name    | 7
+  near_work    | 8
 }
 
 claim Fit.exact_name.cost < Fit.nickname.cost < Fit.part_of_name.cost < Fit.own_work.cost
-claim Fit.own_work.cost < Fit.team.cost < Fit.near_name.cost < Fit.near_work.cost
+claim Fit.own_work.cost < Fit.team.cost < Fit.part_of_work.cost < Fit.part_of_team.cost
+claim Fit.part_of_team.cost < Fit.near_name.cost < Fit.near_work.cost
 
 // `typed` is the key of a typed word, and `found` is that of the person's word which it matched.
 pub data Hit { fit: Fit, typed: Text, found: Text }
@@ -74,8 +77,8 @@ spec fn Entry.is_true_hit(self, hit: Hit) -> Bool {
     :exact_name => @names.has(hit.found) and hit.found == hit.typed
     :nickname => @nicknames.get(hit.typed) == hit.found
     :part_of_name | :near_name => @names.has(hit.found)
-    :own_work => @work.has(hit.found)
-    :team => @teams.has(hit.found)
+    :own_work | :part_of_work => @work.has(hit.found)
+    :team | :part_of_team => @teams.has(hit.found)
     :near_work => @work.has(hit.found) or @teams.has(hit.found)
   }
 }
@@ -100,9 +103,10 @@ pub fn Entry.best_hit(self, term: Term) -> Hit? {
 pub proof fn a_whole_word_fits_best(owner: Entry, other: Entry, typed: Text) {
   require owner.work.has(typed) or owner.teams.has(typed)
   require not other.work.has(typed), not other.teams.has(typed)
-  claim owner.best_hit([typed]) is some(whole) and if other.best_hit([typed]) is some(rival) {
-    whole.fit.cost < rival.fit.cost or rival.fit is :exact_name | :nickname | :part_of_name
-  }
+  claim owner.best_hit([typed]) is some(whole)
+    and if other.best_hit([typed]) is some(rival) {
+      whole.fit.cost < rival.fit.cost or rival.fit is :exact_name | :nickname | :part_of_name
+    }
 }
 
 fn Entry.hit(self, typed: Str) -> Hit? {
@@ -127,8 +131,10 @@ fn Entry.word_that_fits(self, typed: Str, fit: Fit) -> Text? {
     :exact_name => if @names.has(typed) { typed } else { none }
     :nickname => @nicknames.get(typed)
     :part_of_name => @names.first_where(name => is_part_of(typed, name))
-    :own_work => @work.first_where(word => word.starts_with(stem(typed)))
-    :team => @teams.first_where(word => word.starts_with(stem(typed)))
+    :own_work => if @work.has(typed) { typed } else { none }
+    :team => if @teams.has(typed) { typed } else { none }
+    :part_of_work => @work.first_where(word => word.starts_with(stem(typed)))
+    :part_of_team => @teams.first_where(word => word.starts_with(stem(typed)))
     :near_name => @names.first_where(name => is_nearly(typed, name))
     :near_work if typed.char_count() < least_near_work => none
     :near_work => (@work + @teams).first_where(word => is_nearly(typed, word))

@@ -21,11 +21,13 @@ expect hit_for(["oneill"]) == "exact_name oneill"
 expect hit_for(["oneillokafor"]) == "exact_name oneillokafor"
 expect hit_for([each("bill", "will")]) == "nickname william"
 expect hit_for([each("ok", "afor")]) == "part_of_name okafor"
-expect hit_for(["fro"]) == "own_work frozen"
-expect hit_for([each("purch", "purchs")]) == "team purchasing"
+expect hit_for(["frozen"]) == "own_work frozen"
+expect hit_for(["purchasing"]) == "team purchasing"
+expect hit_for(["fro"]) == "part_of_work frozen"
+expect hit_for([each("purch", "purchs")]) == "part_of_team purchasing"
 expect hit_for(["wiliam"]) == "near_name william"
 expect hit_for(["purchsing"]) == "near_work purchasing"
-expect hit_for([each("buys", "buying")]) == "own_work buyer"
+expect hit_for([each("buys", "buying")]) == "part_of_work buyer"
 expect hit_for(["prucha"]) == "near_work purchasing"
 expect hit_for([each("af", "dish", "zebra")]) is none
 
@@ -51,7 +53,7 @@ test "a fragment from inside a name needs three letters, and work only matches f
 }
 
 test "an ending only comes off if three letters are left" {
-  expect hit_for(["fees"]) == "team feed"
+  expect hit_for(["fees"]) == "part_of_team feed"
   expect hit_for([each("bus", "fring")]) is none
 }
 

@@ -34,7 +34,8 @@ pub fn Match.tier(self) -> Tier {
   claim (result == :partly_exact) == (has_exact and (has_slip or has_nickname))
   claim (result == :nickname) == (has_nickname and not has_exact and not has_slip)
   claim (result == :part_of_name) == (has_fragment and not (has_exact or has_slip or has_nickname))
-  claim (result == :work) == every hit in @hits { hit.fit is :own_work | :team }
+  claim (result == :work)
+    == every hit in @hits { hit.fit is :own_work | :team | :part_of_work | :part_of_team }
 
   if @has(:exact_name) {
     return if @has_inexact_name() { :partly_exact } else { :exact }
