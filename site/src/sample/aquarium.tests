@@ -120,6 +120,12 @@ test "the Animal Feed team comes before a keeper in Animal Care who does the fee
   expect found("Animal Feed") == "Ayşe Yılmaz, Priya Raman, William Okafor, Kenji Watanabe"
 }
 
+test "a name with 's after it still comes before a near spelling or a duty" {
+  expect found("who is Clark's stand-in") == "Steven Clark, Stephen Clarke"
+  expect found("Bill's team")
+    == "Bill Hartley, Will Abernathy, William Okafor, Deborah Klein, Jill Marsh"
+}
+
 test "an unknown word stays if it's next to 'or', or if another guess finds somebody" {
   expect found(each("Mr Okafor or maybe Mr Hartley", "Bill Smith or something")) == ""
   expect found("Mr Bill Hartley or Will Okafor") == "William Okafor"
