@@ -45,6 +45,18 @@ test "everyone comes first for their own name, in either order, with or without 
   }
 }
 
+test "any name or nickname finds the same with 's after it, however that's typed" {
+  company = in_week_of(january(4))
+  directory = Directory(company)
+  ending = each("'s", "’S")
+  for person in company.people {
+    entry = Entry(company, person)
+    for typed in entry.names + entry.nicknames.keys() + [person.name] {
+      expect directory.look_up(typed + ending, january(4)) == directory.look_up(typed, january(4))
+    }
+  }
+}
+
 test "everyone is found by each word of their title, their duties and the departments above them" {
   company = in_week_of(january(4))
   for person in company.people {
