@@ -73,9 +73,9 @@ The proofs are about the functions in site/src/rules, and hold for any company.
   Someone whose name has a word of a guess that they match comes before anyone whose name has none.
   Unless a nickname or a near spelling matched another part of their own name, they also come before
   anyone whose name was matched that way.
-- Only tested: turning a name or a typed sentence into words without case or accents, the joined
-  forms such as "devries" that count as words of a name, and deciding what counts as a nickname, a
-  fragment, a near spelling or a match on work.
+- Only tested: turning a name or a typed sentence into words without case, accents or a typed "'s",
+  the joined forms such as "devries" that count as words of a name, and deciding what counts as a
+  nickname, a fragment, a near spelling or a match on work.
 
 **The closest match comes first, and ties go from A to Z** (search.stet, listing.stet).
 
@@ -143,8 +143,8 @@ compiler can't prove, such as that a person is in the company, is checked at run
 
 ## Where the brief was silent
 
-- A name is exact whatever its case, accents or apostrophes. Ties go from A to Z, and being away
-  doesn't lower anyone's rank.
+- A name is exact whatever its case, accents or apostrophes, and "Bill's" is read as "Bill". Ties go
+  from A to Z, and being away doesn't lower anyone's rank.
 - A side of "or" that's empty, or has only filler, doesn't count as a side. The word next to that
   "or" is still a guess, so "Bill Smith or something" finds nobody, and offers just "bill".
 - A filler word that's typed alone is searched for, since "the" may be the start of Theodore. A

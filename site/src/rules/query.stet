@@ -19,7 +19,7 @@ const filler = words.keys("""
   think to today who who's with works
   """)
 
-pub spec fn keys_in(typed: Str) -> [Text] { words.keys(typed.replace("/", " or ")) }
+pub spec fn keys_in(typed: Str) -> [Text] { words.sentence_keys(typed.replace("/", " or ")) }
 
 spec fn is_word(key: Text, names: Set<Text>) -> Bool { names.has(key) or not filler.has(key) }
 
@@ -74,7 +74,7 @@ pub fn parse(typed: Str, names: Set<Text>) -> List<Word> {
     }
   }
 
-  keys = words.keys(typed.replace("/", " or "))
+  keys = words.sentence_keys(typed.replace("/", " or "))
 
   // A word on its own may be the start of something, as "the" is of Theodore. A slash can't be.
   if keys is [key] and not typed.has('/') { return [Word { key }] }

@@ -23,6 +23,21 @@ pub fn keys(text: Str) -> List<Text> {
   pieces(text).filter(piece => not piece.key.is_empty()).map(piece => piece.key)
 }
 
+// Cutting these short would turn "it's" into IT, and "he's" into the start of "head".
+const contractions = keys("he's here's how's it's let's she's that's there's what's where's who's")
+
+// Like `keys`, but "Bill's" is Bill.
+pub fn sentence_keys(text: Str) -> List<Text> {
+  pieces(text).filter(piece => not piece.key.is_empty()).map(piece => piece.owner() else piece.key)
+}
+
+// Returns the key of the word before a possessive "'s".
+fn Piece.owner(self) -> Text? {
+  [.., mark, 's' | 'S'] = @text.chars.list() else return none
+  if not is_apostrophe(mark) or @key == "s" or contractions.has(@key) { return none }
+  Text(try @key.strip_suffix("s"))
+}
+
 // Returns a name as it's written in an address, such as "cafe-shop".
 pub fn slug(name: Str) -> Text { keys(name).join("-") }
 

@@ -12,3 +12,16 @@ test "an accent may be typed as a character of its own" {
 test "no text is lost by cutting it up" (text: Text) {
   expect pieces(text).map(piece => piece.text).join("") == text
 }
+
+test "only a possessive loses its s" {
+  expect sentence_keys("O'Brien's INÊS’S Min-jun's") == ["obrien", "ines", "min", "jun"]
+  expect sentence_keys("bills Reyes' O'Shea 's ''s") == ["bills", "reyes", "oshea", "s", "s"]
+  expect sentence_keys("It's he’s") == ["its", "hes"]
+}
+
+test "a sentence has the keys of its words, less at most an s" (text: Text, rest: Text) {
+  typed = text + each("", "'s", "'s ") + rest
+  (whole, cut) = (keys(typed), sentence_keys(typed))
+  expect cut.size == whole.size and not cut.has("")
+  for i, key in cut { expect whole[i] == key or whole[i] == key + "s" }
+}

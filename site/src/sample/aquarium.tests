@@ -121,6 +121,8 @@ fn found(typed: Str) -> Text {
 expect found("steven clarke") == "Stephen Clarke, Steven Clark"
 expect found(each("abbern", "abbernath", "abbernathy")) == "Will Abernathy"
 expect found("who buys fish") == "William Okafor"
+expect found("it's Bill, he's in purchasing") == "William Okafor"
+expect found("Director's Office") == "Chukwuemeka Eze, Margaret Lindqvist, Philippa Thorne"
 expect found("pengiun") == "Elizabeth Moyo, Kenji Watanabe, Søren Dahl, Zoë Papadakis"
 expect found("Bill Hartley or Will Okafor") == "Bill Hartley, William Okafor"
 
@@ -133,7 +135,8 @@ test "the Animal Feed team comes before a keeper in Animal Care who does the fee
 }
 
 test "a name with 's after it still comes before a near spelling or a duty" {
-  expect found("who is Clark's stand-in") == "Steven Clark, Stephen Clarke"
+  expect found("who is Clark's stand-in")
+    == "Steven Clark, Stephen Clarke, Deborah Klein, Rajesh Iyer"
   expect found("Bill's team")
     == "Bill Hartley, Will Abernathy, William Okafor, Deborah Klein, Jill Marsh"
 }
