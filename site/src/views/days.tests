@@ -69,3 +69,10 @@ test "a tab that's left open moves on at midnight" {
   wait(12h + 1m)
   expect tab.texts(css(".verdict")) == ["Covering today"] and stand_ins(tab) == ["Łukasz Nowak"]
 }
+
+test "someone whose day off has just begun isn't still said to be at work today" {
+  tab = open_page("/?q=hartley", after_noon: 12h - 10s)
+  expect tab.texts(css(".verdict")) == ["At work today"]
+  wait(12s)
+  expect tab.texts(css(".verdict")) == ["Covering today"]
+}
