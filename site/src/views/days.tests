@@ -1,4 +1,5 @@
-import test_tabs { BrowserTab, css, wait }
+import test_tabs { BrowserTab, css, open_blank_tab, wait }
+import time
 import ../visits { open_page }
 
 with test_tabs
@@ -75,4 +76,18 @@ test "someone whose day off has just begun isn't still said to be at work today"
   expect tab.texts(css(".verdict")) == ["At work today"]
   wait(12s)
   expect tab.texts(css(".verdict")) == ["Covering today"]
+}
+
+test "today changes at the visitor's own midnight, whenever the page was opened" {
+  set_time_limit(120s)
+  (zone, utc) = each(("Pacific/Auckland", "03T11:00"), ("America/Los_Angeles", "04T08:00"))
+  midnight = time.parse("2027-03-{utc}:00Z") else panic("that's a time")
+  tab = open_blank_tab()
+  tab.set_time_zone(zone)
+  wait(midnight - each(2500ms, 97s) - Clock.now())
+  tab.visit("/?q=hartley")
+  wait(midnight - 1s - Clock.now())
+  expect tab.value("Day") == "2027-03-03" and stand_ins(tab).is_empty()
+  wait(2s)
+  expect tab.value("Day") == "2027-03-04" and stand_ins(tab) == ["Łukasz Nowak"]
 }
