@@ -38,10 +38,11 @@ fn slug_of(id: PersonId?) -> Text { id.map(it => words.slug(@original.people[it]
 
 fn local_today() -> Date { locale.local_date(Clock.now()) else time.date(Clock.now()) }
 
-// A tab that's left open overnight mustn't go on giving yesterday's answers.
+// A tab that's left open overnight mustn't go on giving yesterday's answers. One long sleep until
+// midnight wouldn't do, since timers stop while a laptop is shut.
 task follow_the_date {
   loop {
-    await sleep(1m)
+    await sleep(1s)
     if local_today() != @today { @today = local_today() }
   }
 }

@@ -65,9 +65,9 @@ test "the days stop at the end of the calendar" {
 }
 
 test "a tab that's left open moves on at midnight" {
-  tab = open_page("/?q=hartley")
+  tab = open_page("/?q=hartley", after_noon: 11h)
   expect tab.texts(css(".verdict")) == ["At work today"]
-  wait(12h + 1m)
+  wait(1h + 1s)
   expect tab.texts(css(".verdict")) == ["Covering today"] and stand_ins(tab) == ["Łukasz Nowak"]
 }
 
