@@ -87,6 +87,18 @@ test "no duty, title or department is all filler, which would list everybody" {
   }
 }
 
+// A name is never dropped as filler, so hiring an Or or a Do would spoil every sentence with that
+// word. A nickname that's filler would be dropped without notice. No claim rules out either.
+test "nobody's name or nickname is also filler" {
+  company = in_week_of(january(4))
+  for person in company.people {
+    entry = Entry(company, person)
+    for key in entry.names + entry.nicknames.keys() {
+      expect query.parse("ask {key}", Set()).map(word => word.key) == [key]
+    }
+  }
+}
+
 test "whoever has every word of a duty, title or department leads the others in their tier" {
   company = in_week_of(january(4))
   directory = Directory(company)
