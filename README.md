@@ -66,16 +66,16 @@ The proofs are about the functions in site/src/rules, and hold for any company.
 **An exact name ranks above a nickname or a near spelling** (search.stet, listing.stet).
 
 - Proved, from the typed text to the rows: if you type just words of someone's name, in any order,
-  they're listed, and anyone above them has all of those words in their name too. The names that a
-  person is searched by are made from their own name, and include every word of it.
+  they're listed, and anyone above them answers to all of those words as exact names too. A person
+  answers to every word of their own name. That they answer to nothing else, apart from joined forms
+  such as "devries", is only tested. Below, someone's "name" is all that they answer to.
 - Proved, whichever side of "or" the name is on: someone whose name has every word of the search, or
   of one whole guess, in any order, is always found, and comes before anyone whose name doesn't.
   Someone whose name has a word of a guess that they match comes before anyone whose name has none.
   Unless a nickname or a near spelling matched another part of their own name, they also come before
   anyone whose name was matched that way.
 - Only tested: turning a name or a typed sentence into words without case, accents or a typed "'s",
-  the joined forms such as "devries" that count as words of a name, and deciding what counts as a
-  nickname, a fragment, a near spelling or a match on work.
+  and deciding what counts as a nickname, a fragment, a near spelling or a match on work.
 
 **The closest match comes first, and ties go from A to Z** (search.stet, listing.stet).
 
@@ -84,10 +84,10 @@ The proofs are about the functions in site/src/rules, and hold for any company.
   all, each at its closest, and then by the company's order. So ties go from A to Z if the company
   does. Filters keep that order. The sections that the page is given to draw are that same list,
   with each person under their own tier, and no tier twice.
-- Proved: a word that's in someone's title, duties or departments fits them more closely than it
-  fits anyone who doesn't have it there, unless it's that person's name, a nickname or part of one.
-- Only tested: that the sample company is in order from A to Z, and that for each of its duties,
-  titles and departments, those who have every word lead their tier.
+- Proved: a whole word of someone's work or teams fits them more closely than it fits anyone who
+  lacks that word, unless it's that other person's name, nickname or part of their name.
+- Only tested: gathering those words from titles, duties and departments; that for each of those in
+  the sample, the people who have every word lead their tier; and that the sample is from A to Z.
 
 **Whole guesses list just the people who match all of one, each once** (query.stet, search.stet).
 
@@ -123,8 +123,9 @@ schedule.stet).
 **Your changes reach the right person, and nobody else** (changes.stet).
 
 - Proved: once the changes are applied, a person is away on just their usual days and those that
-  they're marked for. They have a stand-in that you chose for them, or else their usual one. Names,
-  teams and the company's order stay as they were. Making one change leaves the others alone.
+  they're marked for. They have their usual stand-in unless you chose another, and none if the one
+  that you chose has left. Names, teams and the company's order stay as they were. Making one change
+  leaves the others alone.
 - Only tested: that no two people in the sample share the short name that a change is saved under.
 
 **Department counts include subteams and count each person once** (branches.stet, listing.stet).
