@@ -9,6 +9,28 @@ server, written in Stet, whose pages are experimental.
     stet prove
     stet release        # writes the site to site/dist
 
+## Questions for the owner
+
+1. **Should the sample's leave keep its dates?** It's counted from Monday of the current week, so
+   there's always a chain and a circle to see. But what the page says of a later week doesn't come
+   true. On March 3 it says that Priya Raman covers for William Okafor on the 10th, and that he's
+   back on the 15th. On the 10th she's away, and he's back on the 22nd. Fixed dates would mend that,
+   but in most weeks the Bill in Purchasing would then be at work.
+2. **Should "Bill Hartley or Priya" list Priya?** By your rule for "or", it lists only Bill, with no
+   notice. A hyphen separates words, so "Al-Farsi or Okafor" loses Okafor too. A lone name could be
+   a whole guess, but then "purchasing, Bill or Will" would list every Will.
+3. **Should everyday words that match by accident be left out?** By your rule they stay, so "who will
+   fix the printer" and "is it Bill" find nobody, because of Will and IT.
+4. **Should two typed words be able to match one word of a name?** They can, so "Bill Hill" shows
+   Bill Hartley as almost exact, and doesn't say that there's no Hill. Each could need its own word.
+5. **How should a name that's also filler be read?** It's always the name, so with an Or on the staff
+   "Bill or Will" would find nobody. It could be tried both ways. For now, a test keeps such names
+   out of the sample.
+6. **Must a visitor's changes outlast a crash?** They're one value in the browser's ordinary storage.
+   A killed browser can lose its last minute, one of two tabs that save at the same instant can lose
+   its change, and a value that can't be read is ignored without notice. Safer storage would mean
+   moving what visitors have already saved.
+
 ## Using it
 
 - **Type what you remember** of a name, a team or a responsibility, in any order. A sentence works
@@ -157,8 +179,7 @@ compiler can't prove, such as that a person is in the company, is checked at run
 - Each person has at most one stand-in. Two people who name each other are only a circle on a day
   when both are away. A chain that just stops has no cover either.
 - A stand-in may come from outside the chosen department.
-- The sample's leave is counted from Monday of the current week, so that there's always something to
-  see. A link to a date can therefore give another answer next week.
+- "Today" is the visitor's own date, and a page that's left open follows it.
 
 ## The code
 
