@@ -1,4 +1,5 @@
-import test_tabs { BrowserTab, css, open_blank_tab, wait }
+import clock { FakeClock }
+import test_tabs { BrowserTab, css, open_blank_tab, open_tab, wait }
 import time
 import ../visits { open_page }
 
@@ -90,4 +91,70 @@ test "today changes at the visitor's own midnight, whenever the page was opened"
   expect tab.value("Day") == "2027-03-03" and stand_ins(tab).is_empty()
   wait(2s)
   expect tab.value("Day") == "2027-03-04" and stand_ins(tab) == ["Łukasz Nowak"]
+}
+
+// Why someone is away, when they're back and who covers.
+fn answer(tab: BrowserTab) -> List<Text> { tab.texts(css(".absence, .stand-in strong")) }
+
+fn clock_on(today: Str) -> FakeClock {
+  FakeClock { ms: (time.parse("{today}T12:00:00Z") else panic("{today} isn't a date")).ms() }
+}
+
+test "what's said of March 10 is the same before, on and after that day" {
+  with Clock = clock_on(each("2027-01-08", "2027-03-03", "2027-03-10", "2027-04-01")) {
+    tab = open_tab("/?q=okafor&date=2027-03-10")
+    expect answer(tab) == ["On holiday, back on Mon, Mar 15", "Priya Raman"]
+  }
+}
+
+test "someone is at work on the day that they were said to be back" {
+  with Clock = clock_on("2027-03-15") {
+    expect open_tab("/?q=okafor").texts(css(".verdict")) == ["At work today"]
+  }
+}
+
+test "leave keeps its dates in a tab that's left open into a new week" {
+  tab = open_page("/?q=okafor", after_noon: 24h * 4 + 12h - 10s)
+  for day in ["2027-03-07", "2027-03-08"] {
+    expect tab.value("Day") == day
+    expect answer(tab) == ["On holiday, back on Mon, Mar 15", "Ayşe Yılmaz"]
+    wait(12s)
+  }
+}
+
+test "a holiday comes round every 56 days, earlier and later" {
+  set_time_limit(120s)
+  (today, day, back) = each(
+    ("2027-03-03", "2027-01-06", "Jan 18"),
+    ("2027-01-06", "2027-01-06", "Jan 18"),
+    ("2027-03-03", "2027-04-28", "May 10"),
+    ("2027-04-28", "2027-04-28", "May 10"),
+    ("2027-03-03", "2030-03-27", "Apr 8, 2030"),
+    ("2030-03-27", "2030-03-27", "Apr 8"),
+  )
+  with Clock = clock_on(today) {
+    tab = open_tab("/?q=okafor&date={day}")
+    expect answer(tab) == ["On holiday, back on Mon, {back}", "Tomás Ibáñez"]
+    expect tab.is_visible("Covering today") == (day == today)
+  }
+}
+
+test "someone is at work between their holidays" {
+  (today, when) = each(("2027-03-03", "on Wed, Mar 6, 2030"), ("2030-03-06", "today"))
+  with Clock = clock_on(today) {
+    expect open_tab("/?q=okafor&date=2030-03-06").texts(css(".verdict")) == ["At work {when}"]
+  }
+}
+
+test "parental leave doesn't come round again, but a circle of fieldwork does" {
+  tab = open_page("/?q=payslips&date=2027-04-28")
+  expect tab.texts(css(".verdict")) == ["At work on Wed, Apr 28"]
+  tab.type("Search", "Robert Müller")
+  expect answer(tab) == ["On holiday, back on Thu, May 6", "Anne-Marie Dubois"]
+  tab.visit("/?q=Eleanor+Frost&date=2027-05-05")
+  expect answer(tab) == ["On fieldwork, back on Wed, May 12"]
+  expect tab.texts(css(".verdict, .route")) == [
+    "No cover on Wed, May 5",
+    "The stand-ins go in a circle: Eleanor Frost → Tāne Parata → Dmitri Volkov → Eleanor Frost.",
+  ]
 }
