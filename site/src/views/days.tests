@@ -1,4 +1,5 @@
 import clock { FakeClock }
+import json
 import test_tabs { BrowserTab, css, open_blank_tab, open_tab, wait }
 import time
 import ../visits { open_page }
@@ -96,9 +97,11 @@ test "today changes at the visitor's own midnight, whenever the page was opened"
 // Why someone is away, when they're back and who covers.
 fn answer(tab: BrowserTab) -> List<Text> { tab.texts(css(".absence, .stand-in strong")) }
 
-fn clock_on(today: Str) -> FakeClock {
-  FakeClock { ms: (time.parse("{today}T12:00:00Z") else panic("{today} isn't a date")).ms() }
+fn noon_on(day: Str) -> Moment {
+  time.parse("{day}T12:00:00Z") else panic("{day} isn't a date")
 }
+
+fn clock_on(today: Str) -> FakeClock { FakeClock { ms: noon_on(today).ms() } }
 
 test "what's said of March 10 is the same before, on and after that day" {
   with Clock = clock_on(each("2027-01-08", "2027-03-03", "2027-03-10", "2027-04-01")) {
@@ -157,4 +160,37 @@ test "parental leave doesn't come round again, but a circle of fieldwork does" {
     "No cover on Wed, May 5",
     "The stand-ins go in a circle: Eleanor Frost → Tāne Parata → Dmitri Volkov → Eleanor Frost.",
   ]
+}
+
+// The page only gives a date's year if it isn't this year, which is just a matter of wording.
+fn without_year(line: Str) -> Text {
+  sentence = line.strip_suffix(".") else line
+  (rest, some(last)) = sentence.cut_last(',') else return sentence
+  if last.trim().to_int() is none { sentence } else { rest }
+}
+
+test "who is away, who covers and when each is back don't depend on the day of asking" {
+  set_time_limit(120s)
+  day = each("2026-01-01", "2027-03-14", "2036-12-29")
+  changes =
+    json.fill(`{"absences":[{"person":"tomas-ibanez","day":?}],"stand_ins":{"mei-chen":""}}`, day)
+
+  // The browser only starts from this clock, so the test keeps track of the time itself.
+  var now = noon_on("2020-01-01"), answers = List<List<Text>>()
+  with Clock = FakeClock { ms: now.ms() } {
+    for days_later in [-1000, -29, -1, 0, 200] {
+      tab = open_blank_tab()
+      asked = noon_on(day) + 24h * days_later
+      wait(asked - now)
+      now = asked
+      tab.store(:local, "changes", changes)
+      tab.visit("/?date={day}")
+      expect tab.is_visible("The answers below include 2 changes of yours.")
+      expect tab.is_visible("Back to today") == (days_later != 0)
+      lines = tab.texts(css(".result h3, .absence, .stand-in strong, .route, .first-back"))
+      answers.push(lines.map(line => without_year(line)))
+      expect lines.size > 55 and answers.last() == answers[0]
+      tab.close()
+    }
+  }
 }
