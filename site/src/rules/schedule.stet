@@ -11,8 +11,28 @@ pub table Reason | label: Str {
   day_off        | "Day off"
 }
 
-// Both the first day and the last are spent away.
-pub data Leave { reason: Reason, first: Date, last: Date }
+const days_between_repeats = 56
+
+// Both the first day and the last are spent away. Leave that repeats does so earlier and later.
+pub data Leave { reason: Reason, first: Date, last: Date, repeats: Bool = false }
+
+// Turn 0 has the leave's own dates, turn 1 is its next repeat, and turn -1 is the one before it.
+spec fn Leave.turn_includes(self, turn: Int, day: Date) -> Bool {
+  @first.day_number() + 56 * turn <= day.day_number() <= @last.day_number() + 56 * turn
+}
+
+fn Leave.includes(self, day: Date) -> Bool {
+  claim if not @repeats { result == (@first <= day <= @last) }
+  claim if @repeats {
+    result == any turn: Int { @turn_includes(turn, day) }
+  }
+
+  if not @repeats { return @first <= day <= @last }
+  days_gone = time.days_between(@first, day)
+  is_included = days_gone.floor_mod(days_between_repeats) <= time.days_between(@first, @last)
+  prove is_included == @turn_includes(days_gone.floor_div(days_between_repeats), day)
+  is_included
+}
 
 // Monday is 1 and Sunday is 7, as in `Date.weekday`.
 pub type Weekday = Int where 1 <= it <= 7
@@ -22,14 +42,14 @@ pub data Schedule { leave: List<Leave> = [], days_off: List<Weekday> = [] }
 // Returns none on a working day. Leave is a better explanation than a day off that falls in it.
 pub fn Schedule.absence(self, day: Date) -> Reason? {
   for leave in @leave {
-    if leave.first <= day <= leave.last { return leave.reason }
+    if leave.includes(day) { return leave.reason }
   }
 
   if @days_off.any(weekday => weekday == day.weekday()) { :day_off } else { none }
 }
 
 pub fn Schedule.is_away(self, day: Date) -> Bool {
-  spec is_on_leave = any leave in @leave { leave.first <= day <= leave.last }
+  spec is_on_leave = any leave in @leave { leave.includes(day) }
   spec is_day_off = any weekday in @days_off { weekday == day.weekday() }
   claim result == (is_on_leave or is_day_off)
 

@@ -9,6 +9,23 @@ test "leave includes its first and last days" {
   expect [4, 5, 6, 7, 8].filter(day => schedule.is_away(january(day))) == [5, 6, 7]
 }
 
+fn days_away(schedule: Schedule, first: Date, last: Date) -> Text {
+  first.through(last).filter(day => schedule.is_away(day)).map(day => "{day}").join(" ")
+}
+
+test "leave comes again every 56 days, earlier and later, but only if it repeats" {
+  (first, last) = (Date { year: 2026, month: 10, day: 1 }, Date { year: 2027, month: 4, day: 1 })
+  expect days_away(Schedule { leave: [holiday(5, 6)] }, first, last) == "2027-01-05 2027-01-06"
+  expect days_away(Schedule { leave: [Leave { ..holiday(5, 6), repeats: true }] }, first, last)
+    == "2026-11-10 2026-11-11 2027-01-05 2027-01-06 2027-03-02 2027-03-03"
+}
+
+test "the day back skips a repeat of other leave" {
+  march = Date { year: 2027, month: 3, day: 2 }
+  course = Leave { reason: :training, first: march, last: march, repeats: true }
+  expect Schedule { leave: [holiday(1, 4), course] }.next_day_in(january(1)) == january(6)
+}
+
 test "a day off comes every week, and leave is the reason given when both apply" {
   schedule = Schedule { leave: [holiday(8, 9)], days_off: [6, 7] }
   expect schedule.absence(january(9)) == Reason.holiday
