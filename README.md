@@ -11,22 +11,17 @@ server, written in Stet, whose pages are experimental.
 
 ## Questions for the owner
 
-1. **Should the sample's leave keep its dates?** It's counted from Monday of the current week, so
-   there's always a chain and a circle to see. But what the page says of a later week doesn't come
-   true. On March 3 it says that Priya Raman covers for William Okafor on the 10th, and that he's
-   back on the 15th. On the 10th she's away, and he's back on the 22nd. Fixed dates would mend that,
-   but in most weeks the Bill in Purchasing would then be at work.
-2. **Should "Bill Hartley or Priya" list Priya?** By your rule for "or", it lists only Bill, with no
+1. **Should "Bill Hartley or Priya" list Priya?** By your rule for "or", it lists only Bill, with no
    notice. A hyphen separates words, so "Al-Farsi or Okafor" loses Okafor too. A lone name could be
    a whole guess, but then "purchasing, Bill or Will" would list every Will.
-3. **Should everyday words that match by accident be left out?** By your rule they stay, so "who will
+2. **Should everyday words that match by accident be left out?** By your rule they stay, so "who will
    fix the printer" and "is it Bill" find nobody, because of Will and IT.
-4. **Should two typed words be able to match one word of a name?** They can, so "Bill Hill" shows
+3. **Should two typed words be able to match one word of a name?** They can, so "Bill Hill" shows
    Bill Hartley as almost exact, and doesn't say that there's no Hill. Each could need its own word.
-5. **How should a name that's also filler be read?** It's always the name, so with an Or on the staff
+4. **How should a name that's also filler be read?** It's always the name, so with an Or on the staff
    "Bill or Will" would find nobody. It could be tried both ways. For now, a test keeps such names
    out of the sample.
-6. **Must a visitor's changes outlast a crash?** They're one value in the browser's ordinary storage.
+5. **Must a visitor's changes outlast a crash?** They're one value in the browser's ordinary storage.
    A killed browser can lose its last minute, one of two tabs that save at the same instant can lose
    its change, and a value that can't be read is ignored without notice. Safer storage would mean
    moving what visitors have already saved.
@@ -42,6 +37,13 @@ server, written in Stet, whose pages are experimental.
   someone as away, or give them another stand-in. Those changes stay in your browser.
 
 The address holds the search, the filters, the day and the open profile.
+
+## The sample's leave
+
+Leave has fixed dates, which are in leave.csv. The two parental leaves happen once. All the rest
+also repeats every 56 days, earlier and later and without end, so there's something to see whenever
+the page is opened. The Bill in Purchasing is away in the week of March 1, 2027, but is at work in
+most weeks.
 
 ## How a sentence is read
 
@@ -140,7 +142,15 @@ schedule.stet).
   cover for just the others whose chain ends at them.
 - Proved: the date when someone is back is their first working day after the chosen one, and is only
   missing if they have none. Nobody in a chain is back sooner than the one who is named as first.
+- Proved: leave takes in just its own dates and, if it repeats, those dates moved by any multiple of
+  56 days. So all of the above holds for repeated leave too.
 - Only tested: the reason that's given for an absence, and who is named if two are back together.
+
+**Who is away on a day, who covers and when each is back never depend on when you ask** (state.stet).
+
+- The sample is a constant, and the rules about cover are given the chosen day, and not today's date.
+- Only tested: that the page gives the same answers before, on and after a day, and which of the
+  sample's leave repeats, on every day from 2026 to 2036.
 
 **Your changes reach the right person, and nobody else** (changes.stet).
 

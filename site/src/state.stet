@@ -8,12 +8,14 @@ import ./rules/listing { Directory }
 import ./rules/words
 import ./sample/aquarium
 
+// This is a constant so that no answer about a day can depend on when it's asked for.
+const original = aquarium.load()
+
 pub var today = local_today()
 
-live original = aquarium.in_week_of(@today)
 live saved = storage.slot("changes", Changes {})
 
-pub live directory = Directory(@saved.value.applied_to(@original))
+pub live directory = Directory(@saved.value.applied_to(original))
 pub live company = @directory.company
 pub live change_count = @saved.value.count()
 
@@ -28,13 +30,13 @@ pub fn mark_away(id: PersonId, day: Date, is_away: Bool) {
 
 pub fn choose_stand_in(id: PersonId, stand_in: PersonId?) {
   (person, chosen) = (slug_of(id), slug_of(stand_in))
-  usual = slug_of(@original.people[id].stand_in)
+  usual = slug_of(original.people[id].stand_in)
   @saved.change(it => it.set_stand_in(person, chosen, usual))
 }
 
 pub fn discard_changes() { @saved.set(Changes {}) }
 
-fn slug_of(id: PersonId?) -> Text { id.map(it => words.slug(@original.people[it].name)) else "" }
+fn slug_of(id: PersonId?) -> Text { id.map(it => words.slug(original.people[it].name)) else "" }
 
 fn local_today() -> Date { locale.local_date(Clock.now()) else time.date(Clock.now()) }
 

@@ -1,7 +1,4 @@
 // Builds the made-up company from the three CSV files beside this one.
-//
-// The days in leave.csv count from the Monday of the current week, so that somebody is always away
-// whenever the page is opened.
 import csv
 import time { Date }
 import ../rules/company { Company, Department, Person }
@@ -24,7 +21,7 @@ data PersonRow {
 
 PersonRow is csv.Csv
 
-data LeaveRow { name: Text, reason: Text, first: Int, last: Int }
+data LeaveRow { name: Text, reason: Text, first: Date, last: Date, repeats: Bool }
 LeaveRow is csv.Csv
 
 const departments_csv: Str = embed "departments.csv"
@@ -41,20 +38,18 @@ fn read_rows<T: csv.Csv + Owned>(text: Str) -> List<T> {
   csv.decode<T>(text, ',') catch problem { panic("the sample can't be read: {problem}") }
 }
 
-pub fn in_week_of(today: Date) -> Company {
+pub fn load() -> Company {
   departments = department_rows.map(row => Department {
     name: row.name,
     parent: row.parent.map(it => department_named(it)),
   })
 
-  people = List.filled_by(
-    person_rows.size,
-    id => read_person(person_rows[id], first_extension + id, today.monday()),
-  )
+  people =
+    List.filled_by(person_rows.size, id => read_person(person_rows[id], first_extension + id))
   Company.of(departments, people) else panic("a department is listed before its parent")
 }
 
-fn read_person(row: PersonRow, extension: Int, monday: Date) -> Person {
+fn read_person(row: PersonRow, extension: Int) -> Person {
   Person {
     name: row.name,
     title: row.title,
@@ -63,18 +58,19 @@ fn read_person(row: PersonRow, extension: Int, monday: Date) -> Person {
     extension: "{extension}",
     email: "{words.keys(row.name).join(".")}@saltmarsh.example",
     schedule: Schedule {
-      leave: leave_rows.filter(it => it.name == row.name).map(it => read_leave(it, monday)),
+      leave: leave_rows.filter(it => it.name == row.name).map(it => read_leave(it)),
       days_off: items(row.days_off).map(day => weekday_named(day)),
     },
     stand_in: row.stand_in.map(it => person_named(it)),
   }
 }
 
-fn read_leave(row: LeaveRow, monday: Date) -> Leave {
+fn read_leave(row: LeaveRow) -> Leave {
   Leave {
     reason: Reason.from_name(row.reason) else panic("{row.reason} isn't a reason for leave"),
-    first: Date.from_day_number(monday.day_number() + row.first),
-    last: Date.from_day_number(monday.day_number() + row.last),
+    first: row.first,
+    last: row.last,
+    repeats: row.repeats,
   }
 }
 

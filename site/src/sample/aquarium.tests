@@ -1,4 +1,5 @@
 import ../rules/company { DepartmentId }
+import ../rules/cover
 import ../rules/fixtures { january }
 import ../rules/listing { Directory }
 import ../rules/matching { Entry }
@@ -11,13 +12,13 @@ test "all leave belongs to somebody, and ends after it begins" {
 }
 
 test "everyone has an address of their own" {
-  people = in_week_of(january(4)).people
+  people = load().people
   expect Set.of(people.map(person => person.email)).size == 55 and people.size == 55
 }
 
 // Addresses and saved changes go by slugs, and an empty one stands for nobody, or no filter.
 test "a slug leads back to its own person or department" {
-  company = in_week_of(january(4))
+  company = load()
   for id, person in company.people { expect company.find_person(words.slug(person.name)) == id }
   for id, department in company.departments {
     expect company.find_department(words.slug(department.name)) == id
@@ -28,7 +29,7 @@ test "a slug leads back to its own person or department" {
 
 // The proof that ties go from A to Z starts from this.
 test "the people are in order from A to Z, whatever their accents" {
-  names = in_week_of(january(4)).people.map(person => person.name)
+  names = load().people.map(person => person.name)
   for i in 1..names.size { expect words.keys(names[i - 1]) < words.keys(names[i]) }
 
   expect names[..3] == ["Alex Tan", "Alexander Reid", "Alexandra Petrova"]
@@ -37,7 +38,7 @@ test "the people are in order from A to Z, whatever their accents" {
 }
 
 test "everyone comes first for their own name, in either order, with or without accents" {
-  directory = Directory(in_week_of(january(4)))
+  directory = Directory(load())
   for id, person in directory.company.people {
     for typed in [person.name, words.keys(person.name).reversed().join(" ")] {
       expect directory.look_up(typed, january(4)).rows[0].found.id == id
@@ -46,7 +47,7 @@ test "everyone comes first for their own name, in either order, with or without 
 }
 
 test "any name or nickname finds the same with 's after it, however that's typed" {
-  company = in_week_of(january(4))
+  company = load()
   directory = Directory(company)
   ending = each("'s", "’S")
   for person in company.people {
@@ -58,7 +59,7 @@ test "any name or nickname finds the same with 's after it, however that's typed
 }
 
 test "everyone is found by each word of their title, their duties and the departments above them" {
-  company = in_week_of(january(4))
+  company = load()
   for person in company.people {
     entry = Entry(company, person)
     var phrases = person.duties + [person.title]
@@ -82,7 +83,7 @@ fn work_phrases(company: Company) -> List<Text> {
 }
 
 test "no duty, title or department is all filler, which would list everybody" {
-  for phrase in work_phrases(in_week_of(january(4))) {
+  for phrase in work_phrases(load()) {
     expect not query.parse("who handles {phrase}", Set()).is_empty()
   }
 }
@@ -90,7 +91,7 @@ test "no duty, title or department is all filler, which would list everybody" {
 // A name is never dropped as filler, so hiring an Or or a Do would spoil every sentence with that
 // word. A nickname that's filler would be dropped without notice. No claim rules out either.
 test "nobody's name or nickname is also filler" {
-  company = in_week_of(january(4))
+  company = load()
   for person in company.people {
     entry = Entry(company, person)
     for key in entry.names + entry.nicknames.keys() {
@@ -100,7 +101,7 @@ test "nobody's name or nickname is also filler" {
 }
 
 test "whoever has every word of a duty, title or department leads the others in their tier" {
-  company = in_week_of(january(4))
+  company = load()
   directory = Directory(company)
   for phrase in work_phrases(company) {
     for typed in words.keys(phrase) + [phrase] {
@@ -116,16 +117,49 @@ test "whoever has every word of a duty, title or department leads the others in 
   }
 }
 
-test "on every day of the week, Bill has cover at a remove and Payroll is a circle" {
-  today = january(each(4..=10))
-  directory = Directory(in_week_of(today))
+fn date(text: Str) -> Date { Date.parse(text) else panic("{text} isn't a date") }
+
+test "all through the week of March 1, 2027, Bill has cover at a remove and Payroll is a circle" {
+  today = date("2027-03-0{each(1..=7)}")
+  directory = Directory(load())
   bill = directory.look_up("bill purchasing", today).rows[0].chain
   expect bill.status() == :covered and bill.away.size >= 2
   expect directory.look_up("payslips", today).rows[0].chain.ending is :circle(_)
 }
 
+// The day numbers of someone's leave, with each repeat written out for fifteen years either way.
+fn days_of_leave(person: Person) -> Set<Int> {
+  var days = Set<Int>()
+  for row in leave_rows.filter(it => it.name == person.name) {
+    turns = if row.reason == "parental" { 0 } else { 100 }
+    for turn in -turns..=turns {
+      for day in row.first.through(row.last) { days.add(day.day_number() + 56 * turn) }
+    }
+  }
+
+  days
+}
+
+test "from 2026 to 2036, all leave but parental repeats, and nobody who is away is suggested" {
+  set_time_limit(120s)
+  company = load()
+  leave = company.people.map(person => days_of_leave(person))
+  for day in date("2026-01-01").through(date("2036-12-31")) {
+    away = List.filled_by(
+      leave.size,
+      id => leave[id].has(day.day_number())
+        or company.people[id].schedule.days_off.has(day.weekday()),
+    )
+    for id, is_away in away {
+      chain = cover.follow(company, id, day)
+      expect (chain.status() != :present) == is_away
+      if chain.contact() is some(contact) { expect not away[contact] }
+    }
+  }
+}
+
 fn found(typed: Str) -> Text {
-  directory = Directory(in_week_of(january(4)))
+  directory = Directory(load())
   rows = directory.look_up(typed, january(4)).rows
   rows.map(row => directory.company.people[row.found.id].name).join(", ")
 }
