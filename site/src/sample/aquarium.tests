@@ -188,8 +188,15 @@ test "a name with 's after it still comes before a near spelling or a duty" {
 }
 
 test "an unknown word stays if it's next to 'or', or if another guess finds somebody" {
-  expect found(each("Mr Okafor or maybe Mr Hartley", "Bill Smith or something")) == ""
+  expect found("Mr Okafor or maybe Mr Hartley") == ""
   expect found("Mr Bill Hartley or Will Okafor") == "William Okafor"
+}
+
+test "an 'or' joins the words on either side of it, however much filler comes between" {
+  directory = Directory(load())
+  expect directory.look_up("Bill or something or Priya", january(4))
+    == directory.look_up("Bill or Priya", january(4))
+  expect found("Bill or Priya").starts_with("Bill Hartley, Priya Raman, ")
 }
 
 test "once a word is left out, the sides of 'or' are counted again" {

@@ -22,6 +22,17 @@ test "Bill Smith lists the Bills below a notice, and every count goes by that li
   expect names(tab) == ["William Okafor"] and notices(tab) == [no_smith]
 }
 
+test "an 'or' that joins nothing doesn't keep Smith from being left out" {
+  set_time_limit(120s)
+  tab = open_page("/?q=okafor")
+  for typed in ["Bill Smith or something", "Bill Smith/", "or maybe Smith, Bill"] {
+    tab.type("Search", typed)
+    expect names(tab)
+      == ["Bill Hartley", "Will Abernathy", "William Okafor", "Deborah Klein", "Jill Marsh"]
+    expect notices(tab) == [no_smith]
+  }
+}
+
 test "the filters have no say in which words are left out" {
   filter = each("team=purchasing", "only=present&date=2027-03-04")
   tab = open_page("/?q=Bill+Hartley+Smith&{filter}")
@@ -41,7 +52,12 @@ test "the notice names each word once, and fits a phone" {
 test "nobody matches if only filler is left, or the other words still find nobody" {
   set_time_limit(120s)
   tab = open_page()
-  for typed in ["someone called Zebedee", "the Zebedee", "my laptop is broken, ask Bill"] {
+  for typed in [
+    "someone called Zebedee",
+    "the Zebedee",
+    "Zebedee or something",
+    "my laptop is broken, ask Bill",
+  ] {
     tab.type("Search", typed)
     expect tab.is_visible("Nobody matches “{typed}”")
     expect names(tab).is_empty() and notices(tab).is_empty()
