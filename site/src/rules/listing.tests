@@ -103,7 +103,8 @@ test "unknown words are left out just when that turns nobody into somebody" (sen
   tokens = sentence.filter(token => token is not :someone | :do)
   var kept = List<Token>(), unknown = List<Text>()
   for i, token in tokens {
-    is_guess = tokens.get(i - 1) == :or_word or tokens.get(i + 1) == :or_word
+    is_guess = (tokens.get(i - 1) == :or_word and tokens[..i].any(it => it != :or_word))
+      or (tokens.get(i + 1) == :or_word and tokens[i + 1..].any(it => it != :or_word))
     if is_guess or token is not :zebra | :quokka {
       kept.push(token)
     } else {
@@ -113,9 +114,27 @@ test "unknown words are left out just when that turns nobody into somebody" (sen
 
   as_typed = matches_of_every_word(directory, tokens)
   shortened = matches_of_every_word(directory, kept)
-  is_loosened = as_typed.is_empty() and not kept.is_empty() and not shortened.is_empty()
+  is_loosened = as_typed.is_empty() and kept.any(it => it != :or_word) and not shortened.is_empty()
   expect matches(directory, spell(sentence)) == if is_loosened { shortened } else { as_typed }
 
   left_out = directory.look_up(spell(sentence), january(4)).left_out
   expect if is_loosened { left_out == unknown } else { left_out.is_empty() }
+}
+
+table Hedge | text: Str {
+  or_word   | "or"
+  slash     | "/"
+  maybe     | "maybe"
+  something | "something"
+}
+
+test "filler at either end changes nothing, even if it has an 'or' or a slash" (
+  before: List<Hedge>,
+  sentence: Sentence,
+  after: List<Hedge>,
+) {
+  directory = namesakes()
+  (opening, ending) = (before.map(it => it.text).join(" "), after.map(it => it.text).join(" "))
+  expect directory.look_up("{opening} {spell(sentence)} {ending}", january(4))
+    == directory.look_up(spell(sentence), january(4))
 }

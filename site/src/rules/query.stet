@@ -67,6 +67,12 @@ pub fn parse(typed: Str, names: Set<Text>) -> List<Word> {
   claim is_lone_word or result.map(word => word.key) == all.filter(key => is_word(key, names))
   claim is_lone_word or are_words_of(all, names, result)
 
+  // A word is only beside an "or" that joins it to another word.
+  claim every at, word in result {
+    word.follows_or == (at > 0 and result[at - 1].precedes_or)
+      and word.precedes_or == (at + 1 < result.size and result[at + 1].follows_or)
+  }
+
   // No part of anybody's name is ever dropped.
   claim every key in all {
     if names.has(key) {
