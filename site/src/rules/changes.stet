@@ -110,10 +110,18 @@ pub fn Changes.applied_to(self, usual: Company) -> Company {
   }
 
   spec unmarked = company
-  for absence in @absences {
+  for at, absence in @absences {
     invariant every other, person in company.people {
       is_same_but_for_cover(person, usual.people[other])
         and person.stand_in == unmarked.people[other].stand_in
+    }
+
+    invariant every other, person in company.people {
+      every day: Date {
+        person.schedule.is_away(day)
+          == (usual.people[other].schedule.is_away(day)
+            or is_marked(@absences[..at], usual, other, day))
+      }
     }
 
     id = usual.find_person(absence.person) else continue
