@@ -58,6 +58,8 @@ from filler such as "someone", "called" or "do".
   first of two that fit equally well.
 - Otherwise only the words next to "or" are alternatives, and every other word has to match:
   "purchasing, Bill or Will".
+- An "or" with nothing but filler before it, or nothing but filler after it, joins nothing, and is
+  plain filler. So "Bill Smith or something" answers as "Bill Smith" does.
 
 **Words that the directory doesn't know:**
 
@@ -125,7 +127,8 @@ The proofs are about the functions in site/src/rules, and hold for any company.
 (query.stet, loosening.stet, listing.stet).
 
 - Proved: reading a sentence drops just the words that are on the filler list and aren't anybody's
-  name, unless one is typed alone. A word is next to "or" just when only filler comes between them.
+  name, unless one is typed alone. A word is next to "or" just when only filler comes between them,
+  and there's another word somewhere beyond that "or".
 - Proved: if the words as typed find somebody, that's the list, and nothing is left out. Otherwise
   the list is that of the words that match somebody or are next to "or", and is empty if there are
   none. Either way, it's the search for all the words apart from those reported as left out, and
@@ -178,8 +181,8 @@ compiler can't prove, such as that a person is in the company, is checked at run
 
 - A name is exact whatever its case, accents or apostrophes, and "Bill's" is read as "Bill". Ties go
   from A to Z, and being away doesn't lower anyone's rank.
-- A side of "or" that's empty, or has only filler, doesn't count as a side. The word next to that
-  "or" is still a guess, so "Bill Smith or something" finds nobody, and offers just "bill".
+- A side of "or" that's empty, or has only filler, doesn't count as a side, so "Bill or something
+  or Priya" answers as "Bill or Priya" does.
 - A filler word that's typed alone is searched for, since "the" may be the start of Theodore. A
   slash alone lists everyone.
 - The notice of words that were left out stays when the filters hide everyone who was found.

@@ -7,7 +7,8 @@ pub type Term = List<Text>
 // One whole description of a person, who has to match all of its terms.
 pub type Guess = List<Term>
 
-// A typed word that isn't filler. Filler may come between it and an "or".
+// A typed word that isn't filler. Filler may come between it and an "or", and an "or" that doesn't
+// join two words is just filler itself.
 pub data Word { key: Text, follows_or: Bool = false, precedes_or: Bool = false }
 
 pub fn Word.is_beside_or(self) -> Bool { @follows_or or @precedes_or }
@@ -29,18 +30,20 @@ spec fn is_all_filler(keys: [Text], names: Set<Text>, from: Int, to: Int) -> Boo
   every at in from..to { not is_word(keys[at], names) }
 }
 
-// The word at `at`, which is beside an "or" if only filler comes between them.
+// The word at `at`, which is beside an "or" if only filler comes between them, and there's a word
+// somewhere beyond it.
 spec fn word_at(keys: [Text], names: Set<Text>, at: Int) -> Word {
   require 0 <= at < keys.size
 
   Word {
     key: keys[at],
-    follows_or: any before in 0..at {
+    follows_or: not is_all_filler(keys, names, 0, at) and any before in 0..at {
       keys[before] == "or" and is_all_filler(keys, names, before, at)
     },
-    precedes_or: any after in at + 1..keys.size {
-      keys[after] == "or" and is_all_filler(keys, names, at + 1, after + 1)
-    },
+    precedes_or: not is_all_filler(keys, names, at + 1, keys.size)
+      and any after in at + 1..keys.size {
+        keys[after] == "or" and is_all_filler(keys, names, at + 1, after + 1)
+      },
   }
 }
 
@@ -57,6 +60,13 @@ spec fn are_words_of(keys: [Text], names: Set<Text>, found: [Word]) -> Bool {
   found.size == places.size and every i, at in places { found[i] == word_at(keys, names, at) }
 }
 
+spec fn is_each_or_between_words(found: [Word]) -> Bool {
+  every at, word in found {
+    word.follows_or == (at > 0 and found[at - 1].precedes_or)
+      and word.precedes_or == (at + 1 < found.size and found[at + 1].follows_or)
+  }
+}
+
 // `names` has the keys of people's names, which are never dropped: An and Can are names too.
 pub fn parse(typed: Str, names: Set<Text>) -> List<Word> {
   spec all = keys_in(typed)
@@ -68,10 +78,7 @@ pub fn parse(typed: Str, names: Set<Text>) -> List<Word> {
   claim is_lone_word or are_words_of(all, names, result)
 
   // A word is only beside an "or" that joins it to another word.
-  claim every at, word in result {
-    word.follows_or == (at > 0 and result[at - 1].precedes_or)
-      and word.precedes_or == (at + 1 < result.size and result[at + 1].follows_or)
-  }
+  claim is_each_or_between_words(result)
 
   // No part of anybody's name is ever dropped.
   claim every key in all {
@@ -91,14 +98,18 @@ pub fn parse(typed: Str, names: Set<Text>) -> List<Word> {
 fn drop_filler(keys: [Text], names: Set<Text>) -> List<Word> {
   claim result.map(word => word.key) == keys.filter(key => is_word(key, names))
   claim are_words_of(keys, names, result)
+  claim is_each_or_between_words(result)
 
   var found = List<Word>(), follows_or = false
   for at, key in keys {
     invariant found.map(word => word.key) == keys[..at].filter(it => is_word(it, names))
     invariant found.size == word_places(keys, names, at).size
-    invariant follows_or == any before in 0..at {
-      keys[before] == "or" and is_all_filler(keys, names, before, at)
-    }
+    invariant is_each_or_between_words(found)
+    invariant found.is_empty() == is_all_filler(keys, names, 0, at)
+    invariant follows_or
+      == (not found.is_empty() and any before in 0..at {
+        keys[before] == "or" and is_all_filler(keys, names, before, at)
+      })
 
     // Every word is finished but the last, which may yet turn out to come before an "or".
     invariant every i in 0..found.size - 1 {
@@ -109,17 +120,18 @@ fn drop_filler(keys: [Text], names: Set<Text>) -> List<Word> {
       is_all_filler(keys, names, last + 1, at)
         and found[found.size - 1].key == keys[last]
         and found[found.size - 1].follows_or == word_at(keys, names, last).follows_or
-        and found[found.size - 1].precedes_or == any after in last + 1..at {
+        and not found[found.size - 1].precedes_or
+        and follows_or == any after in last + 1..at {
           keys[after] == "or" and is_all_filler(keys, names, last + 1, after + 1)
         }
     }
 
     if names.has(key) or not filler.has(key) {
+      if edit found.last() is some(word) { word.precedes_or = follows_or }
       found.push(Word { key, follows_or })
       follows_or = false
     } else if key == "or" {
-      if edit found.last() is some(word) { word.precedes_or = true }
-      follows_or = true
+      follows_or = not found.is_empty()
     }
   }
 
