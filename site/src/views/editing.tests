@@ -72,11 +72,45 @@ test "changes outlast a reload, until discarding them is confirmed" {
   expect stand_ins(tab) == ["Tomás Ibáñez"]
 }
 
-test "saved text that can't be read is ignored" {
+const unreadable = "Your saved changes couldn't be read, and aren't included in the answers below."
+
+fn notices(tab: BrowserTab) -> List<Text> { tab.texts(css(".changes p")) }
+
+test "changes that can't be read are reported above the list, until a new one is made" {
+  set_time_limit(120s)
+  tab = open_page("/?q=okafor")
+  expect notices(tab).is_empty()
+  tab.store(:local, "changes", "[nonsense", is_heard: false)
+  for _ in 0..2 {
+    tab.reload()
+    expect stand_ins(tab) == ["Tomás Ibáñez"] and notices(tab) == [unreadable]
+  }
+
+  expect tab.bounding_box(css(".changes")).y < tab.bounding_box(css(".result")).y
+  tab.click("Tomás Ibáñez")
+  tab.click("Away today")
+  tab.click("Close")
+  for _ in 0..2 {
+    expect stand_ins(tab) == ["Catherine Ashby"]
+    expect notices(tab) == ["The answers below include 1 change of yours."]
+    tab.reload()
+  }
+}
+
+test "changes that can't be read are reported in every tab, until they're discarded" {
+  set_time_limit(120s)
   tab = open_page("/?q=okafor")
   tab.store(:local, "changes", "[nonsense")
+  other = open_tab("/?q=okafor")
+  expect notices(tab) == [unreadable] and notices(other) == [unreadable]
+  tab.click("Discard my changes")
+  tab.click("Cancel")
+  expect notices(tab) == [unreadable]
+  tab.click("Discard my changes")
+  tab.click("Discard")
+  expect notices(tab).is_empty() and notices(other).is_empty()
   tab.reload()
-  expect stand_ins(tab) == ["Tomás Ibáñez"]
+  expect notices(tab).is_empty()
 }
 
 test "a mark is made on the chosen day" {
