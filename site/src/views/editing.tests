@@ -113,6 +113,29 @@ test "changes that can't be read are reported in every tab, until they're discar
   expect notices(tab).is_empty()
 }
 
+// A mark and a new stand-in, as the page saves them. A slug is kept whole with its quotes, since a
+// misspelled one can be read, and is that of someone who has left.
+const saved_pieces: List<Text> = [
+  `{"`, `absences`, `":`, `[`, `{"`, `person`, `":`, `"tomas-ibanez"`, `,"`, `day`, `":"`,
+  `2027-03-03`, `"}`, `]`, `,"`, `stand_ins`, `":`, `{`, `"ayse-yilmaz"`, `:`, `"alex-tan"`, `}}`,
+]
+
+test "wherever the saved text is cut short, shortened or overwritten, that's reported" {
+  set_time_limit(120s)
+  tab = open_page("/?q=okafor")
+  for at in 0..saved_pieces.size {
+    (before, after) = (saved_pieces[..at].join(""), saved_pieces[at + 1..].join(""))
+    for damaged in [before, before + after, "{before}x{after}"] {
+      tab.store(:local, "changes", damaged)
+      expect (damaged, notices(tab)) == (damaged, [unreadable])
+    }
+  }
+
+  tab.store(:local, "changes", saved_pieces.join(""))
+  expect stand_ins(tab) == ["Alex Tan"]
+  expect notices(tab) == ["The answers below include 2 changes of yours."]
+}
+
 test "a mark is made on the chosen day" {
   tab = open_page("/?person=tomas-ibanez&date=2027-03-04")
   tab.click("Away on Thu, Mar 4")
