@@ -22,9 +22,8 @@ server, written in Stet, whose pages are experimental.
    "Bill or Will" would find nobody. It could be tried both ways. For now, a test keeps such names
    out of the sample.
 5. **Must a visitor's changes outlast a crash?** They're one value in the browser's ordinary storage.
-   A killed browser can lose its last minute, one of two tabs that save at the same instant can lose
-   its change, and a value that can't be read is ignored without notice. Safer storage would mean
-   moving what visitors have already saved.
+   A killed browser can lose its last minute, and one of two tabs that save at the same instant can
+   lose its change. Safer storage would mean moving what visitors have already saved.
 
 ## Using it
 
@@ -162,6 +161,12 @@ schedule.stet).
   that you chose has left. Names, teams and the company's order stay as they were. Making one change
   leaves the others alone.
 - Only tested: that no two people in the sample share the short name that a change is saved under.
+
+**Saved changes that can't be read are never ignored silently** (changes.stet, state.stet).
+
+- If any part of the saved text can't be read, even a field that the page doesn't know, none of it
+  is included. A notice above the list says so, until you make a new change or discard the old ones.
+- Only tested: all of that, with damage to each part of the text.
 
 **Department counts include subteams and count each person once** (branches.stet, listing.stet).
 

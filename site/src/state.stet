@@ -8,16 +8,19 @@ import ./rules/listing { Directory }
 import ./rules/words
 import ./sample/aquarium
 
+const storage_key = "changes"
+
 // This is a constant so that no answer about a day can depend on when it's asked for.
 const original = aquarium.load()
 
 pub var today = local_today()
 
-live saved = storage.slot("changes", Changes {})
+live saved = storage.slot(storage_key, Changes {}, from_text: changes.parse)
 
 pub live directory = Directory(@saved.value.applied_to(original))
 pub live company = @directory.company
 pub live change_count = @saved.value.count()
+pub live are_changes_unreadable = @saved.is_unreadable
 
 pub fn is_marked_away(id: PersonId, day: Date) -> Bool {
   @saved.value.absences.has(Absence { person: slug_of(id), day })
@@ -34,7 +37,11 @@ pub fn choose_stand_in(id: PersonId, stand_in: PersonId?) {
   @saved.change(it => it.set_stand_in(person, chosen, usual))
 }
 
-pub fn discard_changes() { @saved.set(Changes {}) }
+pub fn discard_changes() {
+  // The slot takes unreadable text for no changes, so setting it to that would leave the text there.
+  if @saved.is_unreadable { _ = Storage.set(:local, storage_key, none) }
+  @saved.set(Changes {})
+}
 
 fn slug_of(id: PersonId?) -> Text { id.map(it => words.slug(original.people[it].name)) else "" }
 

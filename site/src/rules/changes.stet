@@ -12,6 +12,12 @@ pub Absence is Json
 pub data Changes { absences: List<Absence> = [], stand_ins: Map<Text, Text> = Map() }
 pub Changes is Json
 
+// Returns none for damaged text. A lenient reader would skip a list whose name was damaged, and so
+// lose its changes without anyone knowing.
+pub fn parse(saved: Str) -> Changes? {
+  json.decode_strict<Changes>(saved) catch _ { return none }
+}
+
 pub fn Changes.count(self) -> Int { @absences.size + @stand_ins.size }
 
 pub fn Changes.set_away(edit self, absence: Absence, is_away: Bool) {

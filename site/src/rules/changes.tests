@@ -23,3 +23,20 @@ test "saved changes can name people who have left" {
   changes.set_stand_in("ann-ash", "gone", "bo-birch")
   expect changes.applied_to(pair()).people[0].stand_in is none
 }
+
+test "whatever the page saves can be read again" (changes: Changes) {
+  expect parse(json.encode(changes)) == changes
+}
+
+test "good JSON is unreadable too, if some of it would be skipped" {
+  expect parse(
+    each(
+      `null`,
+      `[]`,
+      `{"absenses":[{"person":"bo-birch","day":"2027-01-05"}]}`,
+      `{"absences":[{"person":"bo-birch","day":"2027-01-05"}],"absences":[]}`,
+      `{"absences":[{"person":"bo-birch","day":"2027-02-30"}]}`,
+      `{"absences":null}`,
+    )
+  ) is none
+}

@@ -22,4 +22,6 @@ select { width: 12rem }
   background: var(--selected);
 }
 
+.unreadable { background: var(--warning-soft) }
+
 p { margin: 0 }

@@ -34,9 +34,18 @@ pub view CoverForm(id: PersonId, day: Date) {
 }
 
 pub view ChangesNotice() {
-  if state.change_count == 0 { return }
-  <div class="changes">
-    <p>"The answers below include {state.change_count.with_noun("change", "changes")} of yours."</p>
+  if state.change_count == 0 and not state.are_changes_unreadable { return }
+
+  count = state.change_count.with_noun("change", "changes")
+
+  <div class="changes" class.unreadable={state.are_changes_unreadable}>
+    if state.are_changes_unreadable {
+      <p role="alert">
+        "Your saved changes couldn't be read, and aren't included in the answers below."
+      </p>
+    } else {
+      <p>"The answers below include {count} of yours."</p>
+    }
     <button class="link" on.click={discard()}>"Discard my changes"</button>
   </div>
 }

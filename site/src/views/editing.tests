@@ -113,6 +113,16 @@ test "changes that can't be read are reported in every tab, until they're discar
   expect notices(tab).is_empty()
 }
 
+test "discarding works when the storage is too full to have taken a change" {
+  set_time_limit(120s)
+  tab = open_page("/?q=okafor&person=tomas-ibanez")
+  if each(false, true) { tab.store(:local, "changes", "[nonsense") }
+  tab.set_storage_full(true)
+  for button in ["Away today", "Close", "Discard my changes", "Discard"] { tab.click(button) }
+
+  expect stand_ins(tab) == ["Tomás Ibáñez"] and notices(tab).is_empty()
+}
+
 // A mark and a new stand-in, as the page saves them. A slug is kept whole with its quotes, since a
 // misspelled one can be read, and is that of someone who has left.
 const saved_pieces: List<Text> = [
