@@ -31,6 +31,12 @@ test "a slash goes to the search box from every control that Tab reaches, apart 
   panic("Tab never reached the last control")
 }
 
+test "/index.html shows the directory, with the search and the day that it's given" {
+  tab = open_page("/index.html?q=devries&date=2027-03-06")
+  expect names(tab) == ["Wilhelmina de Vries"]
+  expect tab.texts(css("h1")) == ["Who can help on Sat, Mar 6?"]
+}
+
 test "on a small phone everything fits, and the departments unfold" {
   tab = open_page("/?q=bill")
   tab.resize(340, 700)
