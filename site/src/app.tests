@@ -37,6 +37,22 @@ test "/index.html shows the directory, with the search and the day that it's giv
   expect tab.texts(css("h1")) == ["Who can help on Sat, Mar 6?"]
 }
 
+test "/index.html is the same page as /, whatever follows it, and takes one Back to leave" {
+  set_time_limit(120s)
+  rest = each(
+    "",
+    "?q=Tom%C3%A1s%2FBill+%26+buyer%23",
+    "?q=buyer&team=animal-feed&only=covered&date=2027-03-10&person=priya-raman",
+  )
+  tab = open_page("/{rest}")
+  expected = (tab.screen(), tab.address(), tab.title(), tab.is_focused(css("#search")))
+  tab.visit("/?q=hartley")
+  tab.visit("/index.html{rest}")
+  expect (tab.screen(), tab.address(), tab.title(), tab.is_focused(css("#search"))) == expected
+  tab.back()
+  expect names(tab) == ["Bill Hartley"]
+}
+
 test "on a small phone everything fits, and the departments unfold" {
   tab = open_page("/?q=bill")
   tab.resize(340, 700)
