@@ -35,7 +35,8 @@ server, written in Stet, whose pages are experimental.
 - **Click a name** for the whole chain of stand-ins and four weeks of cover. There you can mark
   someone as away, or give them another stand-in. Those changes stay in your browser.
 
-The address holds the search, the filters, the day and the open profile.
+The address holds the search, the filters, the day and the open profile. /index.html leads to /,
+and keeps all of those.
 
 ## The sample's leave
 

@@ -1,3 +1,4 @@
+import router
 import time { Date }
 import widgets/dialog
 import widgets/shortcuts
@@ -85,4 +86,9 @@ view Page(
     <dialog.ConfirmDialog/>
     <tooltips.Tooltips/>
   </div>
+}
+
+// A host also serves the page by the name of its file.
+view IndexFile() at "/index.html" {
+  task go_to_the_page { router.replace(router.with_current_query("/")) }
 }

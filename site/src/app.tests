@@ -1,4 +1,4 @@
-import test_tabs { css }
+import test_tabs { BrowserTab, css }
 import ./visits { names, open_page }
 
 with test_tabs
@@ -37,6 +37,11 @@ test "/index.html shows the directory, with the search and the day that it's giv
   expect tab.texts(css("h1")) == ["Who can help on Sat, Mar 6?"]
 }
 
+// The screen begins with the address, in which a space can be written in either way.
+fn appearance(tab: BrowserTab) -> (Text, Text, Bool) {
+  (tab.screen().replace("%20", "+"), tab.title(), tab.is_focused(css("#search")))
+}
+
 test "/index.html is the same page as /, whatever follows it, and takes one Back to leave" {
   set_time_limit(120s)
   rest = each(
@@ -45,10 +50,10 @@ test "/index.html is the same page as /, whatever follows it, and takes one Back
     "?q=buyer&team=animal-feed&only=covered&date=2027-03-10&person=priya-raman",
   )
   tab = open_page("/{rest}")
-  expected = (tab.screen(), tab.address(), tab.title(), tab.is_focused(css("#search")))
+  expected = appearance(tab)
   tab.visit("/?q=hartley")
   tab.visit("/index.html{rest}")
-  expect (tab.screen(), tab.address(), tab.title(), tab.is_focused(css("#search"))) == expected
+  expect appearance(tab) == expected
   tab.back()
   expect names(tab) == ["Bill Hartley"]
 }
