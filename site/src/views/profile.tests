@@ -1,5 +1,5 @@
 import test_tabs { css, role }
-import ../visits { open_page }
+import ../visits { names, open_page }
 
 with test_tabs
 
@@ -32,6 +32,30 @@ test "a stand-in's profile says who they cover for, and Back retraces the way th
   expect tab.texts(css("dialog h2")) == ["William Okafor"]
   tab.back()
   expect not tab.is_visible(role(:dialog)) and tab.value("Search") == "okafor"
+}
+
+test "Back reopens a profile that was just closed" {
+  tab = open_page("/?q=hartley")
+  tab.type("Search", "okafor")
+  tab.click("William Okafor")
+  tab.click("Close")
+  tab.back()
+  expect tab.texts(css("dialog h2")) == ["William Okafor"]
+}
+
+test "closing a profile that was opened by its address shows the list" {
+  tab = open_page(each("/", "/index.html") + "?q=okafor&person=william-okafor")
+  tab.click("Close")
+  expect not tab.is_visible(role(:dialog)) and names(tab) == ["William Okafor"]
+  expect tab.address() == "/?q=okafor"
+}
+
+test "a person's link to their own profile adds no step for Back" {
+  tab = open_page("/?q=hartley")
+  tab.visit("/?q=okafor&person=william-okafor")
+  tab.click(css(".step button", text: "William Okafor"))
+  tab.back()
+  expect not tab.is_visible(role(:dialog)) and names(tab) == ["Bill Hartley"]
 }
 
 test "only those who are in a circle are drawn inside it" {
