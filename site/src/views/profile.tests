@@ -1,4 +1,4 @@
-import test_tabs { css, role }
+import test_tabs { BrowserTab, css, role }
 import ../visits { names, open_page }
 
 with test_tabs
@@ -56,6 +56,42 @@ test "a person's link to their own profile adds no step for Back" {
   tab.click(css(".step button", text: "William Okafor"))
   tab.back()
   expect not tab.is_visible(role(:dialog)) and names(tab) == ["Bill Hartley"]
+}
+
+type Move = close | escape | own_link | stand_in_link | other_day | today
+
+// Opens a profile first, if there's none.
+fn make(tab: BrowserTab, move: Move) {
+  if not tab.is_visible(role(:dialog)) { tab.click("William Okafor") }
+  match move {
+    :close => tab.click("Close")
+    :escape => tab.press("escape")
+    :own_link => tab.click(css(".step:first-child button"))
+    :stand_in_link => tab.click(css(".step.reached button"))
+    :other_day => tab.click(css(".calendar button", text: "8"))
+    :today => tab.click(css(".calendar [aria-current]"))
+  }
+}
+
+// The screen's first line is the address, and a change to that alone doesn't count.
+fn shown(tab: BrowserTab) -> Text { tab.screen().lines()[1..].join("\n") }
+
+test "every press of Back changes the page, after any two moves in a profile" {
+  set_time_limit(120s)
+  tab = open_page("/?q=hartley")
+  tab.visit("/?q=okafor&person=william-okafor")
+  first = Move.all[each(0..Move.all.size)]
+  for second in Move.all {
+    make(tab, first)
+    make(tab, second)
+    expect names(tab) == ["William Okafor"]
+  }
+
+  while names(tab) != ["Bill Hartley"] {
+    before = shown(tab)
+    tab.back()
+    expect shown(tab) != before
+  }
 }
 
 test "only those who are in a circle are drawn inside it" {
