@@ -36,7 +36,7 @@ server, written in Stet, whose pages are experimental.
   someone as away, or give them another stand-in. Those changes stay in your browser.
 
 The address holds the search, the filters, the day and the open profile. /index.html leads to /,
-and keeps all of those.
+and keeps all of those. Opening a profile and closing it are each a step that Back undoes.
 
 ## The sample's leave
 

@@ -11,6 +11,7 @@ import ./views/departments { Departments }
 import ./views/editing { ChangesNotice }
 import ./views/masthead { Masthead }
 import ./views/profile { Profile }
+import ./views/profile_link { show_profile }
 import ./views/results { Results }
 import ./views/tally { LeftOutNotice, NobodyFound, Tally }
 
@@ -22,7 +23,7 @@ view Page(
   edit team: Text = "",
   edit only: Status? = none,
   edit date: Date? = none,
-  edit person: Text = "",
+  person: Text = "",
 ) at "/" {
   var keys = shortcuts.Listener()
   live day = @date else state.today
@@ -80,8 +81,8 @@ view Page(
       </main>
     </div>
     <footer>"Everyone here is made up. Press " <shortcuts.KeyCaps keys="/"/> " to search."</footer>
-    if state.company.find_person(@person) is some(id) {
-      <Profile id={id} day={@day} on.select_day={choose_day(value)} on.close={@person = ""}/>
+    if state.company.find_person(person) is some(id) {
+      <Profile id={id} day={@day} on.select_day={choose_day(value)} on.close={show_profile(none)}/>
     }
     <dialog.ConfirmDialog/>
     <tooltips.Tooltips/>
