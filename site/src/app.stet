@@ -1,4 +1,5 @@
 import router
+import site
 import time { Date }
 import widgets/dialog
 import widgets/shortcuts
@@ -14,6 +15,9 @@ import ./views/profile { Profile }
 import ./views/profile_link { show_profile }
 import ./views/results { Results }
 import ./views/tally { LeftOutNotice, NobodyFound, Tally }
+
+// Every visit ends at Page, so a separate download of its code would only delay it.
+const config = site.Config { split_by_screen: false }
 
 const commands = [shortcuts.Command { id: "search", label: "Search", keys: "/" }]
 
