@@ -25,6 +25,13 @@ test "Bill comes before William, and William before Jill, and each guess is expl
   ]
 }
 
+test "words that were typed as one are highlighted" {
+  tab = open_page("/index.html?q=devries&date=2027-03-06")
+  expect tab.texts(css("mark")) == ["de", "Vries"]
+  tab.type("Search", "annemarie")
+  expect tab.texts(css("mark")) == ["Anne", "Marie"]
+}
+
 test "all six headings come in order, each above its own person" {
   tab = open_page()
   tab.type("Search", "wiliam buyer/krill buyer/hart engineer/bob payroll/Kate Ashby/Mei Chen")
