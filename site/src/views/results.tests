@@ -1,4 +1,6 @@
 import test_tabs { css }
+import ../rules/matching { Entry }
+import ../sample/aquarium
 import ../visits { names, open_page }
 
 with test_tabs
@@ -30,6 +32,23 @@ test "words that were typed as one are highlighted" {
   expect tab.texts(css("mark")) == ["de", "Vries"]
   tab.type("Search", "annemarie")
   expect tab.texts(css("mark")) == ["Anne", "Marie"]
+}
+
+test "the highlights spell each joined name in the sample, even if it's cut short or has a slip" {
+  set_time_limit(120s)
+  company = aquarium.load()
+  tab = open_page("/?q=okafor")
+  for person in company.people {
+    for name in Entry(company, person).names {
+      if words.keys(person.name).has(name) { continue }
+      start = name.first_bytes(name.size - 1)
+      for typed in ["{name}", "{start}", "{start}x"] {
+        tab.type("Search", typed)
+        expect names(tab) == [person.name]
+        expect tab.texts(css("mark")).flat_map(text => words.keys(text)).join("") == name
+      }
+    }
+  }
 }
 
 test "all six headings come in order, each above its own person" {
