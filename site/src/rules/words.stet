@@ -23,6 +23,20 @@ pub fn keys(text: Str) -> List<Text> {
   pieces(text).filter(piece => not piece.key.is_empty()).map(piece => piece.key)
 }
 
+// Returns the keys of the neighboring words in `text` that spell `joined`, as de and Vries spell
+// "devries". One word may do that by itself.
+pub fn parts_of(joined: Str, text: Str) -> List<Text> {
+  all = keys(text)
+  var parts = List<Text>()
+  for from in 0..all.size {
+    for to in from + 1..=all.size {
+      if all[from..to].join("") == joined { parts.extend(all[from..to]) }
+    }
+  }
+
+  parts
+}
+
 // Cutting these short would turn "it's" into IT, and "he's" into the start of "head".
 const contractions = keys("he's here's how's it's let's she's that's there's what's where's who's")
 

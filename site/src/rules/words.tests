@@ -13,6 +13,12 @@ test "no text is lost by cutting it up" (text: Text) {
   expect pieces(text).map(piece => piece.text).join("") == text
 }
 
+test "only whole words that are side by side, and in order, are the parts of a joined one" {
+  expect parts_of("vanderberg", "Jan van der Berg") == ["van", "der", "berg"]
+  expect parts_of("jan", "Jan van der Berg") == ["jan"]
+  expect parts_of(each("janberg", "dervan", "vande", ""), "Jan van der Berg").is_empty()
+}
+
 test "only a possessive loses its s" {
   expect sentence_keys("O'Brien's INÊS’S Min-jun's") == ["obrien", "ines", "min", "jun"]
   expect sentence_keys("bills Reyes' O'Shea 's ''s") == ["bills", "reyes", "oshea", "s", "s"]

@@ -3,7 +3,6 @@ import avatar { Avatar }
 import icons { Icon }
 import time { Date }
 import ../rules/listing { Row }
-import ../rules/matching { Hit }
 import ../rules/search { Match }
 import ../rules/words
 import ../state
@@ -32,20 +31,22 @@ pub view Results(rows: [Row], day: Date) {
 view Summary(found: Match, day: Date) {
   person = state.company.people[found.id]
   absence = wording.absence(person.schedule, day, state.today)
+  keys = found.hits.map(hit => hit.found)
+  name_keys = keys.flat_map(key => words.parts_of(key, person.name))
 
   <div class="summary">
     <Avatar name={person.name} class="face" aria-hidden="true"/>
     <div class="facts">
       <div class="headline">
         <h3>
-          <ProfileLink person={person}><Marked text={person.name} hits={found.hits}/></ProfileLink>
+          <ProfileLink person={person}><Marked text={person.name} keys={name_keys}/></ProfileLink>
         </h3>
         if absence is some(note) { <span class="badge warning absence">{note}</span> }
       </div>
-      <p><Marked text="{person.title}: {person.duties.join(", ")}" hits={found.hits}/></p>
+      <p><Marked text="{person.title}: {person.duties.join(", ")}" keys={keys}/></p>
       <p class="teams">
         for team in person.teams {
-          <span><Marked text={wording.team_path(state.company, team)} hits={found.hits}/></span>
+          <span><Marked text={wording.team_path(state.company, team)} keys={keys}/></span>
         }
       </p>
       for i, reason in found.hits.filter_map(hit => wording.explain(hit, person)) key i {
@@ -55,9 +56,9 @@ view Summary(found: Match, day: Date) {
   </div>
 }
 
-// Draws `text` with the words that matched highlighted.
-view Marked(text: Str, hits: [Hit]) {
+// Draws `text`, and highlights the words that have these keys.
+view Marked(text: Str, keys: [Text]) {
   for i, piece in words.pieces(text) key i {
-    if hits.any(hit => hit.found == piece.key) { <mark>{piece.text}</mark> } else { {piece.text} }
+    if keys.has(piece.key) { <mark>{piece.text}</mark> } else { {piece.text} }
   }
 }
