@@ -9,22 +9,6 @@ server, written in Stet, whose pages are experimental.
     stet prove
     stet release        # writes the site to site/dist
 
-## Questions for the owner
-
-1. **Should "Bill Hartley or Priya" list Priya?** By your rule for "or", it lists only Bill, with no
-   notice. A hyphen separates words, so "Al-Farsi or Okafor" loses Okafor too. A lone name could be
-   a whole guess, but then "purchasing, Bill or Will" would list every Will.
-2. **Should everyday words that match by accident be left out?** By your rule they stay, so "who will
-   fix the printer" and "is it Bill" find nobody, because of Will and IT.
-3. **Should two typed words be able to match one word of a name?** They can, so "Bill Hill" shows
-   Bill Hartley as almost exact, and doesn't say that there's no Hill. Each could need its own word.
-4. **How should a name that's also filler be read?** It's always the name, so with an Or on the staff
-   "Bill or Will" would find nobody. It could be tried both ways. For now, a test keeps such names
-   out of the sample.
-5. **Must a visitor's changes outlast a crash?** They're one value in the browser's ordinary storage.
-   A killed browser can lose its last minute, and one of two tabs that save at the same instant can
-   lose its change. Safer storage would mean moving what visitors have already saved.
-
 ## Using it
 
 - **Type what you remember** of a name, a team or a responsibility, in any order. A sentence works
@@ -44,6 +28,14 @@ Leave has fixed dates, which are in leave.csv. The two parental leaves happen on
 also repeats every 56 days, earlier and later and without end, so there's something to see whenever
 the page is opened. The Bill in Purchasing is away in the week of March 1, 2027, but is at work in
 most weeks.
+
+## The limits of saved changes
+
+- They're one value in the browser's ordinary storage. A killed browser can lose its last minute, and
+  one of two tabs that save at the same instant can lose its change.
+- A mark on a past day still counts as a change, since past days can be chosen.
+- A change that's saved under a name that nobody has is taken to be about someone who has left, and
+  not to be damaged. It's counted, but changes nothing.
 
 ## How a sentence is read
 
@@ -77,12 +69,18 @@ from filler such as "someone", "called" or "do".
 - Whole guesses share no words. "A buyer called Bill or Will Abernathy" lists Will Abernathy too,
   though he isn't a buyer.
 - One side with a single word changes how all are read. "Bill Hartley or Priya" looks for a Bill who
-  is also a Hartley or a Priya. Leaving a word out can shorten a side in this way. A hyphen
-  separates words, so "Anne-Marie" counts as two.
+  is also a Hartley or a Priya, so it omits Priya, with no notice. Leaving a word out can shorten a
+  side in this way.
+- A hyphen separates words, so "Anne-Marie" counts as two, and "Al-Farsi or Okafor" omits Okafor.
 - An unknown word that stays spoils its guess. "Mr Okafor or Mr Hartley" finds nobody, and "Mr Bill
   Hartley or Will Okafor" finds only William Okafor.
 - A word that matches anyone, even by accident, stays. "My laptop is broken, ask Bill" finds nobody,
-  since no Bill looks after laptops.
+  since no Bill looks after laptops. Nor do "who will fix the printer" and "is it Bill", because of
+  Will and IT.
+- Two typed words may match one word of a name. "Bill Hill" shows Bill Hartley as almost exact, and
+  his card says that "hill" is close to Bill.
+- A name that's also filler is always the name, so with an Or on the staff, "Bill or Will" would find
+  nobody. A test keeps such names out of the sample.
 - What a word means plays no part: "not Bill" lists the Bills, and says that "not" was left out.
 
 ## The rules that it keeps
