@@ -38,7 +38,8 @@ pub fn choose_stand_in(id: PersonId, stand_in: PersonId?) {
 }
 
 pub fn discard_changes() {
-  // The slot takes unreadable text for no changes, so setting it to that would leave the text there.
+  // The slot takes unreadable text for no changes, so setting it to that would leave the text
+  // there.
   if @saved.is_unreadable { _ = Storage.set(:local, storage_key, none) }
   @saved.set(Changes {})
 }
