@@ -38,8 +38,7 @@ pub fn choose_stand_in(id: PersonId, stand_in: PersonId?) {
 }
 
 pub fn discard_changes() {
-  // The slot takes unreadable text for no changes, so setting it to that would leave the text
-  // there.
+  // An unreadable slot's value is empty already, so `set` alone would leave the damaged text.
   if @saved.is_unreadable { _ = Storage.set(:local, storage_key, none) }
   @saved.set(Changes {})
 }

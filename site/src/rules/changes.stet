@@ -99,6 +99,7 @@ pub fn Changes.applied_to(self, usual: Company) -> Company {
 
   var company = usual
   for slug, chosen in @stand_ins {
+    // This loop changes nothing but stand-ins.
     invariant every other, person in company.people {
       person == Person { ..usual.people[other], stand_in: person.stand_in }
     }
