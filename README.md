@@ -150,8 +150,8 @@ schedule.stet).
 **Who is away on a day, who covers and when each is back never depend on when you ask** (state.stet).
 
 - The sample is a constant, and the rules about cover are given the chosen day, and not today's date.
-- Only tested: that the page gives the same answers before, on and after a day, and which of the
-  sample's leave repeats, on every day from 2026 to 2036.
+- Only tested: that the page gives the same answers before, on and after a day, for three days; and
+  that all of the sample's leave but the parental repeats, on every day from 2026 to 2036.
 
 **Your changes reach the right person, and nobody else** (changes.stet).
 
