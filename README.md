@@ -13,11 +13,13 @@ server, written in Stet, whose pages are experimental.
 
 - **Type what you remember** of a name, a team or a responsibility, in any order. A sentence works
   too: "someone in purchasing called Bill, or possibly Will". `/` goes to the search box.
-- **The box beside each person says who to call,** or why there's no cover and who is back first.
+- **The box beside each person says who to call,** or why there's no cover, and then the first later
+  day when they're in or covered, and who to call on it.
 - **Choose a department,** a day, or just the people who are in, covered or without cover. The bar
   under each day shows how those three divide on that day.
 - **Click a name** for the whole chain of stand-ins and four weeks of cover. There you can mark
-  someone as away, or give them another stand-in. Those changes stay in your browser.
+  someone as away, give them another stand-in, or plan their time away. Those changes stay in your
+  browser.
 
 The address holds the search, the filters, the day and the open profile. /index.html leads to /,
 and keeps all of those. Opening a profile and closing it are each a step that Back undoes.
@@ -29,6 +31,30 @@ also repeats every 56 days, earlier and later and without end, so there's someth
 the page is opened. The Bill in Purchasing is away in the week of March 1, 2027, but is at work in
 most weeks.
 
+## Planning time away
+
+A plan has a first and a last day, a reason, and a stand-in for those days, or "As usual". It's
+refused if a date is missing, if it ends before it begins, if it's longer than 366 days, or if it
+shares a day with another of that person's plans. It may overlap their leave, marks and days off.
+
+- **On its days** the person is away for its reason, and their Away switch is locked. Its stand-in
+  takes the place of their own in every chain. It never repeats, and counts as one change.
+- **The forecast** compares saving with what's saved now. It lists who loses cover and who gains it,
+  and the plan's days on which the person still has none. It never prevents saving.
+- **Who to ask** offers up to three colleagues who share a department with the person and are at
+  work on one of the days. They go by the deepest department shared, then the fewest days with no
+  cover, then the most days at work, and then from A to Z.
+
+Where the ticket was silent:
+
+- The form says why it would refuse the dates as soon as they're typed. Until they're mended it has
+  no forecast and no offers, even if all that's wrong is a day shared with another plan.
+- A department's depth is the number of departments above it. The company itself isn't one.
+- Removing a plan asks no question. A mark that was under it shows again.
+- If another tab changes or removes the plan that you're editing, the form says so, and saving adds
+  a new plan. So an edit never overwrites something that you haven't seen.
+- If a plan's stand-in has left, the person has none on its days. Editing it begins with "As usual".
+
 ## The limits of saved changes
 
 - They're one value in the browser's ordinary storage. A killed browser can lose its last minute, and
@@ -36,6 +62,8 @@ most weeks.
 - A mark on a past day still counts as a change, since past days can be chosen.
 - A change that's saved under a name that nobody has is taken to be about someone who has left, and
   not to be damaged. It's counted, but changes nothing.
+- A saved plan that the form would refuse, or couldn't make, makes all the changes unreadable. That
+  includes one with some other reason, or with the person as their own stand-in.
 
 ## How a sentence is read
 
