@@ -1,4 +1,5 @@
 // The people and departments of a company. Each is known by its position in the company's lists.
+import time { Date }
 import ./schedule { Leave, Schedule }
 import ./words
 
@@ -6,6 +7,9 @@ pub type PersonId = Size
 pub type DepartmentId = Size
 
 pub data Department { name: Text, parent: DepartmentId? = none }
+
+// From the first day to the last, this stand-in takes the place of someone's own. None is nobody.
+pub data Handover { first: Date, last: Date, stand_in: PersonId? }
 
 pub data Person {
   name: Text,
@@ -16,6 +20,15 @@ pub data Person {
   email: Text = "",
   schedule: Schedule = Schedule {},
   stand_in: PersonId? = none,
+  handovers: List<Handover> = [],
+}
+
+// Where a chain goes on to, if the person is away on `day`.
+pub fn Person.stand_in_on(self, day: Date) -> PersonId? {
+  claim if @handovers.is_empty() { result == @stand_in }
+
+  handover = @handovers.first_where(it => it.first <= day <= it.last) else return @stand_in
+  handover.stand_in
 }
 
 pub type Company { pub readonly departments: List<Department>, pub readonly people: List<Person> }
@@ -29,6 +42,11 @@ pub type Company { pub readonly departments: List<Department>, pub readonly peop
   }
   claim every person in @people {
     if person.stand_in is some(other) { other < @people.size }
+  }
+  claim every person in @people {
+    every handover in person.handovers {
+      if handover.stand_in is some(other) { other < @people.size }
+    }
   }
 
 // Returns none if a link leads nowhere, or if a department doesn't come after its parent.
@@ -44,6 +62,9 @@ pub fn Company.of(take departments: List<Department>, take people: List<Person>)
   for person in people {
     if person.teams.any(team => team >= departments.size) { return none }
     if person.stand_in is some(other) and other >= people.size { return none }
+    if person.handovers.any(it => it.stand_in is some(other) and other >= people.size) {
+      return none
+    }
   }
 
   Company { departments, people }

@@ -53,7 +53,7 @@ pub fn follow(company: Company, start: PersonId, day: Date) -> Chain {
     id < company.people.size and company.people[id].schedule.is_away(day)
   }
 
-  // The chain begins at `start`, takes each person's own stand-in, and has nobody twice.
+  // The chain begins at `start`, takes each person's stand-in for the day, and has nobody twice.
   claim if result.away.is_empty() {
     result.ending == :reached(start)
   } else {
@@ -61,10 +61,13 @@ pub fn follow(company: Company, start: PersonId, day: Date) -> Chain {
   }
 
   claim every i in 1..result.away.size {
-    company.people[result.away[i - 1]].stand_in == result.away[i]
+    company.people[result.away[i - 1]].stand_in_on(day) == result.away[i]
   }
 
-  claim if result.away.last() is some(last) { company.people[last].stand_in == last_link(result) }
+  claim if result.away.last() is some(last) {
+    company.people[last].stand_in_on(day) == last_link(result)
+  }
+
   claim result.away.all_distinct(id => id)
   claim if result.ending is :circle(id) { result.away.has(id) }
 
@@ -78,7 +81,7 @@ pub fn follow(company: Company, start: PersonId, day: Date) -> Chain {
     if away.has(current) { return Chain { away, ending: :circle(current) } }
     away.push(current)
     proof pigeonhole_in_range(away, id => id, 0, company.people.size)
-    current = company.people[current].stand_in else return Chain { away, ending: :dead_end }
+    current = company.people[current].stand_in_on(day) else return Chain { away, ending: :dead_end }
   }
 
   Chain { away, ending: :reached(current) }
@@ -137,39 +140,40 @@ pub proof fn a_circle_has_no_cover(
   require every id in group {
     id < company.people.size
       and company.people[id].schedule.is_away(day)
-      and company.people[id].stand_in is some(next)
+      and company.people[id].stand_in_on(day) is some(next)
       and group.has(next)
   }
 
   claim follow(company, start, day).ending is :circle(_)
   claim follow(company, start, day).status() == :uncovered
 
-  path_stays_in_group(company, follow(company, start, day).away, group)
+  path_stays_in_group(company, follow(company, start, day).away, group, day)
 }
 
 // Nobody is told that there's no cover while a path of stand-ins leads to someone who is in.
 pub proof fn no_cover_is_missed(company: Company, path: [PersonId], day: Date) {
-  require is_path(company, path), not company.people[path[path.size - 1]].schedule.is_away(day)
+  require is_path(company, path, day), not company.people[path[path.size - 1]].schedule.is_away(day)
   claim follow(company, path[0], day).contact() is not none
 
   chain = follow(company, path[0], day)
-  if chain.contact() is none { path_stays_in_group(company, path, chain.away) }
+  if chain.contact() is none { path_stays_in_group(company, path, chain.away, day) }
 }
 
-spec fn is_path(company: Company, path: [PersonId]) -> Bool {
+spec fn is_path(company: Company, path: [PersonId], day: Date) -> Bool {
   path.size > 0
     and every id in path { id < company.people.size }
-    and every i in 1..path.size { company.people[path[i - 1]].stand_in == path[i] }
+    and every i in 1..path.size { company.people[path[i - 1]].stand_in_on(day) == path[i] }
 }
 
 // Stand-ins never lead out of a group whose members only name each other.
-proof fn path_stays_in_group(company: Company, path: [PersonId], group: [PersonId]) {
-  require is_path(company, path), group.has(path[0])
+proof fn path_stays_in_group(company: Company, path: [PersonId], group: [PersonId], day: Date) {
+  require is_path(company, path, day), group.has(path[0])
   require every id in group {
-    id < company.people.size and if company.people[id].stand_in is some(next) { group.has(next) }
+    id < company.people.size
+      and if company.people[id].stand_in_on(day) is some(next) { group.has(next) }
   }
 
   claim every id in path { group.has(id) }
 
-  if path.size > 1 { path_stays_in_group(company, path[1..], group) }
+  if path.size > 1 { path_stays_in_group(company, path[1..], group, day) }
 }

@@ -1,6 +1,6 @@
-import ./company { Person }
+import ./company { Handover, Person }
 import ./fixtures { company_of, january }
-import ./schedule { Schedule }
+import ./schedule { Leave, Schedule }
 
 const monday = january(4)
 
@@ -39,6 +39,36 @@ test "standing in for yourself is a circle" {
 test "a chain that just stops has no cover" {
   chain = from_first([away(1), away(none)])
   expect chain == Chain { away: [0, 1], ending: :dead_end } and chain.status() == :uncovered
+}
+
+// Away all through January, with a handover from the 11th to the 12th.
+fn handing_over(own: PersonId?, stand_in: PersonId?) -> Person {
+  Person {
+    name: "Handing over",
+    schedule: Schedule {
+      leave: [Leave { reason: :holiday, first: january(1), last: january(31) }],
+    },
+    stand_in: own,
+    handovers: [Handover { first: january(11), last: january(12), stand_in }],
+  }
+}
+
+test "a handover takes the place of someone's own stand-in, on just its days" {
+  staff = company_of([handing_over(1, 2), at_work(none), at_work(none)])
+  expect [10, 11, 12, 13].filter_map(day => follow(staff, 0, january(day)).contact())
+    == [1, 2, 2, 1]
+}
+
+test "a handover turns a chain that passes through, which goes on if the stand-in is away" {
+  staff = company_of([away(1), handing_over(none, 2), away(3), at_work(none)])
+  expect follow(staff, 0, january(11)) == Chain { away: [0, 1, 2], ending: :reached(3) }
+}
+
+test "a handover can close a circle, or lead to nobody" {
+  circle = company_of([handing_over(2, 1), away(0), at_work(none)])
+  expect follow(circle, 0, january(11)) == Chain { away: [0, 1], ending: :circle(0) }
+  nobody = company_of([handing_over(1, none), at_work(none)])
+  expect follow(nobody, 0, january(11)) == Chain { away: [0], ending: :dead_end }
 }
 
 test "the first one back may be further along the chain" {
