@@ -87,27 +87,36 @@ pub fn follow(company: Company, start: PersonId, day: Date) -> Chain {
   Chain { away, ending: :reached(current) }
 }
 
-// Returns who in the chain is back soonest, and when. A tie goes to whoever is earlier in it.
-pub fn Chain.first_back(self, company: Company, day: Date) -> (PersonId, Date)? {
-  require every id in @away { id < company.people.size }
+// Returns the first later day when someone is in or covered, and who to call then. Waiting for
+// whoever is back first wouldn't do, since a handover may have changed the chain by that time.
+pub fn next_contact(company: Company, start: PersonId, day: Date) -> (PersonId, Date)? {
+  require start < company.people.size
 
-  // Whoever is named is in the chain, and is at work on a later day.
-  claim if result is some((id, back)) {
-    @away.has(id) and day < back and not company.people[id].schedule.is_away(back)
+  // Whoever is named is the one to call on a later day, and is at work on it.
+  claim if result is some((id, next)) {
+    day < next
+      and follow(company, start, next).contact() == id
+      and not company.people[id].schedule.is_away(next)
   }
 
-  // Nobody in the chain is at work any sooner.
-  claim every id in @away {
-    every later: Date {
-      if day < later and not company.people[id].schedule.is_away(later) {
-        result is some((_, back)) and back <= later
-      }
+  // No day with cover is passed over.
+  claim every later: Date {
+    if day < later and follow(company, start, later).contact() is not none {
+      result is some((_, next)) and next <= later
     }
   }
 
-  returns =
-    @away.filter_map(id => company.people[id].schedule.next_day_in(day).map(back => (id, back)))
-  returns.min_by(((_, back)) => back.day_number())
+  var next = try day.plus_days(1)
+  loop {
+    invariant every between: Date {
+      if day.day_number() < between.day_number() < next.day_number() {
+        follow(company, start, between).contact() is none
+      }
+    }
+
+    if follow(company, start, next).contact() is some(id) { return (id, next) }
+    next = try next.plus_days(1)
+  }
 }
 
 // Returns everyone else whose chain ends at `helper`.
@@ -157,6 +166,22 @@ pub proof fn no_cover_is_missed(company: Company, path: [PersonId], day: Date) {
 
   chain = follow(company, path[0], day)
   if chain.contact() is none { path_stays_in_group(company, path, chain.away, day) }
+}
+
+// Without handovers, the one to try is whoever in the chain is back first.
+pub proof fn the_first_one_back_is_next(company: Company, start: PersonId, day: Date) {
+  require start < company.people.size, follow(company, start, day).contact() is none
+  require every person in company.people { person.handovers.is_empty() }
+
+  spec away = follow(company, start, day).away
+  claim if next_contact(company, start, day) is some((id, _)) { away.has(id) }
+  claim every id in away {
+    every later: Date {
+      if day < later and not company.people[id].schedule.is_away(later) {
+        next_contact(company, start, day) is some((_, next)) and next <= later
+      }
+    }
+  }
 }
 
 spec fn is_path(company: Company, path: [PersonId], day: Date) -> Bool {

@@ -74,14 +74,29 @@ test "a handover can close a circle, or lead to nobody" {
 test "the first one back may be further along the chain" {
   away_longer = Person { ..away(1), schedule: Schedule { days_off: [1, 2] } }
   staff = company_of([away_longer, away(2), away(0)])
-  expect follow(staff, 0, monday).first_back(staff, monday) == some((1, january(5)))
+  expect next_contact(staff, 0, monday) == some((1, january(5)))
 }
 
 test "someone who is never back isn't the first one back" {
   gone = Person { ..away(1), schedule: Schedule { days_off: [1, 2, 3, 4, 5, 6, 7] } }
   staff = company_of([gone, away(0)])
-  expect follow(staff, 0, monday).first_back(staff, monday) == some((1, january(5)))
+  expect next_contact(staff, 0, monday) == some((1, january(5)))
 
   nobody = company_of([gone, gone])
-  expect follow(nobody, 0, monday).first_back(nobody, monday) is none
+  expect next_contact(nobody, 0, monday) is none
+}
+
+test "of two who are back together, the one to try is the earlier in the chain" {
+  expect next_contact(company_of([away(1), away(0)]), 1, monday) == some((1, january(5)))
+}
+
+test "the one to try may be outside the chain, once a handover begins" {
+  staff = company_of([handing_over(none, 1), at_work(none)])
+  expect next_contact(staff, 0, monday) == some((1, january(11)))
+}
+
+test "someone who is back after their handover has ended isn't the one to try" {
+  off_until_wednesday = Person { ..away(none), schedule: Schedule { days_off: [1, 2] } }
+  staff = company_of([handing_over(none, 1), off_until_wednesday])
+  expect next_contact(staff, 0, january(11)) == some((0, Date { year: 2027, month: 2, day: 1 }))
 }

@@ -28,12 +28,12 @@ pub view WhoToCall(chain: Chain, day: Date) {
       :circle(id) => {
         <p class="verdict"><Icon name={icons.refresh_cw}/>"No cover {when}"</p>
         <p class="route">"The stand-ins go in a circle: {names(chain.away + [id], " → ")}."</p>
-        <FirstBack chain={chain} day={day}/>
+        <NextContact start={chain.away[0]} day={day}/>
       }
       :dead_end => {
         <p class="verdict"><Icon name={icons.circle_slash}/>"No cover {when}"</p>
         <p class="route">"The stand-ins run out: {names(chain.away, " → ")} → nobody."</p>
-        <FirstBack chain={chain} day={day}/>
+        <NextContact start={chain.away[0]} day={day}/>
       }
     }
   </div>
@@ -58,10 +58,10 @@ view Reach(person: Person) {
   </p>
 }
 
-view FirstBack(chain: Chain, day: Date) {
-  (id, back) = chain.first_back(state.company, day) else return
+view NextContact(start: PersonId, day: Date) {
+  (id, next) = cover.next_contact(state.company, start, day) else return
 
-  <p class="first-back">"Try {state.company.people[id].name} {wording.when(back, state.today)}."</p>
+  <p class="first-back">"Try {state.company.people[id].name} {wording.when(next, state.today)}."</p>
 }
 
 fn names(ids: [PersonId], separator: Str) -> Text {
