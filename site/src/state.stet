@@ -15,7 +15,7 @@ const original = aquarium.load()
 
 pub var today = local_today()
 
-live saved = storage.slot(storage_key, Changes {}, from_text: changes.parse)
+live saved = storage.slot(storage_key, Changes(), from_text: changes.parse)
 
 pub live directory = Directory(@saved.value.applied_to(original))
 pub live company = @directory.company
@@ -40,7 +40,7 @@ pub fn choose_stand_in(id: PersonId, stand_in: PersonId?) {
 pub fn discard_changes() {
   // An unreadable slot's value is empty already, so `set` alone would leave the damaged text.
   if @saved.is_unreadable { _ = Storage.set(:local, storage_key, none) }
-  @saved.set(Changes {})
+  @saved.set(Changes())
 }
 
 fn slug_of(id: PersonId?) -> Text { id.map(it => words.slug(original.people[it].name)) else "" }

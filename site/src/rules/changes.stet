@@ -3,14 +3,24 @@
 import json { Json }
 import time { Date }
 import ./company { Company, Person, PersonId }
+import ./plans { Entries, Plan }
 import ./schedule { Leave, Schedule }
 
 pub data Absence { person: Text, day: Date }
 pub Absence is Json
 
 // Someone who has been left without a stand-in has an empty slug in `stand_ins`.
-pub data Changes { absences: List<Absence> = [], stand_ins: Map<Text, Text> = Map() }
+pub type Changes {
+  pub readonly absences: List<Absence> = [],
+  stand_ins: Map<Text, Text> = Map(),
+  pub readonly plans: List<Plan> = [],
+}
+  // Saved text that breaks this can't be read.
+  claim plans.are_apart(@plans)
+
 pub Changes is Json
+
+pub fn Changes.new() -> Changes { Changes {} }
 
 // Returns none for damaged text. A lenient reader would skip a list whose name was damaged, and so
 // lose its changes without anyone knowing.
@@ -18,14 +28,14 @@ pub fn parse(saved: Str) -> Changes? {
   json.decode_strict<Changes>(saved) catch _ { return none }
 }
 
-pub fn Changes.count(self) -> Int { @absences.size + @stand_ins.size }
+pub fn Changes.count(self) -> Int { @absences.size + @stand_ins.size + @plans.size }
 
 pub fn Changes.set_away(edit self, absence: Absence, is_away: Bool) {
   claim every other: Absence {
     @absences.has(other) == if other == absence { is_away } else { (old @absences).has(other) }
   }
 
-  claim identical(@stand_ins, old @stand_ins)
+  claim identical(@stand_ins, old @stand_ins) and @plans == old @plans
 
   @absences.retain(other => other != absence)
   if is_away { @absences.push(absence) }
@@ -43,9 +53,42 @@ pub fn Changes.set_stand_in(edit self, person: Str, stand_in: Str, usual: Str) {
     other == person or @stand_ins.get(other) == (old @stand_ins).get(other)
   }
 
-  claim @absences == old @absences
+  claim @absences == old @absences and @plans == old @plans
 
   if stand_in == usual { _ = @stand_ins.swap_remove(person) } else { @stand_ins[person] = stand_in }
+}
+
+// With none, nothing is removed.
+pub fn Changes.without_plan(self, plan: Plan?) -> Changes {
+  claim every other: Plan {
+    result.plans.has(other) == (other != plan and @plans.has(other))
+  }
+
+  claim identical(result, Changes { ..self, plans: result.plans })
+
+  Changes { ..self, plans: @plans.filter(other => other != plan) }
+}
+
+// Returns what saving gives, or none if the entries are refused.
+pub fn Changes.with_plan(self, entries: Entries) -> Changes? {
+  claim if entries.judge(@plans) is :accepted(plan) {
+    result is some(saved)
+      and saved.plans == @without_plan(entries.replaces).plans + [plan]
+      and identical(saved, Changes { ..self, plans: saved.plans })
+  } else {
+    result is none
+  }
+
+  :accepted(plan) = entries.judge(@plans) else return none
+  Changes { ..self, plans: @without_plan(entries.replaces).plans + [plan] }
+}
+
+// Returns someone's plans, by date.
+pub fn Changes.plans_of(self, person: Str) -> List<Plan> {
+  claim is_permutation(result, @plans.filter(plan => plan.person == person))
+  claim every i in 1..result.size { result[i - 1].first <= result[i].first }
+
+  @plans.filter(plan => plan.person == person).sorted_by(plan => plan.first.day_number())
 }
 
 spec fn is_same_but_for_cover(person: Person, usual: Person) -> Bool {
@@ -74,7 +117,7 @@ spec fn is_chosen(
 }
 
 // A change to someone who has left is ignored, and a stand-in who has left is no stand-in.
-pub fn Changes.applied_to(self, usual: Company) -> Company {
+fn before_plans(absences: [Absence], stand_ins: Map<Text, Text>, usual: Company) -> Company {
   // Only leave and stand-ins change, so everyone keeps their name, their teams and their position.
   claim result.departments == usual.departments and result.people.size == usual.people.size
   claim every id, person in result.people { is_same_but_for_cover(person, usual.people[id]) }
@@ -84,29 +127,29 @@ pub fn Changes.applied_to(self, usual: Company) -> Company {
   claim every id, person in result.people {
     every day: Date {
       person.schedule.is_away(day)
-        == (usual.people[id].schedule.is_away(day) or is_marked(@absences, usual, id, day))
+        == (usual.people[id].schedule.is_away(day) or is_marked(absences, usual, id, day))
     }
   }
 
   // They have a stand-in who was chosen for them, or else their usual one.
   claim every id, person in result.people {
-    if any slug, _ in @stand_ins { usual.find_person(slug) == id } {
-      is_chosen(@stand_ins, usual, id, person.stand_in)
+    if any slug, _ in stand_ins { usual.find_person(slug) == id } {
+      is_chosen(stand_ins, usual, id, person.stand_in)
     } else {
       person.stand_in == usual.people[id].stand_in
     }
   }
 
   var company = usual
-  for slug, chosen in @stand_ins {
+  for slug, chosen in stand_ins {
     // This loop changes nothing but stand-ins.
     invariant every other, person in company.people {
       person == Person { ..usual.people[other], stand_in: person.stand_in }
     }
 
     invariant every other, person in company.people {
-      if any done, _ in @stand_ins { not _rest.has(done) and usual.find_person(done) == other } {
-        is_chosen(@stand_ins, usual, other, person.stand_in)
+      if any done, _ in stand_ins { not _rest.has(done) and usual.find_person(done) == other } {
+        is_chosen(stand_ins, usual, other, person.stand_in)
       } else {
         person.stand_in == usual.people[other].stand_in
       }
@@ -117,7 +160,7 @@ pub fn Changes.applied_to(self, usual: Company) -> Company {
   }
 
   spec unmarked = company
-  for at, absence in @absences {
+  for at, absence in absences {
     invariant every other, person in company.people {
       is_same_but_for_cover(person, usual.people[other])
         and person.stand_in == unmarked.people[other].stand_in
@@ -127,7 +170,7 @@ pub fn Changes.applied_to(self, usual: Company) -> Company {
       every day: Date {
         person.schedule.is_away(day)
           == (usual.people[other].schedule.is_away(day)
-            or is_marked(@absences[..at], usual, other, day))
+            or is_marked(absences[..at], usual, other, day))
       }
     }
 
@@ -136,4 +179,44 @@ pub fn Changes.applied_to(self, usual: Company) -> Company {
   }
 
   company
+}
+
+pub fn Changes.applied_to(self, usual: Company) -> Company {
+  // Everyone keeps their name, their teams and their position.
+  claim result.departments == usual.departments and result.people.size == usual.people.size
+  claim every id, person in result.people {
+    is_same_but_for_cover(
+      Person { ..person, handovers: usual.people[id].handovers },
+      usual.people[id],
+    )
+  }
+
+  claim if usual.is_a_to_z() { result.is_a_to_z() }
+
+  // Someone is away on just their usual days, those that they're marked for, and those of a plan.
+  claim every id, person in result.people {
+    every day: Date {
+      person.schedule.is_away(day)
+        == (usual.people[id].schedule.is_away(day)
+          or is_marked(@absences, usual, id, day)
+          or any plan in @plans { plan.takes_away(usual, id, day) })
+    }
+  }
+
+  // Their own stand-in is one who was chosen for them, or else their usual one.
+  claim every id, person in result.people {
+    if any slug, _ in @stand_ins { usual.find_person(slug) == id } {
+      is_chosen(@stand_ins, usual, id, person.stand_in)
+    } else {
+      person.stand_in == usual.people[id].stand_in
+    }
+  }
+
+  // Plans come last, so they override the other changes, and "As usual" follows those.
+  spec unplanned = before_plans(@absences, @stand_ins, usual)
+  claim every id in 0..usual.people.size {
+    every day: Date { plans.is_as_planned(result, @plans, unplanned, id, day) }
+  }
+
+  plans.apply(@plans, before_plans(@absences, @stand_ins, usual))
 }

@@ -1,5 +1,6 @@
 import ./company { Person }
 import ./fixtures { company_of, january }
+import ./schedule { Reason }
 
 fn pair() -> Company {
   company_of([Person { name: "Ann Ash", stand_in: 1 }, Person { name: "Bo Birch" }])
@@ -39,4 +40,65 @@ test "good JSON is unreadable too, if some of it would be skipped" {
       `{"absences":null}`,
     )
   ) is none
+}
+
+fn save(changes: Changes, entries: Entries) -> Changes {
+  changes.with_plan(entries) else panic("the test's plan was refused")
+}
+
+const course = Entries { person: "ann-ash", first: january(5), last: january(6), purpose: :course }
+
+test "a plan's reason is given over a mark's, on just its days, and it doesn't repeat" {
+  marks = [6, 7].map(day => Absence { person: "ann-ash", day: january(day) })
+  changes = save(Changes { absences: marks }, course)
+  schedule = changes.applied_to(pair()).people[0].schedule
+  reasons: List<Reason?> = [none, :training, :training, :marked, none]
+  expect january(4).through(january(8)).map(day => schedule.absence(day)) == reasons
+  expect not schedule.is_away(Date { year: 2027, month: 3, day: 2 }) and changes.count() == 3
+}
+
+test "a plan's stand-in overrides a changed one, and 'As usual' follows it" {
+  (named, expected) = each((some("bo-birch"), some(PersonId(1))), (none, none))
+  var changes = save(Changes {}, Entries { ..course, stand_in: named })
+  changes.set_stand_in("ann-ash", "", "bo-birch")
+  ann = changes.applied_to(pair()).people[0]
+  expect ann.stand_in_on(january(5)) == expected and ann.stand_in_on(january(7)) is none
+}
+
+test "a plan can be for someone who has left, or name them" {
+  expect save(Changes {}, Entries { ..course, person: "gone" }).applied_to(pair()) == pair()
+  ann = save(Changes {}, Entries { ..course, stand_in: "gone" }).applied_to(pair()).people[0]
+  expect ann.stand_in_on(january(5)) is none and ann.stand_in_on(january(7)) == 1
+}
+
+test "an edit replaces a plan, and someone's plans are listed by date" {
+  var changes = save(save(Changes {}, course), Entries { ..course, person: "bo-birch" })
+  changes = save(changes, Entries { ..course, first: january(1), last: january(2) })
+  expect changes.with_plan(course) is none
+  changes = save(changes, Entries { ..course, last: january(9), replaces: changes.plans[0] })
+  expect changes.plans_of("ann-ash").map(plan => plan.last.day) == [2, 9] and changes.count() == 3
+}
+
+fn plan_text(first: Str, last: Str, rest: Str = `"purpose":"leave"`) -> Text {
+  `{"person":"ann-ash",` + "\"first\":\"{first}\",\"last\":\"{last}\",{rest}}"
+}
+
+fn parse_plans(plans: [Text]) -> Changes? { parse(`{"plans":[` + plans.join(",") + "]}") }
+
+test "a saved plan that the form would refuse, or couldn't make, is unreadable" {
+  good = plan_text("2027-01-05", "2027-01-06")
+  expect parse_plans([good, plan_text("2027-01-07", "2028-01-07")])?.plans.size == 2
+
+  bad = each(
+    good,
+    plan_text("2027-01-06", "2027-01-09"),
+    plan_text("2027-01-09", "2027-01-08"),
+    plan_text("2027-01-07", "2028-01-08"),
+    plan_text("2027-01-07", ""),
+    `{"person":"ann-ash","first":"2027-01-07","purpose":"leave"}`,
+    plan_text("2027-01-07", "2027-01-08", rest: `"purpose":"marked"`),
+    plan_text("2027-01-07", "2027-01-08", rest: `"purpose":"leave","stand_in":"ann-ash"`),
+    plan_text("2027-01-07", "2027-01-08", rest: `"purpose":"leave","standin":"bo-birch"`),
+  )
+  expect parse_plans([good, bad]) is none
 }

@@ -97,6 +97,17 @@ pub fn Company.add_leave(edit self, id: PersonId, leave: Leave) {
   @people[id].schedule.leave.push(leave)
 }
 
+// Its reason is given over any other.
+pub fn Company.add_overriding_leave(edit self, id: PersonId, leave: Leave) {
+  @people[id].schedule.leave.insert(0, leave)
+}
+
+pub fn Company.add_handover(edit self, id: PersonId, handover: Handover) {
+  require if handover.stand_in is some(other) { other < @people.size }
+
+  @people[id].handovers.insert(0, handover)
+}
+
 pub fn Company.set_stand_in(edit self, id: PersonId, stand_in: PersonId?) {
   require if stand_in is some(other) { other < @people.size }
 

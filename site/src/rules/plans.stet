@@ -1,7 +1,8 @@
-// Plans for time away, and which of them are refused. They're saved, so they know people by slugs.
+// Plans for time away: which are refused, and what the rest do. They know people by their slugs.
 import json { Json }
 import time { Date }
-import ./schedule { Reason }
+import ./company { Company, Handover, Person, PersonId }
+import ./schedule { Leave, Reason, Schedule }
 
 pub table Purpose | label: Str       | reason: Reason {
   holiday         | "Holiday"        | :holiday
@@ -32,6 +33,20 @@ pub fn Plan.clashes_with(self, other: Plan) -> Bool {
     == (@person == other.person and any day: Date { @includes(day) and other.includes(day) })
 
   @person == other.person and @first <= other.last and other.first <= @last
+}
+
+// Nobody has two plans for one day.
+pub fn are_apart(plans: [Plan]) -> Bool {
+  claim result
+    == every later in 0..plans.size {
+      every earlier in 0..later { not plans[earlier].clashes_with(plans[later]) }
+    }
+
+  for at, plan in plans {
+    if plans[..at].any(earlier => earlier.clashes_with(plan)) { return false }
+  }
+
+  true
 }
 
 // What has been filled in so far. `replaces` is the plan that's being edited.
@@ -79,4 +94,62 @@ pub fn Entries.judge(self, saved: [Plan]) -> Verdict {
   clashes = saved.filter(other => other != @replaces and other.clashes_with(plan))
   if clashes.min_by(it => it.first.day_number()) is some(other) { return :refused(:clash(other)) }
   :accepted(plan)
+}
+
+pub spec fn Plan.takes_away(self, company: Company, id: PersonId, day: Date) -> Bool {
+  company.find_person(@person) == id and @includes(day)
+}
+
+spec fn is_same_but_for_plans(person: Person, before: Person) -> Bool {
+  person == Person {
+    ..before,
+    schedule: Schedule { ..before.schedule, leave: person.schedule.leave },
+    handovers: person.handovers,
+  }
+}
+
+// What `plans` do to one person on one day.
+pub spec fn is_as_planned(
+  after: Company,
+  plans: [Plan],
+  before: Company,
+  id: PersonId,
+  day: Date,
+) -> Bool {
+  (person, unplanned) = (after.people[id], before.people[id])
+  if not any plan in plans { plan.takes_away(before, id, day) } {
+    return person.schedule.absence(day) == unplanned.schedule.absence(day)
+      and person.stand_in_on(day) == unplanned.stand_in_on(day)
+  }
+
+  every plan in plans {
+    if plan.takes_away(before, id, day) {
+      person.schedule.absence(day) == plan.purpose.reason
+        and person.stand_in_on(day)
+          == if plan.stand_in is some(slug) { before.find_person(slug) } else { unplanned.stand_in_on(day) }
+    }
+  }
+}
+
+// A plan for someone who has left is ignored, and a stand-in who has left is no stand-in.
+pub fn apply(plans: [Plan], before: Company) -> Company {
+  claim result.departments == before.departments and result.people.size == before.people.size
+  claim every id, person in result.people { is_same_but_for_plans(person, before.people[id]) }
+  claim if are_apart(plans) {
+    every id in 0..before.people.size {
+      every day: Date { is_as_planned(result, plans, before, id, day) }
+    }
+  }
+
+  var company = before
+  for plan in plans {
+    id = before.find_person(plan.person) else continue
+    (first, last) = (plan.first, plan.last)
+    company.add_overriding_leave(id, Leave { reason: plan.purpose.reason, first, last })
+    if plan.stand_in is some(slug) {
+      company.add_handover(id, Handover { first, last, stand_in: before.find_person(slug) })
+    }
+  }
+
+  company
 }
