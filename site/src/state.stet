@@ -5,6 +5,7 @@ import time { Date }
 import ./rules/changes { Absence, Changes }
 import ./rules/company { PersonId }
 import ./rules/listing { Directory }
+import ./rules/plans { Entries, Plan, Verdict }
 import ./rules/words
 import ./sample/aquarium
 
@@ -37,13 +38,26 @@ pub fn choose_stand_in(id: PersonId, stand_in: PersonId?) {
   @saved.change(it => it.set_stand_in(person, chosen, usual))
 }
 
+pub fn plans_of(id: PersonId) -> List<Plan> { @saved.value.plans_of(slug_of(id)) }
+
+pub fn judge(entries: Entries) -> Verdict { entries.judge(@saved.value.plans) }
+
+// Returns false if the entries are refused. They're judged against the newest saved plans, which
+// may have one from another tab that this one hasn't heard of yet.
+pub fn save_plan(entries: Entries) -> Bool {
+  @saved.change(it => {
+    it = it.with_plan(entries) else return false
+    true
+  })
+}
+
 pub fn discard_changes() {
   // An unreadable slot's value is empty already, so `set` alone would leave the damaged text.
   if @saved.is_unreadable { _ = Storage.set(:local, storage_key, none) }
   @saved.set(Changes())
 }
 
-fn slug_of(id: PersonId?) -> Text { id.map(it => words.slug(original.people[it].name)) else "" }
+pub fn slug_of(id: PersonId?) -> Text { id.map(it => words.slug(original.people[it].name)) else "" }
 
 fn local_today() -> Date { locale.local_date(Clock.now()) else time.date(Clock.now()) }
 

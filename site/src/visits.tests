@@ -11,3 +11,30 @@ pub fn open_page(address: Str = "/", after_noon: Duration = 0s) -> BrowserTab {
 }
 
 pub fn names(tab: BrowserTab) -> List<Text> { tab.texts(css(".result h3")) }
+
+pub fn stand_ins(tab: BrowserTab) -> List<Text> { tab.texts(css(".stand-in strong")) }
+
+pub fn notices(tab: BrowserTab) -> List<Text> { tab.texts(css(".changes p")) }
+
+pub fn march(day: Int) -> Text { "2027-03-{day.zero_pad(2)}" }
+
+pub fn enter_days(tab: BrowserTab, first: Str, last: Str) {
+  tab.type("First day", first)
+  tab.type("Last day", last)
+}
+
+// From an open profile, fills in a plan for some days in March 2027, and doesn't save it.
+pub fn fill_in_plan(
+  tab: BrowserTab,
+  first: Int,
+  last: Int,
+  reason: Str = "Holiday",
+  stand_in: Str = "As usual",
+) {
+  tab.click("Plan time away")
+  enter_days(tab, march(first), march(last))
+  tab.type("Reason", reason)
+  tab.type("Stand-in for those days", stand_in)
+}
+
+pub fn plans(tab: BrowserTab) -> List<Text> { tab.texts(css(".plan p")) }

@@ -37,10 +37,9 @@ pub fn Plan.clashes_with(self, other: Plan) -> Bool {
 
 // Nobody has two plans for one day.
 pub fn are_apart(plans: [Plan]) -> Bool {
-  claim result
-    == every later in 0..plans.size {
-      every earlier in 0..later { not plans[earlier].clashes_with(plans[later]) }
-    }
+  claim result == every later in 0..plans.size {
+    every earlier in 0..later { not plans[earlier].clashes_with(plans[later]) }
+  }
 
   for at, plan in plans {
     if plans[..at].any(earlier => earlier.clashes_with(plan)) { return false }
@@ -126,7 +125,11 @@ pub spec fn is_as_planned(
     if plan.takes_away(before, id, day) {
       person.schedule.absence(day) == plan.purpose.reason
         and person.stand_in_on(day)
-          == if plan.stand_in is some(slug) { before.find_person(slug) } else { unplanned.stand_in_on(day) }
+          == if plan.stand_in is some(slug) {
+            before.find_person(slug)
+          } else {
+            unplanned.stand_in_on(day)
+          }
     }
   }
 }

@@ -2,11 +2,9 @@ import clock { FakeClock }
 import json
 import test_tabs { BrowserTab, css, open_blank_tab, open_tab, wait }
 import time
-import ../visits { open_page }
+import ../visits { open_page, stand_ins }
 
 with test_tabs
-
-fn stand_ins(tab: BrowserTab) -> List<Text> { tab.texts(css(".stand-in strong")) }
 
 test "the stand-in depends on the day" {
   tab = open_page("/?q=okafor")

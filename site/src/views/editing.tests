@@ -1,9 +1,7 @@
-import test_tabs { BrowserTab, css, open_tab }
-import ../visits { open_page }
+import test_tabs { css, open_tab }
+import ../visits { notices, open_page, stand_ins }
 
 with test_tabs
-
-fn stand_ins(tab: BrowserTab) -> List<Text> { tab.texts(css(".stand-in strong")) }
 
 test "a stand-in who is marked away is passed over, that day only and in every tab" {
   tab = open_page("/?q=okafor&person=tomas-ibanez")
@@ -73,8 +71,6 @@ test "changes outlast a reload, until discarding them is confirmed" {
 }
 
 const unreadable = "Your saved changes couldn't be read, and aren't included in the answers below."
-
-fn notices(tab: BrowserTab) -> List<Text> { tab.texts(css(".changes p")) }
 
 test "changes that can't be read are reported above the list, until a new one is made" {
   set_time_limit(120s)

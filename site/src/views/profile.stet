@@ -9,6 +9,7 @@ import ../state
 import ./calendar { Calendar }
 import ./chain { ChainDiagram }
 import ./editing { CoverForm }
+import ./plan_list { PlanList }
 import ./profile_link { ProfileLink }
 import ./wording
 
@@ -32,6 +33,7 @@ pub view Profile(id: PersonId, day: Date, on.select_day: Date, on.close) {
         <ChainDiagram chain={cover.follow(state.company, id, day)} day={day}/>
         <CoveringFor others={cover.covered_by(state.company, id, day)}/>
       </section>
+      <PlanList key={id} id={id} day={day}/>
       <Details person={person}/>
     </div>
   </dialog.Sheet>

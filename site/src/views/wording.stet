@@ -14,11 +14,23 @@ pub fn when(day: Date, today: Date) -> Text {
   "on {locale.date(day, :short_weekday)}, {date}"
 }
 
+// Returns "Mar 9" or "Mar 3 – Mar 6". Both dates get their year if either is in another one.
+pub fn range(first: Date, last: Date, today: Date) -> Text {
+  is_this_year = first.year == today.year and last.year == today.year
+  ends: List<Date> = if first == last { [first] } else { [first, last] }
+  ends.map(day => locale.date(day, if is_this_year { :month_and_day } else { :medium })).join(" – ")
+}
+
 // Returns none for someone who is in.
 pub fn absence(schedule: Schedule, day: Date, today: Date) -> Text? {
   reason = try schedule.absence(day)
   back = schedule.next_day_in(day) else return reason.label
   "{reason.label}, back {when(back, today)}"
+}
+
+pub fn name_of(company: Company, slug: Str) -> Text {
+  id = company.find_person(slug) else return "someone who has left"
+  company.people[id].name
 }
 
 pub fn team_path(company: Company, team: DepartmentId) -> Text {

@@ -1,0 +1,74 @@
+// The form for a plan. Nothing changes until it's saved.
+import time { Date }
+import widgets/dialog
+import ../rules/company { PersonId }
+import ../rules/plans { Entries, Purpose, Refusal }
+import ../state
+import ./wording
+
+pub view PlanForm(id: PersonId, day: Date, on.close) {
+  var first: Date? = day
+  var last: Date? = day
+  var purpose = Purpose.holiday
+  var stand_in: PersonId? = none
+
+  live entries = Entries {
+    person: state.slug_of(id),
+    first: @first,
+    last: @last,
+    purpose: @purpose,
+    stand_in: @stand_in.map(it => state.slug_of(it)),
+  }
+
+  live verdict = state.judge(@entries)
+
+  fn save() {
+    if state.save_plan(@entries) { on.close() } else { Window.focus("refusal") }
+  }
+
+  title = "Time away for {state.company.people[id].name}"
+
+  <dialog.Dialog class="plan-form" aria-label={title} on.close={on.close()}>
+    <form novalidate on.submit={save()}>
+      <h2>{title}</h2>
+      <div class="fields">
+        <label>"First day" <input type="date" max="9999-12-31" value={edit @first}/></label>
+        <label>"Last day" <input type="date" max="9999-12-31" value={edit @last}/></label>
+        <label>
+          "Reason"
+          <select value={edit @purpose}>
+            for choice in Purpose.all { <option value={choice.name}>{choice.label}</option> }
+          </select>
+        </label>
+        <label>
+          "Stand-in for those days"
+          <select value={edit @stand_in}>
+            <option value="">"As usual"</option>
+            for other_id, other in state.company.people if other_id != id key other_id {
+              <option value="{other_id}">{other.name}</option>
+            }
+          </select>
+        </label>
+      </div>
+      if @verdict is :refused(refusal) {
+        <p id="refusal" class="alert danger" role="alert" tabindex="-1">{explain(refusal)}</p>
+      }
+      <footer>
+        <button type="button" on.click={on.close()}>"Cancel"</button>
+        <button class="primary">"Save plan"</button>
+      </footer>
+    </form>
+  </dialog.Dialog>
+}
+
+fn explain(refusal: Refusal) -> Text {
+  match refusal {
+    :no_first_day => "The plan needs a first day."
+    :no_last_day => "The plan needs a last day."
+    :backwards => "The last day is before the first."
+    :too_long(days) =>
+      "A plan can have {plans.max_days} days at most, and this has {days.with_commas()}."
+    :clash(other) =>
+      "This shares a day with the plan for {wording.range(other.first, other.last, state.today)}."
+  }
+}

@@ -1,0 +1,114 @@
+import test_tabs { BrowserTab, css, open_tab, role }
+import ../visits { enter_days, fill_in_plan, march, notices, open_page, plans, stand_ins }
+
+with test_tabs
+
+fn refusals(tab: BrowserTab) -> List<Text> { tab.texts(css("#refusal")) }
+
+test "the form begins on the chosen day, and offers five reasons and anybody else" {
+  tab = open_page("/?q=okafor&person=tomas-ibanez&date=2027-02-10")
+  tab.click("Plan time away")
+  expect tab.value("First day") == "2027-02-10" and tab.value("Last day") == "2027-02-10"
+  expect tab.texts(css("form option:checked")) == ["Holiday", "As usual"]
+  options = tab.texts(css("form option"))
+  expect options[..6] == ["Holiday", "Course", "Fieldwork", "Parental leave", "Leave", "As usual"]
+  expect options.size == 6 + 54 and not options.has("Tomás Ibáñez")
+
+  // A past day will do.
+  tab.click("Save plan")
+  expect plans(tab) == ["Feb 10 Holiday. Stand-in: As usual"]
+}
+
+test "closing the form changes nothing, and leaves the profile open" {
+  set_time_limit(120s)
+  tab = open_page("/?q=giuseppe&person=giuseppe-romano")
+  fill_in_plan(tab, 3, 12)
+  if each(false, true) { tab.click("Cancel") } else { tab.press("escape") }
+  expect tab.texts(css("dialog h2")) == ["Giuseppe Romano"] and tab.is_focused("Plan time away")
+  expect tab.texts(css(".verdict")) == ["At work today"] and notices(tab).is_empty()
+  expect tab.is_visible("Nothing is planned.")
+  tab.click("Plan time away")
+  expect tab.value("Last day") == march(3)
+}
+
+test "bad dates are refused, with the reason, and nothing is saved" {
+  set_time_limit(120s)
+  tab = open_page("/?q=okafor&person=tomas-ibanez")
+  fill_in_plan(tab, 8, 12)
+  tab.click("Save plan")
+  saved = tab.stored(:local, "changes")
+
+  clash = "This shares a day with the plan for Mar 8 – Mar 12."
+  cases: List<(Text, Text, Text)> = [
+    (march(12), march(15), clash),
+    (march(1), march(31), clash),
+    (march(20), march(19), "The last day is before the first."),
+    (march(20), "", "The plan needs a last day."),
+    ("", march(20), "The plan needs a first day."),
+    (march(13), "2028-03-13", "A plan can have 366 days at most, and this has 367."),
+  ]
+  tab.click("Plan time away")
+  for (first, last, why) in cases {
+    enter_days(tab, first, last)
+    tab.click("Save plan")
+    expect refusals(tab) == [why] and tab.stored(:local, "changes") == saved
+  }
+
+  enter_days(tab, march(13), "2028-03-12")
+  tab.click("Save plan")
+  expect plans(tab) == [
+    "Mar 8 – Mar 12 Holiday. Stand-in: As usual",
+    "Mar 13, 2027 – Mar 12, 2028 Holiday. Stand-in: As usual",
+  ]
+
+  tab.visit("/?q=okafor&person=priya-raman")
+  fill_in_plan(tab, 8, 12)
+  tab.click("Save plan")
+  expect plans(tab).size == 1 and notices(tab) == ["The answers below include 3 changes of yours."]
+}
+
+test "of two tabs that fill in the same days, only the first to save gets them" {
+  set_time_limit(120s)
+  tab = open_page("/?q=okafor&person=tomas-ibanez")
+  other = open_tab("/?q=okafor&person=tomas-ibanez")
+  fill_in_plan(tab, 8, 12)
+  fill_in_plan(other, 12, 15, reason: "Course")
+  tab.click("Save plan")
+  expect refusals(other) == ["This shares a day with the plan for Mar 8 – Mar 12."]
+  other.type("First day", march(13))
+  other.click("Save plan")
+  expect plans(tab)
+    == ["Mar 8 – Mar 12 Holiday. Stand-in: As usual", "Mar 13 – Mar 15 Course. Stand-in: As usual"]
+}
+
+test "a plan that this tab hasn't heard of yet still refuses a clash" {
+  tab = open_page("/?q=okafor&person=tomas-ibanez")
+  fill_in_plan(tab, 12, 15)
+  plan = `{"person":"tomas-ibanez","first":"2027-03-08","last":"2027-03-12","purpose":"leave"}`
+  tab.store(:local, "changes", `{"plans":[` + plan + "]}", is_heard: false)
+  tab.click("Save plan")
+  expect refusals(tab) == ["This shares a day with the plan for Mar 8 – Mar 12."]
+  expect plans(tab) == ["Mar 8 – Mar 12 Leave. Stand-in: As usual"]
+}
+
+test "changes from before there were plans still open, and a damaged plan is reported" {
+  set_time_limit(120s)
+  tab = open_page("/?q=okafor&person=tomas-ibanez")
+  mark = `"absences":[{"person":"tomas-ibanez","day":"2027-03-03"}]`
+  tab.store(:local, "changes", "\{{mark}," + `"stand_ins":{"ayse-yilmaz":"alex-tan"}}`)
+  tab.reload()
+  expect notices(tab) == ["The answers below include 2 changes of yours."]
+  expect stand_ins(tab) == ["Alex Tan"]
+
+  fill_in_plan(tab, 4, 6, reason: "Leave")
+  tab.click("Save plan")
+  expect notices(tab) == ["The answers below include 3 changes of yours."]
+  expect tab.texts(css(".step small"))[0] == "Marked as away, back on Tue, Mar 9"
+
+  saved = tab.stored(:local, "changes") else panic("the plan was saved")
+  tab.store(:local, "changes", saved.replace(march(6), march(2)))
+  tab.reload()
+  expect notices(tab)
+    == ["Your saved changes couldn't be read, and aren't included in the answers below."]
+  expect stand_ins(tab) == ["Tomás Ibáñez"]
+}

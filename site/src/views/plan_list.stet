@@ -1,0 +1,36 @@
+// Someone's plans for time away, and the way to the form.
+import icons { Icon }
+import time { Date }
+import ../rules/company { PersonId }
+import ../rules/plans { Plan }
+import ../state
+import ./plan_form { PlanForm }
+import ./wording
+
+pub view PlanList(id: PersonId, day: Date) {
+  var is_planning = false
+
+  <section class="plans" tabindex="-1">
+    <div class="heading">
+      <h3>"Time away"</h3>
+      <button aria-haspopup="dialog" on.click={@is_planning = true}>
+        <Icon name={icons.calendar_plus}/>"Plan time away"
+      </button>
+    </div>
+    saved = state.plans_of(id)
+    if saved.is_empty() { <p class="muted">"Nothing is planned."</p> }
+    for plan in saved key plan.first.day_number() { <PlanRow plan={plan}/> }
+  </section>
+  if @is_planning {
+    <PlanForm id={id} day={day} on.close={@is_planning = false}/>
+  }
+}
+
+view PlanRow(plan: Plan) {
+  dates = wording.range(plan.first, plan.last, state.today)
+  stand_in = plan.stand_in.map(slug => wording.name_of(state.company, slug)) else "As usual"
+
+  <div class="plan">
+    <p><strong>{dates}</strong>" "<small>"{plan.purpose.label}. Stand-in: {stand_in}"</small></p>
+  </div>
+}
