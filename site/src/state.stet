@@ -51,6 +51,8 @@ pub fn save_plan(entries: Entries) -> Bool {
   })
 }
 
+pub fn remove_plan(plan: Plan) { @saved.change(it => it = it.without_plan(plan)) }
+
 pub fn discard_changes() {
   // An unreadable slot's value is empty already, so `set` alone would leave the damaged text.
   if @saved.is_unreadable { _ = Storage.set(:local, storage_key, none) }

@@ -66,7 +66,7 @@ pub fn Changes.without_plan(self, plan: Plan?) -> Changes {
 
   claim identical(result, Changes { ..self, plans: result.plans })
 
-  Changes { ..self, plans: @plans.filter(other => other != plan) }
+  Changes { ..copy self, plans: @plans.filter(other => other != plan) }
 }
 
 // Returns what saving gives, or none if the entries are refused.
@@ -80,7 +80,7 @@ pub fn Changes.with_plan(self, entries: Entries) -> Changes? {
   }
 
   :accepted(plan) = entries.judge(@plans) else return none
-  Changes { ..self, plans: @without_plan(entries.replaces).plans + [plan] }
+  Changes { ..copy self, plans: @without_plan(entries.replaces).plans + [plan] }
 }
 
 // Returns someone's plans, by date.

@@ -15,8 +15,10 @@
 
 select { width: 12rem }
 
-.changes {
-  margin-bottom: 1rem;
+.plan-note { width: 100% }
+.changes { margin-bottom: 1rem }
+
+.plan-note, .changes {
   padding: 0.5rem 0.9rem;
   border-radius: 0.6rem;
   background: var(--selected);

@@ -2,12 +2,14 @@
 import time { Date }
 import widgets/dialog
 import ../rules/company { PersonId }
+import ../rules/plans { Plan }
 import ../state
 import ./wording
 
 pub view CoverForm(id: PersonId, day: Date) {
   person = state.company.people[id]
   is_away = person.schedule.is_away(day)
+  plan = state.plans_of(id).first_where(it => it.includes(day))
 
   <div class="cover-form">
     <label>
@@ -15,7 +17,7 @@ pub view CoverForm(id: PersonId, day: Date) {
         type="checkbox"
         role="switch"
         checked={is_away}
-        disabled={is_away and not state.is_marked_away(id, day)}
+        disabled={plan is not none or (is_away and not state.is_marked_away(id, day))}
         on.change={state.mark_away(id, day, checked)}
       />
       "Away {wording.when(day, state.today)}"
@@ -29,8 +31,21 @@ pub view CoverForm(id: PersonId, day: Date) {
         }
       </select>
     </label>
+    if plan is some(planned) { <PlanNote plan={planned}/> }
     <small class="muted">"Changes are kept in this browser, and nobody else sees them."</small>
   </div>
+}
+
+// Says why the switch is locked, and whether the stand-in beside it is passed over.
+view PlanNote(plan: Plan) {
+  <p class="plan-note">
+    "Away by the plan for {wording.range(plan.first, plan.last, state.today)}"
+    if plan.stand_in is some(slug) {
+      ", which names {wording.name_of(state.company, slug)} as the stand-in."
+    } else {
+      ", with cover as usual."
+    }
+  </p>
 }
 
 pub view ChangesNotice() {

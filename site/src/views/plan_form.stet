@@ -2,15 +2,19 @@
 import time { Date }
 import widgets/dialog
 import ../rules/company { PersonId }
-import ../rules/plans { Entries, Purpose, Refusal }
+import ../rules/plans { Entries, Plan, Purpose, Refusal }
 import ../state
 import ./wording
 
-pub view PlanForm(id: PersonId, day: Date, on.close) {
-  var first: Date? = day
-  var last: Date? = day
-  var purpose = Purpose.holiday
-  var stand_in: PersonId? = none
+pub view PlanForm(id: PersonId, day: Date, editing: Plan?, on.close) {
+  var first: Date? = editing?.first else day
+  var last: Date? = editing?.last else day
+  var purpose = editing?.purpose else Purpose.holiday
+  var stand_in = if editing?.stand_in is some(slug) {
+    state.company.find_person(slug)
+  } else {
+    none
+  }
 
   live entries = Entries {
     person: state.slug_of(id),
@@ -18,6 +22,7 @@ pub view PlanForm(id: PersonId, day: Date, on.close) {
     last: @last,
     purpose: @purpose,
     stand_in: @stand_in.map(it => state.slug_of(it)),
+    replaces: editing,
   }
 
   live verdict = state.judge(@entries)
@@ -31,6 +36,11 @@ pub view PlanForm(id: PersonId, day: Date, on.close) {
   <dialog.Dialog class="plan-form" aria-label={title} on.close={on.close()}>
     <form novalidate on.submit={save()}>
       <h2>{title}</h2>
+      if editing is some(plan) and not state.plans_of(id).has(plan) {
+        <p class="alert warning" role="alert">
+          "This plan has been changed or removed in another tab, so saving will add a new one."
+        </p>
+      }
       <div class="fields">
         <label>"First day" <input type="date" max="9999-12-31" value={edit @first}/></label>
         <label>"Last day" <input type="date" max="9999-12-31" value={edit @last}/></label>
