@@ -4,6 +4,7 @@ import storage
 import time { Date }
 import ./rules/changes { Absence, Changes }
 import ./rules/company { PersonId }
+import ./rules/forecast { Forecast }
 import ./rules/listing { Directory }
 import ./rules/plans { Entries, Plan, Verdict }
 import ./rules/words
@@ -41,6 +42,10 @@ pub fn choose_stand_in(id: PersonId, stand_in: PersonId?) {
 pub fn plans_of(id: PersonId) -> List<Plan> { @saved.value.plans_of(slug_of(id)) }
 
 pub fn judge(entries: Entries) -> Verdict { entries.judge(@saved.value.plans) }
+
+pub fn forecast_of(entries: Entries) -> Forecast? {
+  forecast.of_saving(entries, @saved.value, original)
+}
 
 // Returns false if the entries are refused. They're judged against the newest saved plans, which
 // may have one from another tab that this one hasn't heard of yet.

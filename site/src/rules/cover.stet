@@ -87,6 +87,14 @@ pub fn follow(company: Company, start: PersonId, day: Date) -> Chain {
   Chain { away, ending: :reached(current) }
 }
 
+// Whether someone is in or covered.
+pub fn has_cover(company: Company, id: PersonId, day: Date) -> Bool {
+  require id < company.people.size
+  claim result == (follow(company, id, day).status() != :uncovered)
+
+  follow(company, id, day).contact() is not none
+}
+
 // Returns the first later day when someone is in or covered, and who to call then. Waiting for
 // whoever is back first wouldn't do, since a handover may have changed the chain by that time.
 pub fn next_contact(company: Company, start: PersonId, day: Date) -> (PersonId, Date)? {

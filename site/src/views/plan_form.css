@@ -20,3 +20,9 @@ input, select {
 }
 
 .alert { outline: none }
+
+/* A long plan's forecast is taller than a phone. */
+footer {
+  position: sticky;
+  bottom: 0;
+}

@@ -4,6 +4,7 @@ import widgets/dialog
 import ../rules/company { PersonId }
 import ../rules/plans { Entries, Plan, Purpose, Refusal }
 import ../state
+import ./outlook { Outlook }
 import ./wording
 
 pub view PlanForm(id: PersonId, day: Date, editing: Plan?, on.close) {
@@ -63,6 +64,7 @@ pub view PlanForm(id: PersonId, day: Date, editing: Plan?, on.close) {
       if @verdict is :refused(refusal) {
         <p id="refusal" class="alert danger" role="alert" tabindex="-1">{explain(refusal)}</p>
       }
+      if state.forecast_of(@entries) is some(forecast) { <Outlook id={id} forecast={forecast}/> }
       <footer>
         <button type="button" on.click={on.close()}>"Cancel"</button>
         <button class="primary">"Save plan"</button>

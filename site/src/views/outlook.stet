@@ -1,0 +1,37 @@
+// Draws the forecast of what saving a plan would do.
+import time { Date }
+import ../rules/company { PersonId }
+import ../rules/forecast { Affected, Forecast, runs }
+import ../state
+import ./wording
+
+pub view Outlook(id: PersonId, forecast: Forecast) {
+  gaps = forecast.still_uncovered
+  still = List.filled(if gaps.is_empty() { 0 } else { 1 }, Affected { id, days: gaps })
+
+  <section class="forecast" aria-live="polite">
+    <h3>"If you save this"</h3>
+    if forecast.is_empty() { <p>"It changes nobody's cover."</p> }
+    <Group title="Loses cover" people={forecast.losing} class="losing"/>
+    <Group title="Gains cover" people={forecast.gaining} class="gaining"/>
+    <Group title="Still has no cover" people={still} class="still"/>
+  </section>
+}
+
+view Group(title: Str, people: [Affected], ...div) {
+  if people.is_empty() { return }
+
+  <div ...>
+    <h4>{title}</h4>
+    <ul>
+      for one in people {
+        <li><strong>{state.company.people[one.id].name}</strong>": {ranges(one.days)}"</li>
+      }
+    </ul>
+  </div>
+}
+
+// A date with its year has a comma of its own.
+fn ranges(days: [Date]) -> Text {
+  runs(days).map(run => wording.range(run.first, run.last, state.today)).join("; ")
+}
