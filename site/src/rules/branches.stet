@@ -67,3 +67,32 @@ pub fn path_to(company: Company, team: DepartmentId) -> List<DepartmentId> {
   parent = company.departments[team].parent else return [team]
   path_to(company, parent) + [team]
 }
+
+// The number of departments above `team`.
+pub fn depth(company: Company, team: DepartmentId) -> Int { path_to(company, team).size - 1 }
+
+// Returns the depth of the deepest department that both people are in, or none if there isn't one.
+pub fn depth_shared(company: Company, one: PersonId, other: PersonId) -> Int? {
+  claim every branch in 0..company.departments.size {
+    if has_member(company, branch, one) and has_member(company, branch, other) {
+      result is some(deepest) and depth(company, branch) <= deepest
+    }
+  }
+
+  claim if result is some(deepest) {
+    any branch in 0..company.departments.size {
+      has_member(company, branch, one)
+        and has_member(company, branch, other)
+        and depth(company, branch) == deepest
+    }
+  }
+
+  var deepest: Int? = none
+  for branch in 0..company.departments.size {
+    if not has_member(company, branch, one) or not has_member(company, branch, other) { continue }
+    level = depth(company, branch)
+    deepest = max(level, deepest else level)
+  }
+
+  deepest
+}

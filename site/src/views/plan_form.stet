@@ -5,6 +5,7 @@ import ../rules/company { PersonId }
 import ../rules/plans { Entries, Plan, Purpose, Refusal }
 import ../state
 import ./outlook { Outlook }
+import ./who_to_ask { WhoToAsk }
 import ./wording
 
 pub view PlanForm(id: PersonId, day: Date, editing: Plan?, on.close) {
@@ -61,8 +62,11 @@ pub view PlanForm(id: PersonId, day: Date, editing: Plan?, on.close) {
           </select>
         </label>
       </div>
-      if @verdict is :refused(refusal) {
-        <p id="refusal" class="alert danger" role="alert" tabindex="-1">{explain(refusal)}</p>
+      match @verdict {
+        :refused(refusal) => <p id="refusal" class="alert danger" role="alert" tabindex="-1">
+          {explain(refusal)}
+        </p>
+        :accepted(plan) => <WhoToAsk id={id} plan={plan} stand_in={edit @stand_in}/>
       }
       if state.forecast_of(@entries) is some(forecast) { <Outlook id={id} forecast={forecast}/> }
       <footer>
