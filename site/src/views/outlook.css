@@ -21,3 +21,6 @@ ul {
   padding: 0;
   list-style: none;
 }
+
+li + li { margin-top: 0.2rem }
+span { white-space: nowrap }

@@ -25,13 +25,16 @@ view Group(title: Str, people: [Affected], ...div) {
     <h4>{title}</h4>
     <ul>
       for one in people {
-        <li><strong>{state.company.people[one.id].name}</strong>": {ranges(one.days)}"</li>
+        <li><strong>{state.company.people[one.id].name}</strong>": "<Ranges days={one.days}/></li>
       }
     </ul>
   </div>
 }
 
-// A date with its year has a comma of its own.
-fn ranges(days: [Date]) -> Text {
-  runs(days).map(run => wording.range(run.first, run.last, state.today)).join("; ")
+// Semicolons part them, since a date with its year has a comma of its own.
+view Ranges(days: [Date]) {
+  for i, run in runs(days) key i {
+    if i > 0 { "; " }
+    <span>{wording.range(run.first, run.last, state.today)}</span>
+  }
 }

@@ -1,4 +1,16 @@
-.plan-form { width: min(34rem, 100vw) }
+/* It hangs from the top, so its controls stay under the pointer as the forecast's length changes. */
+.plan-form {
+  width: 34rem;
+  max-height: calc(100dvh - 2rem);
+  margin-top: 1rem;
+}
+
+@media (width < 34rem) {
+  .plan-form {
+    max-width: calc(100vw - 1rem);
+    padding: 1rem;
+  }
+}
 
 form {
   display: grid;
@@ -20,9 +32,3 @@ input, select {
 }
 
 .alert { outline: none }
-
-/* A long plan's forecast is taller than a phone. */
-footer {
-  position: sticky;
-  bottom: 0;
-}

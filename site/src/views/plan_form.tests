@@ -1,4 +1,4 @@
-import test_tabs { BrowserTab, css, open_tab, role }
+import test_tabs { BrowserTab, css, open_tab }
 import ../visits { enter_days, fill_in_plan, march, notices, open_page, plans, stand_ins }
 
 with test_tabs
@@ -111,4 +111,26 @@ test "changes from before there were plans still open, and a damaged plan is rep
   expect notices(tab)
     == ["Your saved changes couldn't be read, and aren't included in the answers below."]
   expect stand_ins(tab) == ["Tomás Ibáñez"]
+}
+
+test "the form and the list fit a small phone, even with the longest plan" {
+  set_time_limit(120s)
+  tab = open_page("/?q=giuseppe&person=giuseppe-romano")
+  tab.resize(340, 700)
+  tab.click("Plan time away")
+  enter_days(tab, march(13), "2028-03-12")
+  box = tab.bounding_box(css(".plan-form"))
+  expect box.x >= 0 and box.x + box.width <= 340 and box.y >= 0 and box.y + box.height <= 700
+  expect not tab.overflows_horizontally(css(".plan-form"))
+  tab.click("Save plan")
+  expect plans(tab).size == 1 and not tab.overflows_horizontally(css("dialog"))
+}
+
+test "the offers stay where they are when the forecast gets shorter" {
+  tab = open_page("/?q=giuseppe&person=giuseppe-romano")
+  fill_in_plan(tab, 3, 12)
+  offer = css(".offer", showing: "Guðrún")
+  top = tab.bounding_box(offer).y
+  tab.click(offer)
+  expect tab.bounding_box(offer).y == top
 }

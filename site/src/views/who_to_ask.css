@@ -8,6 +8,7 @@ h3, p { margin: 0 }
 .offer {
   display: flex;
   align-items: center;
+  justify-content: start;
   gap: 0.7rem;
   padding: 0.4rem 0.75rem;
   border: 1px solid var(--border);
