@@ -3,6 +3,7 @@
 import json { Json }
 import time { Date }
 import ./company { Company, Person, PersonId }
+import ./cover
 import ./plans { Entries, Plan }
 import ./schedule { Leave, Schedule }
 
@@ -88,7 +89,7 @@ pub fn Changes.plans_of(self, person: Str) -> List<Plan> {
   claim is_permutation(result, @plans.filter(plan => plan.person == person))
   claim every i in 1..result.size { result[i - 1].first <= result[i].first }
 
-  @plans.filter(plan => plan.person == person).sorted_by(plan => plan.first.day_number())
+  @plans.filter(plan => plan.person == person).sorted_by(plan => plan.first)
 }
 
 spec fn is_same_but_for_cover(person: Person, usual: Person) -> Bool {
@@ -194,12 +195,13 @@ pub fn Changes.applied_to(self, usual: Company) -> Company {
   claim if usual.is_a_to_z() { result.is_a_to_z() }
 
   // Someone is away on just their usual days, those that they're marked for, and those of a plan.
+  spec unplanned = before_plans(@absences, @stand_ins, usual)
   claim every id, person in result.people {
     every day: Date {
       person.schedule.is_away(day)
         == (usual.people[id].schedule.is_away(day)
           or is_marked(@absences, usual, id, day)
-          or any plan in @plans { plan.takes_away(usual, id, day) })
+          or any plan in @plans { plan.takes_away(unplanned, id, day) })
     }
   }
 
@@ -213,10 +215,77 @@ pub fn Changes.applied_to(self, usual: Company) -> Company {
   }
 
   // Plans come last, so they override the other changes, and "As usual" follows those.
-  spec unplanned = before_plans(@absences, @stand_ins, usual)
   claim every id in 0..usual.people.size {
     every day: Date { plans.is_as_planned(result, @plans, unplanned, id, day) }
   }
 
   plans.apply(@plans, before_plans(@absences, @stand_ins, usual))
+}
+
+// Everyone is away for the same reason, or in, and has the same chain.
+pub spec fn answer_alike(before: Company, after: Company, day: Date) -> Bool {
+  every id in 0..before.people.size {
+    before.people[id].schedule.absence(day) == after.people[id].schedule.absence(day)
+      and cover.follow(before, id, day) == cover.follow(after, id, day)
+  }
+}
+
+// Saving changes no day outside the plan and the one that it replaces.
+pub proof fn saving_keeps_to_its_days(
+  changes: Changes,
+  entries: Entries,
+  usual: Company,
+  day: Date,
+) {
+  require entries.judge(changes.plans) is :accepted(plan) and not plan.includes(day)
+  require if entries.replaces is some(plan) { not plan.includes(day) }
+  claim if changes.with_plan(entries) is some(saved) {
+    answer_alike(changes.applied_to(usual), saved.applied_to(usual), day)
+  }
+
+  if changes.with_plan(entries) is some(saved) {
+    plans_keep_to_their_days(changes, saved, usual, day)
+  }
+}
+
+pub proof fn removing_keeps_to_its_days(changes: Changes, plan: Plan, usual: Company, day: Date) {
+  require not plan.includes(day)
+  claim answer_alike(changes.applied_to(usual), changes.without_plan(plan).applied_to(usual), day)
+
+  plans_keep_to_their_days(changes, changes.without_plan(plan), usual, day)
+}
+
+proof fn plans_keep_to_their_days(one: Changes, other: Changes, usual: Company, day: Date) {
+  require identical(one, Changes { ..other, plans: one.plans })
+  require every plan: Plan {
+    if plan.includes(day) { one.plans.has(plan) == other.plans.has(plan) }
+  }
+
+  claim answer_alike(one.applied_to(usual), other.applied_to(usual), day)
+
+  (before, after) = (one.applied_to(usual), other.applied_to(usual))
+  unplanned = before_plans(one.absences, one.stand_ins, usual)
+  prove identical(unplanned, before_plans(other.absences, other.stand_ins, usual))
+  prove before.people.size == usual.people.size and after.people.size == usual.people.size
+  prove every id in 0..usual.people.size {
+    before.people[id].schedule.absence(day) == after.people[id].schedule.absence(day)
+      and before.people[id].stand_in_on(day) == after.people[id].stand_in_on(day)
+  } by {
+    plans.other_days_plans_dont_matter(before, one.plans, after, other.plans, unplanned, id, day)
+  }
+
+  prove cover.are_alike_on(before, after, day)
+  prove every id in 0..usual.people.size {
+    cover.follow(before, id, day) == cover.follow(after, id, day)
+  } by {
+    cover.alike_days_have_one_chain(before, after, id, day)
+  }
+}
+
+// Every answer comes from the changes, and these are just as they were.
+pub proof fn removing_a_plan_undoes_it(changes: Changes, entries: Entries) {
+  require entries.replaces is none
+  claim if entries.judge(changes.plans) is :accepted(plan) {
+    changes.with_plan(entries) is some(saved) and identical(saved.without_plan(plan), changes)
+  }
 }

@@ -99,11 +99,28 @@ pub fn Company.add_leave(edit self, id: PersonId, leave: Leave) {
 
 // Its reason is given over any other.
 pub fn Company.add_overriding_leave(edit self, id: PersonId, leave: Leave) {
+  claim every day: Date {
+    @people[id].schedule.absence(day)
+      == if leave.includes(day) {
+        some(leave.reason)
+      } else {
+        (old @people)[id].schedule.absence(day)
+      }
+  }
+
   @people[id].schedule.leave.insert(0, leave)
 }
 
 pub fn Company.add_handover(edit self, id: PersonId, handover: Handover) {
   require if handover.stand_in is some(other) { other < @people.size }
+  claim every day: Date {
+    @people[id].stand_in_on(day)
+      == if handover.first <= day <= handover.last {
+        handover.stand_in
+      } else {
+        (old @people)[id].stand_in_on(day)
+      }
+  }
 
   @people[id].handovers.insert(0, handover)
 }

@@ -1,6 +1,7 @@
 // Follows stand-ins until it comes to someone who is at work.
 import time { Date }
 import ./company { Company, PersonId }
+import ./schedule
 
 pub type Ending =
   | reached(PersonId)
@@ -43,6 +44,7 @@ spec fn last_link(chain: Chain) -> PersonId? {
 pub fn follow(company: Company, start: PersonId, day: Date) -> Chain {
   require start < company.people.size
   claim terminates
+  claim never panics
 
   // Whoever is suggested is at work, and everyone who was passed over is away.
   claim if result.contact() is some(id) {
@@ -79,8 +81,8 @@ pub fn follow(company: Company, start: PersonId, day: Date) -> Chain {
     decreases company.people.size - away.size
 
     if away.has(current) { return Chain { away, ending: :circle(current) } }
+    proof pigeonhole_in_range(away + [current], id => id, 0, company.people.size)
     away.push(current)
-    proof pigeonhole_in_range(away, id => id, 0, company.people.size)
     current = company.people[current].stand_in_on(day) else return Chain { away, ending: :dead_end }
   }
 
@@ -99,6 +101,7 @@ pub fn has_cover(company: Company, id: PersonId, day: Date) -> Bool {
 // whoever is back first wouldn't do, since a handover may have changed the chain by that time.
 pub fn next_contact(company: Company, start: PersonId, day: Date) -> (PersonId, Date)? {
   require start < company.people.size
+  claim terminates
 
   // Whoever is named is the one to call on a later day, and is at work on it.
   claim if result is some((id, next)) {
@@ -121,6 +124,8 @@ pub fn next_contact(company: Company, start: PersonId, day: Date) -> (PersonId, 
         follow(company, start, between).contact() is none
       }
     }
+
+    decreases schedule.last_date.day_number() - next.day_number()
 
     if follow(company, start, next).contact() is some(id) { return (id, next) }
     next = try next.plus_days(1)
@@ -190,6 +195,65 @@ pub proof fn the_first_one_back_is_next(company: Company, start: PersonId, day: 
       }
     }
   }
+
+  prove every later: Date {
+    if follow(company, start, later).contact() is some(id) {
+      away.has(id)
+    } else {
+      every id in away { company.people[id].schedule.is_away(later) }
+    }
+  } by {
+    a_chain_stays_the_same(company, start, day, later)
+  }
+}
+
+// Without handovers, another day's chain stops at someone in this one, unless they're all away.
+proof fn a_chain_stays_the_same(company: Company, start: PersonId, day: Date, later: Date) {
+  require start < company.people.size, follow(company, start, day).contact() is none
+  require every person in company.people { person.handovers.is_empty() }
+
+  spec (away, then) = (follow(company, start, day).away, follow(company, start, later))
+  claim if then.contact() is some(id) {
+    away.has(id)
+  } else {
+    every id in away { company.people[id].schedule.is_away(later) }
+  }
+
+  prove every person in company.people { person.stand_in_on(day) == person.stand_in_on(later) }
+  if then.contact() is none {
+    path_stays_in_group(company, away, then.away, day)
+  } else if not then.away.is_empty() {
+    path_stays_in_group(company, then.away, away, later)
+  }
+}
+
+// Everyone is away or in alike, and has the same stand-in.
+pub spec fn are_alike_on(one: Company, other: Company, day: Date) -> Bool {
+  one.people.size == other.people.size and every id, person in one.people {
+    person.schedule.absence(day) == other.people[id].schedule.absence(day)
+      and person.stand_in_on(day) == other.people[id].stand_in_on(day)
+  }
+}
+
+// A chain depends on nothing but its own day.
+pub proof fn alike_days_have_one_chain(one: Company, other: Company, start: PersonId, day: Date) {
+  require start < one.people.size, are_alike_on(one, other, day)
+  claim follow(one, start, day) == follow(other, start, day)
+
+  (ours, theirs) = (follow(one, start, day).away, follow(other, start, day).away)
+  length = min(ours.size, theirs.size)
+  if length > 0 { paths_agree(one, ours[..length], theirs[..length], day) }
+  prove every i in 0..length { ours[i] == theirs[i] }
+  prove ours.size == theirs.size
+  prove ours == theirs
+}
+
+proof fn paths_agree(company: Company, path: [PersonId], other: [PersonId], day: Date) {
+  require is_path(company, path, day), is_path(company, other, day)
+  require path.size == other.size, path[0] == other[0]
+  claim path == other
+
+  if path.size > 1 { paths_agree(company, path[1..], other[1..], day) }
 }
 
 spec fn is_path(company: Company, path: [PersonId], day: Date) -> Bool {

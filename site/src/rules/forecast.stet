@@ -1,6 +1,6 @@
 // What saving a plan would do to everyone's cover.
 import time { Date }
-import ./changes { Changes }
+import ./changes { Changes, saving_keeps_to_its_days }
 import ./company { Company, PersonId }
 import ./cover { has_cover }
 import ./plans { Entries, Plan }
@@ -14,7 +14,7 @@ pub fn Forecast.is_empty(self) -> Bool {
 
 spec fn is_rising(days: [Date]) -> Bool {
   every later in 0..days.size {
-    every earlier in 0..later { days[earlier] < days[later] }
+    every earlier in 0..later { days[earlier].day_number() < days[later].day_number() }
   }
 }
 
@@ -71,14 +71,32 @@ pub fn of_saving(entries: Entries, changes: Changes, usual: Company) -> Forecast
 
   // No other day can change.
   days = days_of_either(plan, entries.replaces else plan)
+  prove every day: Date {
+    if not days.has(day) {
+      every id in 0..usual.people.size { has_cover(before, id, day) == has_cover(after, id, day) }
+    }
+  } by {
+    if not days.has(day) { saving_keeps_to_its_days(changes, entries, usual, day) }
+  }
+
   person = usual.find_person(plan.person)
   Forecast {
     losing: losing_cover(before, after, days),
     gaining: losing_cover(after, before, days),
-    still_uncovered: plan.days().filter(
-      day => person is some(id) and not has_cover(before, id, day) and not has_cover(after, id, day)
-    ),
+    still_uncovered: if person is some(id) { never_covered(before, after, id, plan) } else { [] },
   }
+}
+
+fn never_covered(before: Company, after: Company, id: PersonId, plan: Plan) -> List<Date> {
+  require id < before.people.size, id < after.people.size
+  claim is_rising(result)
+  claim every day: Date {
+    result.has(day)
+      == (plan.includes(day) and not has_cover(before, id, day) and not has_cover(after, id, day))
+  }
+
+  prove is_rising(plan.days())
+  plan.days().filter(day => not has_cover(before, id, day) and not has_cover(after, id, day))
 }
 
 // An edit may move a plan by years, so this leaves out the days between the two.
@@ -105,6 +123,14 @@ fn losing_cover(before: Company, after: Company, days: [Date]) -> List<Affected>
 
   var affected = List<Affected>()
   for id in 0..before.people.size {
+    invariant every one in affected { one.id < id }
+    invariant every other in 0..id {
+      every day: Date {
+        lists(affected, other, day)
+          == (days.has(day) and has_cover(before, other, day) and not has_cover(after, other, day))
+      }
+    }
+
     lost = days.filter(day => not has_cover(after, id, day) and has_cover(before, id, day))
     if not lost.is_empty() { affected.push(Affected { id, days: lost }) }
   }
@@ -117,7 +143,9 @@ pub data Run { first: Date, last: Date }
 
 pub fn runs(days: [Date]) -> List<Run> {
   claim every day: Date {
-    days.has(day) == any run in result { run.first <= day <= run.last }
+    days.has(day) == any run in result {
+      run.first.day_number() <= day.day_number() <= run.last.day_number()
+    }
   }
 
   // There's a gap between each run and the next.
@@ -126,7 +154,17 @@ pub fn runs(days: [Date]) -> List<Run> {
   }
 
   var found = List<Run>()
-  for day in days {
+  for at, day in days {
+    invariant every run in found { run.first.day_number() <= run.last.day_number() }
+    invariant every other: Date {
+      days[..at].has(other) == any run in found {
+        run.first.day_number() <= other.day_number() <= run.last.day_number()
+      }
+    }
+
+    invariant found.is_empty() == (at == 0)
+    invariant if at > 0 { found[found.size - 1].last == days[at - 1] }
+
     if edit found.last() is some(run) and time.days_between(run.last, day) == 1 {
       run.last = day
     } else {

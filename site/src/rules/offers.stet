@@ -37,6 +37,12 @@ pub fn best(company: Company, person: PersonId, plan: Plan) -> List<Offer> {
 
   var offers = List<Offer>()
   for id in 0..company.people.size {
+    invariant offers.all_distinct(offer => offer.id)
+    invariant every offer in offers { offer.id < id }
+    invariant every other in 0..id {
+      if offer_for(company, person, plan, other) is some(offer) { offers.has(offer) }
+    }
+
     if offer_for(company, person, plan, id) is some(offer) { offers.push(offer) }
   }
 

@@ -24,6 +24,7 @@ pub fn Plan.includes(self, day: Date) -> Bool { @first <= day <= @last }
 
 pub fn Plan.days(self) -> List<Date> {
   claim every day: Date { result.has(day) == @includes(day) }
+  claim every i, day in result { day.day_number() == @first.day_number() + i }
 
   @first.through(@last)
 }
@@ -145,14 +146,82 @@ pub fn apply(plans: [Plan], before: Company) -> Company {
   }
 
   var company = before
-  for plan in plans {
+  for at, plan in plans {
+    invariant every other, person in company.people {
+      is_same_but_for_plans(person, before.people[other])
+    }
+
+    invariant if are_apart(plans) {
+      every other in 0..before.people.size {
+        every day: Date { is_as_planned(company, plans[..at], before, other, day) }
+      }
+    }
+
     id = before.find_person(plan.person) else continue
+    prove if are_apart(plans) {
+      every earlier in plans[..at] {
+        every day: Date {
+          not (earlier.takes_away(before, id, day) and plan.includes(day))
+        }
+      }
+    }
+
+    spec so_far = company
     (first, last) = (plan.first, plan.last)
     company.add_overriding_leave(id, Leave { reason: plan.purpose.reason, first, last })
     if plan.stand_in is some(slug) {
       company.add_handover(id, Handover { first, last, stand_in: before.find_person(slug) })
     }
+
+    prove every other in 0..before.people.size {
+      every day: Date {
+        if not plan.takes_away(before, other, day) {
+          company.people[other].schedule.absence(day) == so_far.people[other].schedule.absence(day)
+            and company.people[other].stand_in_on(day) == so_far.people[other].stand_in_on(day)
+        }
+      }
+    }
+
+    prove every day: Date {
+      if plan.includes(day) {
+        company.people[id].schedule.absence(day) == plan.purpose.reason
+          and company.people[id].stand_in_on(day)
+            == if plan.stand_in is some(slug) {
+              before.find_person(slug)
+            } else {
+              so_far.people[id].stand_in_on(day)
+            }
+      }
+    }
   }
 
   company
+}
+
+// What happens to someone on a day depends on just the plans that include it.
+pub proof fn other_days_plans_dont_matter(
+  one: Company,
+  ours: [Plan],
+  other: Company,
+  theirs: [Plan],
+  before: Company,
+  id: PersonId,
+  day: Date,
+) {
+  require id < before.people.size, id < one.people.size, id < other.people.size
+  require is_as_planned(one, ours, before, id, day), is_as_planned(other, theirs, before, id, day)
+  require every plan: Plan {
+    if plan.includes(day) { ours.has(plan) == theirs.has(plan) }
+  }
+
+  claim one.people[id].schedule.absence(day) == other.people[id].schedule.absence(day)
+  claim one.people[id].stand_in_on(day) == other.people[id].stand_in_on(day)
+
+  prove every plan in ours {
+    if plan.takes_away(before, id, day) { theirs.has(plan) }
+  }
+
+  prove every plan in theirs {
+    if plan.takes_away(before, id, day) { ours.has(plan) }
+  }
 }

@@ -17,11 +17,11 @@ const days_between_repeats = 56
 pub data Leave { reason: Reason, first: Date, last: Date, repeats: Bool = false }
 
 // Turn 0 has the leave's own dates, turn 1 is its next repeat, and turn -1 is the one before it.
-spec fn Leave.turn_includes(self, turn: Int, day: Date) -> Bool {
+pub spec fn Leave.turn_includes(self, turn: Int, day: Date) -> Bool {
   @first.day_number() + 56 * turn <= day.day_number() <= @last.day_number() + 56 * turn
 }
 
-fn Leave.includes(self, day: Date) -> Bool {
+pub fn Leave.includes(self, day: Date) -> Bool {
   claim if not @repeats { result == (@first <= day <= @last) }
   claim if @repeats {
     result == any turn: Int { @turn_includes(turn, day) }
@@ -41,10 +41,7 @@ pub data Schedule { leave: List<Leave> = [], days_off: List<Weekday> = [] }
 
 // Returns none on a working day. Leave is a better explanation than a day off that falls in it.
 pub fn Schedule.absence(self, day: Date) -> Reason? {
-  for leave in @leave {
-    if leave.includes(day) { return leave.reason }
-  }
-
+  if @leave.first_where(it => it.includes(day)) is some(leave) { return leave.reason }
   if @days_off.any(weekday => weekday == day.weekday()) { :day_off } else { none }
 }
 
@@ -57,7 +54,7 @@ pub fn Schedule.is_away(self, day: Date) -> Bool {
 }
 
 const weekdays: List<Weekday> = [1, 2, 3, 4, 5, 6, 7]
-const last_date = Date { year: 9999, month: 12, day: 31 }
+pub const last_date = Date { year: 9999, month: 12, day: 31 }
 
 // Returns the first working day after `day`, or none if there will never be one.
 pub fn Schedule.next_day_in(self, day: Date) -> Date? {
