@@ -71,6 +71,7 @@ fn offer_for(company: Company, person: PersonId, plan: Plan, id: PersonId) -> Of
   days = plan.days()
   days_in = days.count(day => not company.people[id].schedule.is_away(day))
   if days_in == 0 { return none }
+  prove any day in days { plan.includes(day) and not schedule.is_away(day) }
 
   // These override whatever is saved for those days, such as the plan that's being edited.
   var if_chosen = company
