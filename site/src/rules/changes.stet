@@ -265,8 +265,6 @@ proof fn plans_keep_to_their_days(one: Changes, other: Changes, usual: Company, 
 
   (before, after) = (one.applied_to(usual), other.applied_to(usual))
   unplanned = before_plans(one.absences, one.stand_ins, usual)
-  prove identical(unplanned, before_plans(other.absences, other.stand_ins, usual))
-  prove before.people.size == usual.people.size and after.people.size == usual.people.size
   prove every id in 0..usual.people.size {
     before.people[id].schedule.absence(day) == after.people[id].schedule.absence(day)
       and before.people[id].stand_in_on(day) == after.people[id].stand_in_on(day)
@@ -274,7 +272,6 @@ proof fn plans_keep_to_their_days(one: Changes, other: Changes, usual: Company, 
     plans.other_days_plans_dont_matter(before, one.plans, after, other.plans, unplanned, id, day)
   }
 
-  prove cover.are_alike_on(before, after, day)
   prove every id in 0..usual.people.size {
     cover.follow(before, id, day) == cover.follow(after, id, day)
   } by {

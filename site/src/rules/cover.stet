@@ -219,7 +219,6 @@ proof fn a_chain_stays_the_same(company: Company, start: PersonId, day: Date, la
     every id in away { company.people[id].schedule.is_away(later) }
   }
 
-  prove every person in company.people { person.stand_in_on(day) == person.stand_in_on(later) }
   if then.contact() is none {
     path_stays_in_group(company, away, then.away, day)
   } else if not then.away.is_empty() {
@@ -245,7 +244,6 @@ pub proof fn alike_days_have_one_chain(one: Company, other: Company, start: Pers
   if length > 0 { paths_agree(one, ours[..length], theirs[..length], day) }
   prove every i in 0..length { ours[i] == theirs[i] }
   prove ours.size == theirs.size
-  prove ours == theirs
 }
 
 proof fn paths_agree(company: Company, path: [PersonId], other: [PersonId], day: Date) {

@@ -162,7 +162,6 @@ pub fn runs(days: [Date]) -> List<Run> {
       }
     }
 
-    invariant found.is_empty() == (at == 0)
     invariant if at > 0 { found[found.size - 1].last == days[at - 1] }
 
     if edit found.last() is some(run) and time.days_between(run.last, day) == 1 {

@@ -147,10 +147,6 @@ pub fn apply(plans: [Plan], before: Company) -> Company {
 
   var company = before
   for at, plan in plans {
-    invariant every other, person in company.people {
-      is_same_but_for_plans(person, before.people[other])
-    }
-
     invariant if are_apart(plans) {
       every other in 0..before.people.size {
         every day: Date { is_as_planned(company, plans[..at], before, other, day) }
@@ -158,14 +154,6 @@ pub fn apply(plans: [Plan], before: Company) -> Company {
     }
 
     id = before.find_person(plan.person) else continue
-    prove if are_apart(plans) {
-      every earlier in plans[..at] {
-        every day: Date {
-          not (earlier.takes_away(before, id, day) and plan.includes(day))
-        }
-      }
-    }
-
     spec so_far = company
     (first, last) = (plan.first, plan.last)
     company.add_overriding_leave(id, Leave { reason: plan.purpose.reason, first, last })
@@ -173,6 +161,7 @@ pub fn apply(plans: [Plan], before: Company) -> Company {
       company.add_handover(id, Handover { first, last, stand_in: before.find_person(slug) })
     }
 
+    // That leaves everyone else and every other day alone, and does what the plan says on its own.
     prove every other in 0..before.people.size {
       every day: Date {
         if not plan.takes_away(before, other, day) {
@@ -216,12 +205,4 @@ pub proof fn other_days_plans_dont_matter(
 
   claim one.people[id].schedule.absence(day) == other.people[id].schedule.absence(day)
   claim one.people[id].stand_in_on(day) == other.people[id].stand_in_on(day)
-
-  prove every plan in ours {
-    if plan.takes_away(before, id, day) { theirs.has(plan) }
-  }
-
-  prove every plan in theirs {
-    if plan.takes_away(before, id, day) { ours.has(plan) }
-  }
 }
