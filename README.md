@@ -57,13 +57,13 @@ Where the ticket was silent:
 
 ## The limits of saved changes
 
-- They're one value in the browser's ordinary storage. A killed browser can lose its last minute, and
-  one of two tabs that save at the same instant can lose its change.
+- They're one value in the browser's ordinary storage. A killed browser can lose its last minute,
+  and one of two tabs that save at the same instant can lose its change.
 - A mark on a past day still counts as a change, since past days can be chosen.
 - A change that's saved under a name that nobody has is taken to be about someone who has left, and
   not to be damaged. It's counted, but changes nothing.
-- A saved plan that the form would refuse, or couldn't make, makes all the changes unreadable. That
-  includes one with some other reason, or with the person as their own stand-in.
+- A saved plan that the form would refuse makes all the changes unreadable. So does one with a
+  reason that the form doesn't offer, or with the person as their own stand-in.
 
 ## How a sentence is read
 
@@ -107,8 +107,8 @@ from filler such as "someone", "called" or "do".
   Will and IT.
 - Two typed words may match one word of a name. "Bill Hill" shows Bill Hartley as almost exact, and
   his card says that "hill" is close to Bill.
-- A name that's also filler is always the name, so with an Or on the staff, "Bill or Will" would find
-  nobody. A test keeps such names out of the sample.
+- A name that's also filler is always the name, so with an Or on the staff, "Bill or Will" would
+  find nobody. A test keeps such names out of the sample.
 - What a word means plays no part: "not Bill" lists the Bills, and says that "not" was left out.
 
 ## The rules that it keeps
@@ -165,35 +165,71 @@ The proofs are about the functions in site/src/rules, and hold for any company.
 schedule.stet).
 
 - Proved: whoever is suggested has neither leave nor a day off that day, and is the first such
-  person along the chain. Following a chain always ends. If a group are all away and name only each
+  person along the chain, which takes each person's stand-in for that day. A plan's days count as
+  leave. Following a chain always ends. If a group are all away and name only each
   other, each is reported as having no cover. "No cover" is never the answer while the chain leads
   to someone who is in, and "In" is the answer for just those who are at work. A person is said to
   cover for just the others whose chain ends at them.
 - Proved: the date when someone is back is their first working day after the chosen one, and is only
-  missing if they have none. Nobody in a chain is back sooner than the one who is named as first.
+  missing if they have none.
+- Proved: under "No cover", the day to try is the first later one when the person is in or covered,
+  and whoever is named is the one to call on it. Without plans, they're in the chain, and nobody in
+  it is back sooner.
 - Proved: leave takes in just its own dates and, if it repeats, those dates moved by any multiple of
   56 days. So all of the above holds for repeated leave too.
-- Only tested: the reason that's given for an absence, and who is named if two are back together.
+- Only tested: the reason that's given for an absence, on a day with no plan.
 
 **Who is away on a day, who covers and when each is back never depend on when you ask** (state.stet).
 
-- The sample is a constant, and the rules about cover are given the chosen day, and not today's date.
+- The sample is a constant, and the rules about cover are given the chosen day, and not today's
+  date.
 - Only tested: that the page gives the same answers before, on and after a day, for three days; and
   that all of the sample's leave but the parental repeats, on every day from 2026 to 2036.
 
 **Your changes reach the right person, and nobody else** (changes.stet).
 
 - Proved: once the changes are applied, a person is away on just their usual days and those that
-  they're marked for. They have their usual stand-in unless you chose another, and none if the one
-  that you chose has left. Names, teams and the company's order stay as they were. Making one change
-  leaves the others alone.
+  they're marked for or have a plan for. Their own stand-in is the usual one unless you chose
+  another, and none if the one that you chose has left. Names, teams and the company's order stay as
+  they were. Making one change leaves the others alone.
 - Only tested: that no two people in the sample share the short name that a change is saved under.
+
+**A plan does what it says on its own days, and nothing on any other** (plans.stet, changes.stet).
+
+- Proved: a plan is accepted just when it has both dates, in order, has at most 366 days, and shares
+  none with another of that person's plans, apart from the one that it replaces. What's saved is
+  what was filled in. Nobody ever has two plans for one day.
+- Proved: on its days, the person is away for its reason, and their stand-in is the one that it
+  names, or else their own, as changed. Nobody else's days or stand-in change.
+- Proved: saving, editing or removing a plan changes nobody's absence or chain outside its days, old
+  and new. Removing a plan that was just added leaves the changes exactly as they were.
+- Only tested: which reason a refusal gives, the words for each kind of time away, and what happens
+  when two tabs make or edit plans together.
+
+**The forecast lists just the people and days whose cover saving takes away or brings**
+(forecast.stet).
+
+- Proved, for every person and every date, against the very function that saves: they're listed as
+  losing cover just if they have it now and wouldn't, and as gaining it just in the reverse case.
+  The days that still have no cover are just those of the plan on which the person has none either
+  way. There's a forecast for all the entries that can be saved.
+- Proved: the people are in the company's order, each once, and their days go by date. The ranges
+  have just those days, and no range could be joined to the next.
+
+**The best three colleagues are offered** (offers.stet, branches.stet).
+
+- Proved: each is someone else who shares a department and is at work on one of the plan's days, and
+  their days at work are counted rightly. They're in the order given above, with the company's order
+  for A to Z. Anyone who could be offered is only left out for three who come before them.
+- Only tested: a department's depth, and the count of days with no cover, both of which that order
+  goes by. Random plans are compared with a slow model, as are their forecasts and chains.
 
 **Saved changes that can't be read are never ignored silently** (changes.stet, state.stet).
 
 - If any part of the saved text can't be read, even a field that the page doesn't know, none of it
   is included. A notice above the list says so, until you make a new change or discard the old ones.
-- Only tested: all of that, with damage to each part of the text.
+- Only tested: all of that, with damage to each part of a mark and a stand-in, and with each kind of
+  plan that can't be read.
 
 **Department counts include subteams and count each person once** (branches.stet, listing.stet).
 
@@ -221,8 +257,8 @@ compiler can't prove, such as that a person is in the company, is checked at run
 - A near spelling is one slip in four to seven letters, or two in more. From five letters on, it can
   also be one slip from the start of a word.
 - The aquarium opens every day. Everyone has two days off a week, which count as away.
-- Each person has at most one stand-in. Two people who name each other are only a circle on a day
-  when both are away. A chain that just stops has no cover either.
+- Each person has at most one stand-in on a day. Two people who name each other are only a circle on
+  a day when both are away. A chain that just stops has no cover either.
 - A stand-in may come from outside the chosen department.
 - "Today" is the visitor's own date, and a page that's left open follows it.
 
@@ -237,9 +273,10 @@ compiler can't prove, such as that a person is in the company, is checked at run
 
 It uses Stet's look, tree_view, dialog, tooltips, shortcuts, avatar and icons. It leaves out:
 
-- data_table, since the results are ranked cards, and sorting by a column would break the first rule.
-- combobox, since the results are the page itself and hold links, so they can't be a list of options.
-  A stand-in is one of 54 names, for which the browser's own select is enough.
+- data_table, since the results are ranked cards, and sorting by a column would break the first
+  rule. Plans, offers and forecasts are short lists in a fixed order.
+- combobox, since the results are the page itself and hold links, so they can't be a list of
+  options. A stand-in is one of 54 names, for which the browser's own select is enough.
 - panes, since the tree needs no resizing, and folds away on a phone.
 - tabs, since the availability buttons filter one list and don't switch between panels.
-- toasts, since each change shows at once in the chain below its control.
+- toasts, since each change shows at once in the profile where it's made.
