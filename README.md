@@ -166,10 +166,10 @@ schedule.stet).
 
 - Proved: whoever is suggested has neither leave nor a day off that day, and is the first such
   person along the chain, which takes each person's stand-in for that day. A plan's days count as
-  leave. Following a chain always ends. If a group are all away and name only each
-  other, each is reported as having no cover. "No cover" is never the answer while the chain leads
-  to someone who is in, and "In" is the answer for just those who are at work. A person is said to
-  cover for just the others whose chain ends at them.
+  leave. Following a chain always ends. If a group are all away and name only each other, each is
+  reported as having no cover. "No cover" is never the answer while the chain leads to someone who
+  is in, and "In" is the answer for just those who are at work. A person is said to cover for just
+  the others whose chain ends at them.
 - Proved: the date when someone is back is their first working day after the chosen one, and is only
   missing if they have none.
 - Proved: under "No cover", the day to try is the first later one when the person is in or covered,

@@ -33,3 +33,13 @@ test "an edit can clash with another plan, but not with itself" {
   expect Entries { ..entries(9, 20), replaces: booked }.judge([booked, later])
     == :refused(:clash(later))
 }
+
+test "each reason in the form has its own words on the page" {
+  expect Purpose.all.map(it => "{it.label}: {it.reason.label}") == [
+    "Holiday: On holiday",
+    "Course: On a course",
+    "Fieldwork: On fieldwork",
+    "Parental leave: On parental leave",
+    "Leave: On leave",
+  ]
+}
