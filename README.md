@@ -14,7 +14,7 @@ server, written in Stet, whose pages are experimental.
 - **Type what you remember** of a name, a team or a responsibility, in any order. A sentence works
   too: "someone in purchasing called Bill, or possibly Will". `/` goes to the search box.
 - **The box beside each person says who to call,** or why there's no cover, and then the first later
-  day when they're in or covered, and who to call on it.
+  day when they're in or covered, who to call on it, and who to call if it can't wait.
 - **Choose a department,** a day, or just the people who are in, covered or without cover. The bar
   under each day shows how those three divide on that day.
 - **Click a name** for the whole chain of stand-ins and four weeks of cover. There you can mark
@@ -23,6 +23,24 @@ server, written in Stet, whose pages are experimental.
 
 The address holds the search, the filters, the day and the open profile. /index.html leads to /,
 and keeps all of those. Opening a profile and closing it are each a step that Back undoes.
+
+## When it can't wait
+
+**A question for the owner:** who should be called when the head is away too? The ticket doesn't
+say, and the page never suggests someone who is away. So for now it's whoever covers for the head,
+and if the head has no cover either, nobody. It doesn't go on to the Director or another department.
+
+Under "No cover", in the box and under the chain in a profile, a line says who to call if it can't
+wait, with their extension and email link. That's the head of the top department above the first
+team that the person's profile lists, whichever department is chosen in the tree. Only top
+departments have heads, and they're in departments.csv.
+
+- It goes by the chosen day, and by your changes and plans, as a chain does.
+- If the head is away, the line names whoever covers for them, and says so.
+- If the head has no cover, the line says that, and gives no number. A head's own box has no line
+  then, since it says "No cover" already.
+- Whoever is named isn't covering for the person. They still have no cover in every count, bar,
+  calendar and forecast, and being a head plays no part in a search.
 
 ## The sample's leave
 
@@ -44,6 +62,7 @@ shares a day with another of that person's plans. It may overlap their leave, ma
 - **Who to ask** offers up to three colleagues who share a department with the person and are at
   work on one of the days. They go by the deepest department shared, then the fewest days with no
   cover, then the most days at work, and then from A to Z.
+- **"Save plan" and "Cancel"** stay in view while the rest of the form scrolls.
 
 Where the ticket was silent:
 
