@@ -6,7 +6,7 @@ import ./words
 pub type PersonId = Size
 pub type DepartmentId = Size
 
-pub data Department { name: Text, parent: DepartmentId? = none }
+pub data Department { name: Text, parent: DepartmentId? = none, head: PersonId? = none }
 
 // From the first day to the last, this stand-in takes the place of someone's own. None is nobody.
 pub data Handover { first: Date, last: Date, stand_in: PersonId? }
@@ -36,7 +36,10 @@ pub type Company { pub readonly departments: List<Department>, pub readonly peop
   claim every id, department in @departments {
     if department.parent is some(parent) { parent < id }
   }
-  // Every team and stand-in exists. Stand-ins may well go round in a circle.
+  // Every head, team and stand-in exists. Stand-ins may well go round in a circle.
+  claim every department in @departments {
+    if department.head is some(head) { head < @people.size }
+  }
   claim every person in @people {
     every team in person.teams { team < @departments.size }
   }
@@ -57,6 +60,7 @@ pub fn Company.of(take departments: List<Department>, take people: List<Person>)
 
   for id, department in departments {
     if department.parent is some(parent) and parent >= id { return none }
+    if department.head is some(head) and head >= people.size { return none }
   }
 
   for person in people {

@@ -8,6 +8,9 @@ test "a company's links have to lead somewhere" {
 
   handover = Handover { first: january(4), last: january(5), stand_in: 1 }
   expect Company.of([top], [Person { name: "Ann", handovers: [handover] }]) is none
+
+  expect Company.of([Department { ..top, head: 0 }], [Person { name: "Ann" }]) is not none
+  expect Company.of([Department { ..top, head: 1 }], [Person { name: "Ann" }]) is none
 }
 
 test "a department can't be inside itself" {

@@ -7,7 +7,7 @@ import ../rules/words
 
 pub const name = "Saltmarsh Aquarium"
 
-data DepartmentRow { name: Text, parent: Text? }
+data DepartmentRow { name: Text, parent: Text?, head: Text? }
 DepartmentRow is csv.Csv
 
 data PersonRow {
@@ -42,6 +42,7 @@ pub fn load() -> Company {
   departments = department_rows.map(row => Department {
     name: row.name,
     parent: row.parent.map(it => department_named(it)),
+    head: row.head.map(it => person_named(it)),
   })
 
   people =

@@ -16,6 +16,23 @@ test "everyone has an address of their own" {
   expect Set.of(people.map(person => person.email)).size == 55 and people.size == 55
 }
 
+test "just the top departments have heads" {
+  company = load()
+  for department in company.departments {
+    expect (department.head is none) == (department.parent is not none)
+  }
+
+  expect company.departments.filter_map(it => "{it.name}: {company.people[try it.head].name}") == [
+    "Animal Care: Inês Carvalho",
+    "Director's Office: Margaret Lindqvist",
+    "Finance: François Lefèvre",
+    "Operations: Chukwuemeka Eze",
+    "People: Victoria Adeyemi",
+    "Science: José María Muñoz",
+    "Visitors: Charlotte Nkemelu",
+  ]
+}
+
 // Addresses and saved changes go by slugs, and an empty one stands for nobody, or no filter.
 test "a slug leads back to its own person or department" {
   company = load()

@@ -1,27 +1,27 @@
-name,parent
-Animal Care,
-Birds & Mammals,Animal Care
-Penguins,Birds & Mammals
-Seals & Otters,Birds & Mammals
-Fish & Reef,Animal Care
-Veterinary,Animal Care
-Director's Office,
-Finance,
-Accounts,Finance
-Payroll,Finance
-Operations,
-Facilities,Operations
-Buildings,Facilities
-Life Support,Facilities
-IT,Operations
-Purchasing,Operations
-Animal Feed,Purchasing
-Equipment,Purchasing
-People,
-Science,
-Conservation,Science
-Education,Science
-Visitors,
-Café & Shop,Visitors
-Front of House,Visitors
-Marketing,Visitors
+name,parent,head
+Animal Care,,Inês Carvalho
+Birds & Mammals,Animal Care,
+Penguins,Birds & Mammals,
+Seals & Otters,Birds & Mammals,
+Fish & Reef,Animal Care,
+Veterinary,Animal Care,
+Director's Office,,Margaret Lindqvist
+Finance,,François Lefèvre
+Accounts,Finance,
+Payroll,Finance,
+Operations,,Chukwuemeka Eze
+Facilities,Operations,
+Buildings,Facilities,
+Life Support,Facilities,
+IT,Operations,
+Purchasing,Operations,
+Animal Feed,Purchasing,
+Equipment,Purchasing,
+People,,Victoria Adeyemi
+Science,,José María Muñoz
+Conservation,Science,
+Education,Science,
+Visitors,,Charlotte Nkemelu
+Café & Shop,Visitors,
+Front of House,Visitors,
+Marketing,Visitors,
