@@ -62,6 +62,23 @@ proof fn climbs(company: Company, team: DepartmentId, subteam: DepartmentId, bra
   }
 }
 
+// `team` is in `top` or below it, and nothing is above `top`.
+pub spec fn is_top_of(company: Company, team: DepartmentId, top: DepartmentId) -> Bool {
+  top < company.departments.size
+    and company.departments[top].parent is none
+    and is_within(company, team, top)
+}
+
+pub fn top_of(company: Company, team: DepartmentId) -> DepartmentId {
+  require team < company.departments.size
+  claim every top: DepartmentId { (result == top) == is_top_of(company, team, top) }
+  claim terminates
+  decreases team
+
+  parent = company.departments[team].parent else return team
+  top_of(company, parent)
+}
+
 // Returns the departments from the top of the company down to `team`.
 pub fn path_to(company: Company, team: DepartmentId) -> List<DepartmentId> {
   parent = company.departments[team].parent else return [team]

@@ -41,3 +41,7 @@ test "a path goes from the top down" {
   expect path_to(shop(), tools) == [top, buying, tools]
   expect path_to(shop(), top) == [top]
 }
+
+test "a team's top department may be any way above it, or itself" {
+  expect [top, buying, tools].map(team => top_of(shop(), team)) == [top, top, top]
+}
