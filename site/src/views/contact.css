@@ -36,3 +36,14 @@ p { margin: 0 }
 
 small { display: inline-block }
 .first-back { font-size: 0.875rem }
+
+.urgent {
+  display: grid;
+  gap: 0.35rem;
+}
+
+.contact > .urgent {
+  padding-top: 0.45rem;
+  border-top: 1px solid color-mix(in oklab, var(--tone) 20%, transparent);
+  font-size: 0.875rem;
+}

@@ -4,6 +4,7 @@ import icons { Icon }
 import time { Date }
 import ../rules/company { Person, PersonId }
 import ../rules/cover { Chain }
+import ../rules/urgent
 import ../state
 import ./profile_link { ProfileLink }
 import ./wording
@@ -29,11 +30,13 @@ pub view WhoToCall(chain: Chain, day: Date) {
         <p class="verdict"><Icon name={icons.refresh_cw}/>"No cover {when}"</p>
         <p class="route">"The stand-ins go in a circle: {names(chain.away + [id], " → ")}."</p>
         <NextContact start={chain.away[0]} day={day}/>
+        <IfUrgent id={chain.away[0]} day={day}/>
       }
       :dead_end => {
         <p class="verdict"><Icon name={icons.circle_slash}/>"No cover {when}"</p>
         <p class="route">"The stand-ins run out: {names(chain.away, " → ")} → nobody."</p>
         <NextContact start={chain.away[0]} day={day}/>
+        <IfUrgent id={chain.away[0]} day={day}/>
       }
     }
   </div>
@@ -62,6 +65,35 @@ view NextContact(start: PersonId, day: Date) {
   (id, next) = cover.next_contact(state.company, start, day) else return
 
   <p class="first-back">"Try {state.company.people[id].name} {wording.when(next, state.today)}."</p>
+}
+
+// The profile draws this too, so that it names the same person as the box.
+pub view IfUrgent(id: PersonId, day: Date, ...div) {
+  referral = urgent.refer(state.company, id, day) else return
+
+  // "No cover" says it all, if that's about the head.
+  if referral.head == id { return }
+
+  head = state.company.people[referral.head]
+  department = state.company.departments[referral.department].name
+
+  <div class="urgent" ...>
+    if referral.contact is some(contact) {
+      person = state.company.people[contact]
+      <p>
+        "If it can't wait, call "
+        <strong><ProfileLink person={person}>{person.name}</ProfileLink></strong>
+        if contact == referral.head {
+          ", who heads {department}."
+        } else {
+          ", who is covering for {head.name}, the head of {department}."
+        }
+      </p>
+      <Reach person={person}/>
+    } else {
+      <p>"The head of {department} is away too, and has no cover."</p>
+    }
+  </div>
 }
 
 fn names(ids: [PersonId], separator: Str) -> Text {

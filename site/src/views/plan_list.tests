@@ -23,6 +23,8 @@ test "a plan mends Payroll's circle on its days, and no others" {
     "No cover today",
     "The stand-ins go in a circle: Anne-Marie Dubois → Robert Müller → Anne-Marie Dubois.",
     "Try Wilhelmina de Vries on Fri, Mar 5.",
+    "If it can't wait, call François Lefèvre, who heads Finance.",
+    "Ext. 216 Email",
   ]
 
   days: List<(Int, Str)> = [
@@ -72,8 +74,11 @@ test "a plan can close a circle, or lead to a chain that runs out" {
     "No cover today",
     "The stand-ins go in a circle: William Okafor → Priya Raman → Tomás Ibáñez → William Okafor.",
     "Try Tomás Ibáñez on Sat, Mar 6.",
+    "If it can't wait, call Chukwuemeka Eze, who heads Operations.",
+    "Ext. 209 Email",
   ]
   tab.click("Remove the plan for Mar 3 – Mar 5")
+  expect stand_ins(tab) == ["Tomás Ibáñez"] and tab.count(css(".urgent")) == 0
 
   // Renée is back on the 9th, but by then she's no longer Robert's stand-in.
   tab.visit("/?q=muller&person=robert-muller")
@@ -83,6 +88,8 @@ test "a plan can close a circle, or lead to a chain that runs out" {
     "No cover today",
     "The stand-ins run out: Robert Müller → Renée Fontaine → Steven Clark → nobody.",
     "Try Robert Müller on Thu, Mar 11.",
+    "If it can't wait, call François Lefèvre, who heads Finance.",
+    "Ext. 216 Email",
   ]
 }
 

@@ -63,4 +63,4 @@ dd {
   overflow-wrap: anywhere;
 }
 
-.covering { margin: 0.6rem 0 0 }
+.covering, .under-chain { margin: 0.6rem 0 0 }

@@ -8,6 +8,7 @@ import ../rules/cover
 import ../state
 import ./calendar { Calendar }
 import ./chain { ChainDiagram }
+import ./contact { IfUrgent }
 import ./editing { CoverForm }
 import ./plan_list { PlanList }
 import ./profile_link { ProfileLink }
@@ -31,6 +32,7 @@ pub view Profile(id: PersonId, day: Date, on.select_day: Date, on.close) {
       <section>
         <h3>"Who to call {wording.when(day, state.today)}"</h3>
         <ChainDiagram chain={cover.follow(state.company, id, day)} day={day}/>
+        <IfUrgent id={id} day={day} class="under-chain"/>
         <CoveringFor others={cover.covered_by(state.company, id, day)}/>
       </section>
       <PlanList key={id} id={id} day={day}/>
