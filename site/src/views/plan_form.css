@@ -1,21 +1,35 @@
 /* It hangs from the top, so its controls stay under the pointer as the forecast's length changes. */
 .plan-form {
+  --padding: 1.5rem;
   width: 34rem;
   max-height: calc(100dvh - 2rem);
   margin-top: 1rem;
+  padding: var(--padding) var(--padding) 0;
+
+  /* Whatever gets the focus is scrolled clear of the footer. */
+  scroll-padding-bottom: 6rem;
 }
 
 @media (width < 34rem) {
   .plan-form {
+    --padding: 1rem;
     max-width: calc(100vw - 1rem);
-    padding: 1rem;
   }
 }
 
 form {
-  display: grid;
-  grid-template-columns: minmax(0, 1fr);
+  display: flex;
+  flex-direction: column;
   gap: 1rem;
+  background: inherit;
+}
+
+/* The buttons stay in view, and the rest of the form scrolls behind them. */
+footer {
+  position: sticky;
+  bottom: 0;
+  padding-bottom: var(--padding);
+  background: inherit;
 }
 
 h2, p { margin: 0 }
