@@ -7,6 +7,7 @@ import ../rules/cover
 import ../rules/forecast { Affected, Forecast }
 import ../rules/offers
 import ../rules/plans { Entries, Plan, Purpose }
+import ../rules/urgent
 import ../rules/words
 import ./aquarium
 
@@ -95,6 +96,30 @@ fn departments_of(id: PersonId) -> List<List<Text>> {
   found
 }
 
+table head_of(top: Str) -> Str {
+  "Animal Care"       => "ines-carvalho"
+  "Director's Office" => "margaret-lindqvist"
+  "Finance"           => "francois-lefevre"
+  "Operations"        => "chukwuemeka-eze"
+  "People"            => "victoria-adeyemi"
+  "Science"           => "jose-maria-munoz"
+  "Visitors"          => "charlotte-nkemelu"
+  else                => ""
+}
+
+// For someone with no cover: their top department, its head, and who to call if it can't wait.
+fn Model.referral(self, id: PersonId, day: Date) -> (Text, PersonId, PersonId?)? {
+  if @contact(id, day) is not none { return none }
+  top = departments_of(id)[0][0]
+  head = id_of(head_of(top))
+  (top, head, @contact(head, day))
+}
+
+fn referral(company: Company, id: PersonId, day: Date) -> (Text, PersonId, PersonId?)? {
+  found = try urgent.refer(company, id, day)
+  (company.departments[found.department].name, found.head, found.contact)
+}
+
 // Each offer is who it is, their days at work, and the days with no cover.
 fn Model.offers(self, plan: Plan, replaces: Plan?) -> List<(PersonId, Int, Int)> {
   (person, days) = (id_of(plan.person), plan.first.through(plan.last))
@@ -160,6 +185,7 @@ fn expect_the_same_answers(company: Company, model: Model) {
     id = id_of(who.slug)
     for day in watched {
       expect cover.follow(company, id, day).contact() == model.contact(id, day)
+      expect referral(company, id, day) == model.referral(id, day)
       if model.booked_on(id, day) is some(it) {
         expect company.people[id].schedule.absence(day) == it.plan.purpose.reason
       }
@@ -204,4 +230,20 @@ test "so do they when plans are saved and edited one after another" (fillings: [
   for filling in fillings { try_saving(edit changes, edit model, filling) }
 
   expect_the_same_answers(changes.applied_to(sample), model)
+}
+
+test "all through 2027, everyone is referred as the model says, and never to someone who is away" {
+  set_time_limit(120s)
+  model = Model {}
+  for day in Date { year: 2027, month: 1, day: 1 }.through(Date {
+    year: 2027,
+    month: 12,
+    day: 31,
+  }) {
+    for id in everyone {
+      found = referral(sample, id, day)
+      expect found == model.referral(id, day)
+      if found is some((_, _, some(contact))) { expect not model.is_away(contact, day) }
+    }
+  }
 }
