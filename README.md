@@ -198,6 +198,16 @@ schedule.stet).
   56 days. So all of the above holds for repeated leave too.
 - Only tested: the reason that's given for an absence, on a day with no plan.
 
+**A call that can't wait goes to the person's head, and never to someone who is away** (urgent.stet,
+branches.stet).
+
+- Proved: someone is referred just when they have no cover and the top department of their first
+  team has a head, and it's to that head. The one to call is the head just when they're at work, and
+  is otherwise whoever covers for them, if anyone does. So it's never someone who is away that day,
+  or the person themselves.
+- Only tested: who the sample's heads are; that the box and the profile, which draw the same view,
+  name the same person; and that the counts, bars, calendars and forecasts are as they were.
+
 **Who is away on a day, who covers and when each is back never depend on when you ask** (state.stet).
 
 - The sample is a constant, and the rules about cover are given the chosen day, and not today's
