@@ -132,68 +132,77 @@ from filler such as "someone", "called" or "do".
 
 ## The rules that it keeps
 
-The proofs are about the functions in site/src/rules, and hold for any company.
+The proofs are about the functions in site/src/rules, and hold for any company. Three gaps apply to
+all of the rules below:
+
+- The page around those functions is only tested: what it draws, what it passes to them, its
+  buttons, its storage, the days that it offers and the loading of the sample. The page tests compare
+  its lists, counts, chains and bars with answers worked out by hand.
+- What counts as a match is only tested. That's cutting text into words, ignoring case, accents and
+  a typed "'s", and recognizing a nickname, part of a name, a near spelling or a word of someone's
+  work.
+- The proofs don't rule out a panic. What the compiler can't prove safe, such as that a person is in
+  the company, is checked as the page runs.
 
 **An exact name ranks above a nickname or a near spelling** (search.stet, listing.stet).
 
-- Proved, from the typed text to the rows: if you type just words of someone's name, in any order,
-  they're listed, and anyone above them answers to all of those words as exact names too. A person
-  answers to every word of their own name. That they answer to nothing else, apart from joined forms
-  such as "devries", is only tested. Below, someone's "name" is all that they answer to.
-- Proved, whichever side of "or" the name is on: someone whose name has every word of the search, or
-  of one whole guess, in any order, is always found, and comes before anyone whose name doesn't.
-  Someone whose name has a word of a guess that they match comes before anyone whose name has none.
-  Unless a nickname or a near spelling matched another part of their own name, they also come before
-  anyone whose name was matched that way.
-- Only tested: turning a name or a typed sentence into words without case, accents or a typed "'s",
-  and deciding what counts as a nickname, a fragment, a near spelling or a match on work.
+- Proved, from the typed text to the list: if you type just words of someone's name, in any order,
+  they're listed, and anyone above them has all of those words in their name too.
+- Proved, among those who are listed: people whose name has every word of a guess come first, then
+  those whose name has some word of a guess that they match, and then the rest. A search with no
+  "or" is one guess, and of two alternatives such as "Bill or Will", either will do.
+- Proved: someone with an exact word of their name, and no nickname or slip in the rest of it, comes
+  before anyone whose name needed a nickname or a near spelling.
+- Only tested: that a name has no words but its own, and joined forms such as "devries".
 
 **The closest match comes first, and ties go from A to Z** (search.stet, listing.stet).
 
 - Proved: the list goes by tier: an exact name, an almost exact one, a nickname, part of a name, a
-  team or responsibility, and a near spelling. Within a tier it goes by how closely the words fit in
-  all, each at its closest, and then by the company's order. So ties go from A to Z if the company
-  does. Filters keep that order. The sections that the page is given to draw are that same list,
-  with each person under their own tier, and no tier twice.
-- Proved: a whole word of someone's work or teams fits them more closely than it fits anyone who
-  lacks that word, unless it's that other person's name, nickname or part of their name.
+  team or responsibility, and a near spelling. Within a tier, the closer fit comes first, and ties
+  go from A to Z if the company's own list does. Filters and headings keep that order. Each person
+  is under their own tier's heading, and no heading comes twice.
+- Proved: a word fits someone who has all of it in their work or teams more closely than someone who
+  hasn't, unless it's that other person's name, nickname or part of their name.
 - Only tested: gathering those words from titles, duties and departments; that for each of those in
   the sample, the people who have every word lead their tier; and that the sample is from A to Z.
 
 **Whole guesses list just the people who match all of one, each once** (query.stet, search.stet).
 
-- Proved: the words are divided at "or" by the two rules above. None is lost, added or put on the
-  wrong side. Everyone who matches every word of a guess is listed, nobody else is, and nobody
-  twice. So half of one guess and half of another is never enough. A person is ranked and explained
-  by one guess, and no other would rank them higher.
-- Only tested: that the first of two equally good guesses is the one that explains them.
+- Proved: the words are divided into guesses as "How a sentence is read" says. None is lost, added
+  or put on the wrong side of "or".
+- Proved: the search lists everyone who matches every word of a guess that it's given, nobody else,
+  and nobody twice. So half of one guess and half of another is never enough. A person is ranked and
+  explained by the guess that fits them best.
+- Only tested: that the search is given all of a sentence's guesses, and that the first of two
+  equally good ones explains a person.
 
 **A search that finds somebody is never loosened, and no word but filler is left out silently**
 (query.stet, loosening.stet, listing.stet).
 
-- Proved: reading a sentence drops just the words that are on the filler list and aren't anybody's
-  name, unless one is typed alone. A word is next to "or" just when only filler comes between them,
-  and there's another word somewhere beyond that "or".
-- Proved: if the words as typed find somebody, that's the list, and nothing is left out. Otherwise
-  the list is that of the words that match somebody or are next to "or", and is empty if there are
-  none. Either way, it's the search for all the words apart from those reported as left out, and
-  each of those was typed and matches nobody. The day and the filters play no part.
-- Only tested: what's on the filler list, and the words that are offered when nobody matches.
+- Proved: reading a sentence drops just the filler words that aren't anybody's name. A word that's
+  typed alone is kept.
+- Proved: if the words as typed find somebody, nothing is left out. Otherwise the search is made
+  again without the words that match nobody, apart from those that have to stay. Each word that's
+  left out is reported, was typed, and matches nobody. The day and the filters play no part.
+- Only tested: that the words which have to stay are those next to "or"; what's on the filler list;
+  and the words that are offered when nobody matches.
+- An unknown word that stays gets no notice, and can still hide someone. "A keeper called Kenji or
+  Zoe, thanks" lists only Kenji.
 
 **The suggested stand-in is never away on the chosen day, and a circle has no cover** (cover.stet,
 schedule.stet).
 
-- Proved: whoever is suggested has neither leave nor a day off that day, and is the first such
-  person along the chain, which takes each person's stand-in for that day. A plan's days count as
-  leave. Following a chain always ends. If a group are all away and name only each other, each is
-  reported as having no cover. "No cover" is never the answer while the chain leads to someone who
-  is in, and "In" is the answer for just those who are at work. A person is said to cover for just
+- Proved: whoever is suggested is the first person along that day's chain of stand-ins who is at
+  work. Leave, a day off, a mark and a plan all count as away.
+- Proved: following a chain always ends. If a group are all away and name only each other, none of
+  them has cover. "No cover" is never the answer while the chain leads to someone who is in.
+- Proved: "In" is the answer for just those who are at work, and a person is said to cover for just
   the others whose chain ends at them.
 - Proved: the date when someone is back is their first working day after the chosen one, and is only
   missing if they have none.
 - Proved: under "No cover", the day to try is the first later one when the person is in or covered,
-  and whoever is named is the one to call on it. Without plans, they're in the chain, and nobody in
-  it is back sooner.
+  and whoever is named is the one to call on it. If there are no plans, that's whoever in the chain
+  is back first.
 - Proved: leave takes in just its own dates and, if it repeats, those dates moved by any multiple of
   56 days. So all of the above holds for repeated leave too.
 - Only tested: the reason that's given for an absence, on a day with no plan.
@@ -201,10 +210,12 @@ schedule.stet).
 **A call that can't wait goes to the person's head, and never to someone who is away** (urgent.stet,
 branches.stet).
 
-- Proved: someone is referred just when they have no cover and the top department of their first
-  team has a head, and it's to that head. The one to call is the head just when they're at work, and
-  is otherwise whoever covers for them, if anyone does. So it's never someone who is away that day,
-  or the person themselves.
+- Proved: this is for everyone with no cover who has a head, and for nobody else. Their head is that
+  of the top department above their first team.
+- Proved: the one to call is the head if they're at work, and otherwise whoever covers for them. It's
+  never someone who is away that day, or the person themselves.
+- There isn't always someone to call. If the head has no cover either, nobody is named, which is
+  common in the sample.
 - Only tested: who the sample's heads are; that the box and the profile, which draw the same view,
   name the same person; and that the counts, bars, calendars and forecasts are as they were.
 
@@ -232,24 +243,25 @@ branches.stet).
   names, or else their own, as changed. Nobody else's days or stand-in change.
 - Proved: saving, editing or removing a plan changes nobody's absence or chain outside its days, old
   and new. Removing a plan that was just added leaves the changes exactly as they were.
+- An earlier day's "back on" and "Try … on" look ahead, so a plan can move those dates.
 - Only tested: which reason a refusal gives, the words for each kind of time away, and what happens
   when two tabs make or edit plans together.
 
 **The forecast lists just the people and days whose cover saving takes away or brings**
 (forecast.stet).
 
-- Proved, for every person and every date, against the very function that saves: they're listed as
-  losing cover just if they have it now and wouldn't, and as gaining it just in the reverse case.
-  The days that still have no cover are just those of the plan on which the person has none either
-  way. There's a forecast for all the entries that can be saved.
+- Proved, for every person and date: they're listed as losing cover just if they're in or covered
+  now, and wouldn't be after saving. They're listed as gaining it in just the reverse case.
+- Proved: "Still has no cover" lists just the plan's days on which its person has none, whether it's
+  saved or not. Every plan that can be saved has a forecast.
 - Proved: the people are in the company's order, each once, and their days go by date. The ranges
   have just those days, and no range could be joined to the next.
 
 **The best three colleagues are offered** (offers.stet, branches.stet).
 
 - Proved: each is someone else who shares a department and is at work on one of the plan's days, and
-  their days at work are counted rightly. They're in the order given above, with the company's order
-  for A to Z. Anyone who could be offered is only left out for three who come before them.
+  their days at work are counted rightly. They're in the order that "Planning time away" gives, and
+  someone who could be offered is only left out for three who come before them.
 - Only tested: a department's depth, and the count of days with no cover, both of which that order
   goes by. Random plans are compared with a slow model, as are their forecasts and chains.
 
@@ -259,20 +271,16 @@ branches.stet).
   is included. A notice above the list says so, until you make a new change or discard the old ones.
 - Only tested: all of that, with damage to each part of a mark and a stand-in, and with each kind of
   plan that can't be read.
+- A new change replaces all of the unreadable ones. A profile has no notice of its own, and on a
+  phone it covers the one above the list.
 
 **Department counts include subteams and count each person once** (branches.stet, listing.stet).
 
 - Proved: a department lists just those matches who are in it or in a team at any depth below it,
   and who pass the availability filter. It keeps their order and has nobody twice. Its count is the
   length of that list.
-- Proved: a day's bar is counted from the same rows that choosing that day would give, and its three
-  parts add up to the department's count with no availability filter.
-
-**Where the proofs stop.** All that the page draws is only tested, as are its handlers, the values
-that it passes to the rules, its storage, the choice of days to show and the loading of the sample.
-The page tests compare its lists, counts, chains and bars with answers worked out by hand. The
-proofs are about calls that return, and don't rule out a panic. An index or a `require` that the
-compiler can't prove, such as that a person is in the company, is checked at run time.
+- Proved: a day's bar counts the people that choosing that day would list, and its three parts add
+  up to the department's count under "All".
 
 ## Where the brief was silent
 
