@@ -46,3 +46,53 @@ those two steps only tested.
 
 - `matches_for` in loosening.stet searches for just the first whole guess.
 - `Word.is_beside_or` in query.stet forgets the word before "or", so that it can be left out.
+
+## January 8, 2027, a second review, at 6e41ed5
+
+**One small bug, in the layout on narrow phones.** I found no wrong answer about who to call. I drove
+the released page in Chromium, with its clock at March 3, 2027, and looked where the first review
+didn't. Phones were emulated, with touch.
+
+- **Stale answers:** 1,500 random clicks, edits and presses of Back and Forward. After every third,
+  the list, counts, bars and profile were just those of a fresh tab at the same address.
+- **Storage:** blocked, full and then freed, and cleared by another tab. A tab that was frozen, or
+  left and brought back by Back, caught up with another tab's change.
+- **Addresses and keys:** 23 odd addresses, the tree and the stand-in by keyboard, composed accents,
+  300 quick presses of "A week later", opening a profile straight after typing, and double taps on
+  "Plan time away".
+- **Screens:** widths from 280 to 1280, a phone on its side, dark mode, high contrast and six locales.
+- **Search:** some 110 more lists of names, initials, misspelled nicknames and sentences.
+
+### The bug
+
+**On a narrow phone the list is wider than the screen, and the profile opens partly off it.**
+
+- **Input:** on a phone 320 wide and 700 high, type "payslips" and open Anne-Marie Dubois.
+- **Right answer:** the card and the profile fit the screen. The page has a layout for phones, and
+  its own test is called "on a small phone everything fits", but searches only for "bill".
+- **What it did:** the page is 372 wide. The profile begins 52 pixels in, and its Close button and
+  most of the calendar's Sundays are off the right edge.
+- **Elsewhere:** at 360 wide, the list with nothing typed runs up to 17 pixels off the edge, on 349
+  of the 365 days that can be chosen in 2027. At 390 it fits on all of them, but is 407 wide when
+  today is December 31, 2026. The figures depend on the font.
+- **In a test:** after `open_tab("/?q=payslips&date=2027-03-03")` and `tab.resize(340, 700)`,
+  `tab.overflows_horizontally(css("html"))` is true.
+
+### For the owner to decide
+
+The first review's six questions are still open. These are new, and the worst comes first.
+
+1. **A failed save is reported only once.** With the browser's storage full, flip an Away switch,
+   and a notice says that the changes couldn't be saved. Dismiss it and save a plan. The plan is
+   listed, with no new notice, and is gone after a reload. At 390 by 800 the notice covers "Save
+   plan" and "Cancel", so it has to be dismissed to reach them. Should the page go on saying that
+   changes aren't being kept?
+2. **A list of three names loses its department.** "Bill, Will or Phil in purchasing" puts Bill
+   Hartley and Will Abernathy above William Okafor, with no notice, though only he is in Purchasing.
+   "Bill, Will" is read as one whole guess. "Kenji, Zoe or Siobhan" finds nobody. Should commas
+   before an "or" count as "or"?
+3. **A nickname has to be spelled as it's listed.** "Lizzy", "Debby", "Vickie" and "Maggy" find
+   nobody, and nor does "Bil Okafor". Should a nickname be allowed a slip, or be half typed?
+4. **In high contrast, the calendar doesn't show cover.** With forced colors, Robert Müller's days
+   with no cover look just like his days at work, apart from today and the chosen day. The other
+   days' bars go, and the chosen day's number is white on pale blue. Should that mode be supported?
