@@ -1,5 +1,6 @@
-import test_tabs { BrowserTab, css }
-import ../visits { fill_in_plan, notices, open_page, plans }
+import random
+import test_tabs { BrowserTab, css, open_tab }
+import ../visits { enter_days, fill_in_plan, march, notices, open_page, plans }
 
 with test_tabs
 
@@ -49,4 +50,79 @@ test "the profile, the form and the list warn of unsaved changes, until they're 
   expect warnings(tab, :profile).is_empty() and warnings(tab, :list).is_empty()
   tab.reload()
   expect notices(tab) == ["The answers below include 3 changes of yours."]
+}
+
+type Step = flip | stand_in | plan | refused_plan | discard | fill_storage | free_storage | reload
+
+// All the changes that a Step can make show here.
+fn changes_shown(tab: BrowserTab) -> (Bool, List<Text>, List<Text>) {
+  (tab.is_checked("Away today"), tab.texts(css(".choice option:checked")), plans(tab))
+}
+
+fn take_step(tab: BrowserTab, step: Step) {
+  match step {
+    :flip => tab.click("Away today")
+    :stand_in => {
+      is_usual = changes_shown(tab).1 == ["Dorothy Mensah"]
+      tab.type("Stand-in", if is_usual { "Patrick Doyle" } else { "Dorothy Mensah" })
+    }
+    :plan if plans(tab).is_empty() => {
+      tab.click("Plan time away")
+      enter_days(tab, march(10), march(10))
+      tab.click("Save plan")
+    }
+    :plan => tab.click("Remove the plan for Mar 10")
+    :refused_plan => {
+      tab.click("Plan time away")
+      tab.type("Last day", march(1))
+      tab.click("Save plan")
+      expect warnings(tab, :form) == warnings(tab, :profile)
+      tab.click("Cancel")
+    }
+    :discard if notices(tab).is_empty() => {}
+    :discard => {
+      for button in ["Close", "Discard my changes", "Discard", "Giuseppe Romano"] {
+        tab.click(button)
+      }
+    }
+    :fill_storage => tab.set_storage_full(true)
+    :free_storage => tab.set_storage_full(false)
+    :reload => tab.reload()
+  }
+}
+
+// The witness changes nothing, so it shows what a reload would leave.
+fn expect_true_warnings(steps: [Step]) {
+  tab = open_on_phone()
+  witness = open_tab(tab.address())
+  for at, step in steps {
+    take_step(tab, step)
+    var due = List<Text>()
+    if changes_shown(tab) != changes_shown(witness) { due.push(unsaved) }
+    expect (steps[..=at], warnings(tab, :profile)) == (steps[..=at], due)
+    expect warnings(tab, :list) == due and tab.count(css("[role=alert] button")) == 0
+
+    // Wherever the step has scrolled the profile to.
+    if not due.is_empty() {
+      expect_in_view(tab, css(".profile [role=alert]", text: due[0]))
+    }
+  }
+}
+
+test "after any steps, there's a warning just when a reload would lose something" {
+  set_time_limit(120s)
+  var rng = random.new(each(1..=4))
+  expect_true_warnings(
+    [Step.fill_storage] + List.filled_by(20, _ => Step.all[rng.below(Step.all.size)])
+  )
+}
+
+test "a save that fails but loses nothing leaves no warning" {
+  set_time_limit(120s)
+  expect_true_warnings([:fill_storage, :refused_plan, :flip, :flip, :plan, :refused_plan, :discard])
+}
+
+test "a removal or a discard that isn't saved is warned of too" {
+  set_time_limit(120s)
+  expect_true_warnings([:plan, :fill_storage, :plan, :plan, :discard, :reload])
 }
