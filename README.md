@@ -74,10 +74,19 @@ Where the ticket was silent:
   a new plan. So an edit never overwrites something that you haven't seen.
 - If a plan's stand-in has left, the person has none on its days. Editing it begins with "As usual".
 
+## When changes aren't kept
+
+While any change is unsaved, as when the browser's storage is full, a warning says so, and that
+closing or reloading the page will lose it. It's above the list, and at the top of a profile and of
+the form, whose contents scroll below it. It can't be dismissed. It goes when a later change is
+saved, which saves the earlier ones too, or when the unsaved ones are undone.
+
 ## The limits of saved changes
 
 - They're one value in the browser's ordinary storage. A killed browser can lose its last minute,
   and one of two tabs that save at the same instant can lose its change.
+- If another tab saves after this one has failed to, this one won't overwrite that. It keeps its own
+  answers and its warning, and saves nothing until it's reloaded or its changes are discarded.
 - A mark on a past day still counts as a change, since past days can be chosen.
 - A change that's saved under a name that nobody has is taken to be about someone who has left, and
   not to be damaged. It's counted, but changes nothing.

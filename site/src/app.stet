@@ -15,6 +15,7 @@ import ./views/profile { Profile }
 import ./views/profile_link { show_profile }
 import ./views/results { Results }
 import ./views/tally { LeftOutNotice, NobodyFound, Tally }
+import ./views/warnings { UnsavedWarning }
 
 // Every visit ends at Page, so a separate download of its code would only delay it.
 const config = site.Config { split_by_screen: false }
@@ -62,6 +63,7 @@ view Page(
       />
       <main tabindex="-1">
         <LeftOutNotice keys={@listing.left_out}/>
+        <UnsavedWarning/>
         <ChangesNotice/>
         <Days
           listing={@listing}

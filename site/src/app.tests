@@ -67,7 +67,7 @@ test "on a small phone everything fits, and the departments unfold" {
   expect names(tab) == ["Jill Marsh"] and tab.is_visible("Department: Café & Shop")
   expect not tab.overflows_horizontally(css("html"))
   tab.click("Jill Marsh")
-  expect not tab.overflows_horizontally(css("dialog"))
+  expect not tab.overflows_horizontally(css("dialog, .scroller"))
 }
 
 test "clicking and typing at random breaks nothing" {

@@ -17,12 +17,19 @@ const original = aquarium.load()
 
 pub var today = local_today()
 
-live saved = storage.slot(storage_key, Changes(), from_text: changes.parse)
+// This holds the changes even if they can't be saved, and views/warnings.stet then says so.
+live saved = storage.slot(storage_key, Changes(), from_text: changes.parse, shows_notice: false)
+
+// This is never written, so it holds just what has reached the storage.
+live stored = storage.slot(storage_key, Changes(), from_text: changes.parse)
 
 pub live directory = Directory(@saved.value.applied_to(original))
 pub live company = @directory.company
 pub live change_count = @saved.value.count()
 pub live are_changes_unreadable = @saved.is_unreadable
+
+// A failed save alone doesn't tell, since it may have undone an earlier one, or changed nothing.
+pub live are_changes_unsaved = @saved.has_failed and not @saved.value.is_same_as(@stored.value)
 
 pub fn is_marked_away(id: PersonId, day: Date) -> Bool {
   @saved.value.absences.has(Absence { person: slug_of(id), day })

@@ -31,6 +31,18 @@ pub fn parse(saved: Str) -> Changes? {
 
 pub fn Changes.count(self) -> Int { @absences.size + @stand_ins.size + @plans.size }
 
+// The order in which they were made doesn't matter.
+pub fn Changes.is_same_as(self, other: Changes) -> Bool {
+  claim result
+    == (@stand_ins == other.stand_ins
+      and (every absence: Absence { @absences.has(absence) == other.absences.has(absence) })
+      and every plan: Plan { @plans.has(plan) == other.plans.has(plan) })
+
+  @stand_ins == other.stand_ins
+    and Set.of(@absences) == Set.of(other.absences)
+    and Set.of(@plans) == Set.of(other.plans)
+}
+
 pub fn Changes.set_away(edit self, absence: Absence, is_away: Bool) {
   claim every other: Absence {
     @absences.has(other) == if other == absence { is_away } else { (old @absences).has(other) }

@@ -102,3 +102,13 @@ test "a saved plan that the form would refuse, or couldn't make, is unreadable" 
   )
   expect parse_plans([good, bad]) is none
 }
+
+test "a mark that's taken off and made again leaves the same changes" {
+  marks = [4, 5].map(day => Absence { person: "bo-birch", day: january(day) })
+  before = Changes { absences: marks }
+  var changes = copy before
+  changes.set_away(marks[0], false)
+  expect not changes.is_same_as(before) and not before.is_same_as(changes)
+  changes.set_away(marks[0], true)
+  expect changes.is_same_as(before)
+}

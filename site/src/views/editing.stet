@@ -32,7 +32,9 @@ pub view CoverForm(id: PersonId, day: Date) {
       </select>
     </label>
     if plan is some(planned) { <PlanNote plan={planned}/> }
-    <small class="muted">"Changes are kept in this browser, and nobody else sees them."</small>
+    if not state.are_changes_unsaved {
+      <small class="muted">"Changes are kept in this browser, and nobody else sees them."</small>
+    }
   </div>
 }
 

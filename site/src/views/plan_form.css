@@ -1,10 +1,12 @@
 /* It hangs from the top, so its controls stay under the pointer as the forecast's length changes. */
 .plan-form {
   --padding: 1.5rem;
+  display: flex;
+  flex-direction: column;
   width: 34rem;
   max-height: calc(100dvh - 2rem);
   margin-top: 1rem;
-  padding: var(--padding) var(--padding) 0;
+  padding: 0;
 
   /* Whatever gets the focus is scrolled clear of the footer. */
   scroll-padding-bottom: 6rem;
@@ -21,6 +23,7 @@ form {
   display: flex;
   flex-direction: column;
   gap: 1rem;
+  padding: var(--padding) var(--padding) 0;
   background: inherit;
 }
 

@@ -5,6 +5,7 @@ import ../rules/company { PersonId }
 import ../rules/plans { Entries, Plan, Purpose, Refusal }
 import ../state
 import ./outlook { Outlook }
+import ./warnings { BelowWarnings }
 import ./who_to_ask { WhoToAsk }
 import ./wording
 
@@ -36,44 +37,46 @@ pub view PlanForm(id: PersonId, day: Date, editing: Plan?, on.close) {
   title = "Time away for {state.company.people[id].name}"
 
   <dialog.Dialog class="plan-form" aria-label={title} on.close={on.close()}>
-    <form novalidate on.submit={save()}>
-      <h2>{title}</h2>
-      if editing is some(plan) and not state.plans_of(id).has(plan) {
-        <p class="alert warning" role="alert">
-          "This plan has been changed or removed in another tab, so saving will add a new one."
-        </p>
-      }
-      <div class="fields">
-        <label>"First day" <input type="date" max="9999-12-31" value={edit @first}/></label>
-        <label>"Last day" <input type="date" max="9999-12-31" value={edit @last}/></label>
-        <label>
-          "Reason"
-          <select value={edit @purpose}>
-            for choice in Purpose.all { <option value={choice.name}>{choice.label}</option> }
-          </select>
-        </label>
-        <label>
-          "Stand-in for those days"
-          <select value={edit @stand_in}>
-            <option value="">"As usual"</option>
-            for other_id, other in state.company.people if other_id != id key other_id {
-              <option value="{other_id}">{other.name}</option>
-            }
-          </select>
-        </label>
-      </div>
-      match @verdict {
-        :refused(refusal) => <p id="refusal" class="alert danger" role="alert" tabindex="-1">
-          {explain(refusal)}
-        </p>
-        :accepted(plan) => <WhoToAsk id={id} plan={plan} stand_in={edit @stand_in}/>
-      }
-      if state.forecast_of(@entries) is some(forecast) { <Outlook id={id} forecast={forecast}/> }
-      <footer>
-        <button type="button" on.click={on.close()}>"Cancel"</button>
-        <button class="primary">"Save plan"</button>
-      </footer>
-    </form>
+    <BelowWarnings>
+      <form novalidate on.submit={save()}>
+        <h2>{title}</h2>
+        if editing is some(plan) and not state.plans_of(id).has(plan) {
+          <p class="alert warning" role="alert">
+            "This plan has been changed or removed in another tab, so saving will add a new one."
+          </p>
+        }
+        <div class="fields">
+          <label>"First day" <input type="date" max="9999-12-31" value={edit @first}/></label>
+          <label>"Last day" <input type="date" max="9999-12-31" value={edit @last}/></label>
+          <label>
+            "Reason"
+            <select value={edit @purpose}>
+              for choice in Purpose.all { <option value={choice.name}>{choice.label}</option> }
+            </select>
+          </label>
+          <label>
+            "Stand-in for those days"
+            <select value={edit @stand_in}>
+              <option value="">"As usual"</option>
+              for other_id, other in state.company.people if other_id != id key other_id {
+                <option value="{other_id}">{other.name}</option>
+              }
+            </select>
+          </label>
+        </div>
+        match @verdict {
+          :refused(refusal) => <p id="refusal" class="alert danger" role="alert" tabindex="-1">
+            {explain(refusal)}
+          </p>
+          :accepted(plan) => <WhoToAsk id={id} plan={plan} stand_in={edit @stand_in}/>
+        }
+        if state.forecast_of(@entries) is some(forecast) { <Outlook id={id} forecast={forecast}/> }
+        <footer>
+          <button type="button" on.click={on.close()}>"Cancel"</button>
+          <button class="primary">"Save plan"</button>
+        </footer>
+      </form>
+    </BelowWarnings>
   </dialog.Dialog>
 }
 

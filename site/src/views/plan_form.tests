@@ -121,9 +121,9 @@ test "the form and the list fit a small phone, even with the longest plan" {
   enter_days(tab, march(13), "2028-03-12")
   box = tab.bounding_box(css(".plan-form"))
   expect box.x >= 0 and box.x + box.width <= 340 and box.y >= 0 and box.y + box.height <= 700
-  expect not tab.overflows_horizontally(css(".plan-form"))
+  expect not tab.overflows_horizontally(css(".plan-form, .plan-form .scroller"))
   tab.click("Save plan")
-  expect plans(tab).size == 1 and not tab.overflows_horizontally(css("dialog"))
+  expect plans(tab).size == 1 and not tab.overflows_horizontally(css("dialog, .scroller"))
 }
 
 test "the offers stay where they are when the forecast gets shorter" {
@@ -165,7 +165,7 @@ test "on a phone the buttons stay in view, and the end of the forecast scrolls c
 
   last_line = css(".forecast .still li")
   expect not is_clear_of_footer(tab, last_line)
-  tab.scroll_by(css(".plan-form"), 0, 10000)
+  tab.scroll_by(css(".plan-form .scroller"), 0, 10000)
   expect becomes_true(5s, () => is_clear_of_footer(tab, last_line))
   expect_buttons_in_view(tab)
 }

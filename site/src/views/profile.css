@@ -1,4 +1,6 @@
 .profile {
+  display: flex;
+  flex-direction: column;
   width: min(32rem, 100vw);
   max-width: none;
   padding: 0;

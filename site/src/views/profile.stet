@@ -12,32 +12,37 @@ import ./contact { IfUrgent }
 import ./editing { CoverForm }
 import ./plan_list { PlanList }
 import ./profile_link { ProfileLink }
+import ./warnings { BelowWarnings }
 import ./wording
 
 pub view Profile(id: PersonId, day: Date, on.select_day: Date, on.close) {
   person = state.company.people[id]
 
   <dialog.Sheet side={:right} class="profile" aria-label={person.name} on.close={on.close()}>
-    <header class="water">
-      <Avatar name={person.name} class="face" aria-hidden="true"/>
-      <hgroup><h2 key={id} tabindex="-1" autofocus>{person.name}</h2><p>{person.title}</p></hgroup>
-      <button class="ghost icon close" aria-label="Close" on.click={on.close()}>
-        <Icon name={icons.x}/>
-      </button>
-    </header>
-    <div class="body">
-      // The controls come before the chain, so they stay under the pointer as its length changes.
-      <Calendar id={id} chosen={day} on.select={on.select_day(value)}/>
-      <CoverForm key={id} id={id} day={day}/>
-      <section>
-        <h3>"Who to call {wording.when(day, state.today)}"</h3>
-        <ChainDiagram chain={cover.follow(state.company, id, day)} day={day}/>
-        <IfUrgent id={id} day={day} class="under-chain"/>
-        <CoveringFor others={cover.covered_by(state.company, id, day)}/>
-      </section>
-      <PlanList key={id} id={id} day={day}/>
-      <Details person={person}/>
-    </div>
+    <BelowWarnings>
+      <header class="water">
+        <Avatar name={person.name} class="face" aria-hidden="true"/>
+        <hgroup>
+          <h2 key={id} tabindex="-1" autofocus>{person.name}</h2><p>{person.title}</p>
+        </hgroup>
+        <button class="ghost icon close" aria-label="Close" on.click={on.close()}>
+          <Icon name={icons.x}/>
+        </button>
+      </header>
+      <div class="body">
+        // The controls come before the chain, so they stay under the pointer as its length changes.
+        <Calendar id={id} chosen={day} on.select={on.select_day(value)}/>
+        <CoverForm key={id} id={id} day={day}/>
+        <section>
+          <h3>"Who to call {wording.when(day, state.today)}"</h3>
+          <ChainDiagram chain={cover.follow(state.company, id, day)} day={day}/>
+          <IfUrgent id={id} day={day} class="under-chain"/>
+          <CoveringFor others={cover.covered_by(state.company, id, day)}/>
+        </section>
+        <PlanList key={id} id={id} day={day}/>
+        <Details person={person}/>
+      </div>
+    </BelowWarnings>
   </dialog.Sheet>
 }
 

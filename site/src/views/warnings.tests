@@ -52,6 +52,21 @@ test "the profile, the form and the list warn of unsaved changes, until they're 
   expect notices(tab) == ["The answers below include 3 changes of yours."]
 }
 
+test "a tab keeps its unsaved changes and its warning when another tab saves" {
+  set_time_limit(120s)
+  tab = open_on_phone()
+  other = open_tab("/?q=okafor&person=tomas-ibanez")
+  tab.set_storage_full(true)
+  tab.click("Away today")
+  tab.set_storage_full(false)
+  other.click("Away today")
+  tab.type("Stand-in", "Patrick Doyle")
+  expect tab.is_checked("Away today") and warnings(tab, :profile) == [unsaved]
+  expect other.is_checked("Away today") and warnings(other, :profile).is_empty()
+  take_step(tab, :discard)
+  expect warnings(tab, :profile).is_empty() and not other.is_checked("Away today")
+}
+
 type Step = flip | stand_in | plan | refused_plan | discard | fill_storage | free_storage | reload
 
 // All the changes that a Step can make show here.
