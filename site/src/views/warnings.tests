@@ -6,6 +6,9 @@ with test_tabs
 
 const unsaved = "Your latest changes aren't saved. Closing or reloading this page will lose them."
 
+const unreadable = "Your saved changes couldn't be read, and aren't included in the answers below. "
+  + "A new change will replace them."
+
 // Everywhere that a change can be made. The form is drawn inside the profile.
 table Place | alerts: Str {
   list      | "main [role=alert]"
@@ -65,6 +68,29 @@ test "a tab keeps its unsaved changes and its warning when another tab saves" {
   expect other.is_checked("Away today") and warnings(other, :profile).is_empty()
   take_step(tab, :discard)
   expect warnings(tab, :profile).is_empty() and not other.is_checked("Away today")
+}
+
+test "a profile and the form warn of unreadable changes, above their controls" {
+  set_time_limit(120s)
+  tab = open_on_phone()
+  fill_in_plan(tab, 10, 12)
+  tab.click("Save plan")
+  saved = tab.stored(:local, "changes") else panic("the plan was saved")
+  tab.store(:local, "changes", saved.first_bytes(saved.size - 1), is_heard: false)
+  tab.reload()
+  expect warnings(tab, :profile) == [unreadable]
+  expect_in_view(tab, css(Place.profile.alerts))
+  expect tab.bounding_box(css(Place.profile.alerts)).y < tab.bounding_box("Close").y
+
+  tab.click("Plan time away")
+  expect warnings(tab, :form) == [unreadable]
+  expect_in_view(tab, css(Place.form.alerts))
+  expect tab.bounding_box(css(Place.form.alerts)).y < tab.bounding_box("First day").y
+
+  tab.click("Cancel")
+  tab.click("Away today")
+  expect warnings(tab, :profile).is_empty()
+  expect notices(tab) == ["The answers below include 1 change of yours."]
 }
 
 type Step = flip | stand_in | plan | refused_plan | discard | fill_storage | free_storage | reload
