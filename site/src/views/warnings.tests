@@ -93,7 +93,18 @@ test "a profile and the form warn of unreadable changes, above their controls" {
   expect notices(tab) == ["The answers below include 1 change of yours."]
 }
 
-type Step = flip | stand_in | plan | refused_plan | discard | fill_storage | free_storage | reload
+type Step =
+  | flip
+  | stand_in
+  | plan
+  | refused_plan
+  | discard
+  | fill_storage
+  | free_storage
+  | reload
+  | damage
+
+const damaged = "[nonsense"
 
 // All the changes that a Step can make show here.
 fn changes_shown(tab: BrowserTab) -> (Bool, List<Text>, List<Text>) {
@@ -129,6 +140,10 @@ fn take_step(tab: BrowserTab, step: Step) {
     :fill_storage => tab.set_storage_full(true)
     :free_storage => tab.set_storage_full(false)
     :reload => tab.reload()
+    :damage => {
+      tab.store(:local, "changes", damaged)
+      tab.reload()
+    }
   }
 }
 
@@ -138,19 +153,21 @@ fn expect_true_warnings(steps: [Step]) {
   witness = open_tab(tab.address())
   for at, step in steps {
     take_step(tab, step)
+    if step == :damage { witness.reload() }
     var due = List<Text>()
     if changes_shown(tab) != changes_shown(witness) { due.push(unsaved) }
+    if tab.stored(:local, "changes") == damaged { due.push(unreadable) }
     expect (steps[..=at], warnings(tab, :profile)) == (steps[..=at], due)
     expect warnings(tab, :list) == due and tab.count(css("[role=alert] button")) == 0
 
     // Wherever the step has scrolled the profile to.
-    if not due.is_empty() {
-      expect_in_view(tab, css(".profile [role=alert]", text: due[0]))
+    for text in due {
+      expect_in_view(tab, css(".profile [role=alert]", text: text))
     }
   }
 }
 
-test "after any steps, there's a warning just when a reload would lose something" {
+test "after any steps, the warnings say just what's unsaved and what's unreadable" {
   set_time_limit(120s)
   var rng = random.new(each(1..=4))
   expect_true_warnings(
@@ -166,4 +183,23 @@ test "a save that fails but loses nothing leaves no warning" {
 test "a removal or a discard that isn't saved is warned of too" {
   set_time_limit(120s)
   expect_true_warnings([:plan, :fill_storage, :plan, :plan, :discard, :reload])
+}
+
+test "unreadable changes are warned of until a new one is really saved" {
+  set_time_limit(120s)
+  expect_true_warnings([
+    :damage, :refused_plan, :fill_storage, :flip, :refused_plan, :flip, :plan, :free_storage,
+    :stand_in,
+  ])
+}
+
+test "changes from before the damage don't count as stored" {
+  set_time_limit(120s)
+  tab = open_on_phone()
+  tab.click("Away today")
+  tab.store(:local, "changes", damaged)
+  tab.set_storage_full(true)
+  for _ in 0..2 { take_step(tab, :stand_in) }
+
+  expect tab.is_checked("Away today") and warnings(tab, :profile) == [unsaved, unreadable]
 }
