@@ -277,11 +277,18 @@ branches.stet).
 **Saved changes that can't be read are never ignored silently** (changes.stet, state.stet).
 
 - If any part of the saved text can't be read, even a field that the page doesn't know, none of it
-  is included. A notice above the list says so, until you make a new change or discard the old ones.
+  is included. A warning says so above the list, and above the controls of a profile and the form,
+  until a new change is saved or you discard the old ones.
 - Only tested: all of that, with damage to each part of a mark and a stand-in, and with each kind of
   plan that can't be read.
-- A new change replaces all of the unreadable ones. A profile has no notice of its own, and on a
-  phone it covers the one above the list.
+- A new change replaces all of the unreadable ones, and the warning says that too.
+
+**Wherever you can make a change, you're told if your changes aren't being kept** (state.stet).
+
+- Only tested: random runs of changes, with the storage filling, freeing and being damaged. After
+  each step the warnings are compared with what's really stored.
+- Proved: two sets of changes count as the same just when they have the same marks, stand-ins and
+  plans, in any order. That's how the page tells that nothing is unsaved.
 
 **Department counts include subteams and count each person once** (branches.stet, listing.stet).
 

@@ -22,6 +22,7 @@ live saved = storage.slot(storage_key, Changes(), from_text: changes.parse, show
 
 // This is never written, so it holds just what has reached the storage.
 live stored = storage.slot(storage_key, Changes(), from_text: changes.parse)
+live after_reload = if @stored.is_unreadable { Changes() } else { @stored.value }
 
 pub live directory = Directory(@saved.value.applied_to(original))
 pub live company = @directory.company
@@ -29,7 +30,7 @@ pub live change_count = @saved.value.count()
 pub live are_changes_unreadable = @saved.is_unreadable
 
 // A failed save alone doesn't tell, since it may have undone an earlier one, or changed nothing.
-pub live are_changes_unsaved = @saved.has_failed and not @saved.value.is_same_as(@stored.value)
+pub live are_changes_unsaved = @saved.has_failed and not @saved.value.is_same_as(@after_reload)
 
 pub fn is_marked_away(id: PersonId, day: Date) -> Bool {
   @saved.value.absences.has(Absence { person: slug_of(id), day })

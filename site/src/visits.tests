@@ -16,6 +16,9 @@ pub fn stand_ins(tab: BrowserTab) -> List<Text> { tab.texts(css(".stand-in stron
 
 pub fn notices(tab: BrowserTab) -> List<Text> { tab.texts(css(".changes p")) }
 
+pub const unreadable = "Your saved changes couldn't be read, and aren't included in the answers below. "
+  + "A new change will replace them."
+
 pub fn march(day: Int) -> Text { "2027-03-{day.zero_pad(2)}" }
 
 pub fn enter_days(tab: BrowserTab, first: Str, last: Str) {

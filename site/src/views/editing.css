@@ -26,4 +26,4 @@ select { width: 12rem }
 
 .unreadable { background: var(--warning-soft) }
 
-p { margin: 0 }
+p, .message { margin: 0 }

@@ -4,6 +4,7 @@ import widgets/dialog
 import ../rules/company { PersonId }
 import ../rules/plans { Plan }
 import ../state
+import ./warnings { UnreadableWarning }
 import ./wording
 
 pub view CoverForm(id: PersonId, day: Date) {
@@ -57,9 +58,7 @@ pub view ChangesNotice() {
 
   <div class="changes" class.unreadable={state.are_changes_unreadable}>
     if state.are_changes_unreadable {
-      <p role="alert">
-        "Your saved changes couldn't be read, and aren't included in the answers below."
-      </p>
+      <UnreadableWarning class="message"/>
     } else {
       <p>"The answers below include {count} of yours."</p>
     }

@@ -1,5 +1,5 @@
 import test_tabs { css, open_tab }
-import ../visits { notices, open_page, stand_ins }
+import ../visits { notices, open_page, stand_ins, unreadable }
 
 with test_tabs
 
@@ -69,8 +69,6 @@ test "changes outlast a reload, until discarding them is confirmed" {
   tab.click("Discard")
   expect stand_ins(tab) == ["Tomás Ibáñez"]
 }
-
-const unreadable = "Your saved changes couldn't be read, and aren't included in the answers below."
 
 test "changes that can't be read are reported above the list, until a new one is made" {
   set_time_limit(120s)

@@ -1,5 +1,7 @@
 import test_tabs { BrowserTab, becomes_true, css, open_tab }
-import ../visits { enter_days, fill_in_plan, march, notices, open_page, plans, stand_ins }
+import ../visits {
+  enter_days, fill_in_plan, march, notices, open_page, plans, stand_ins, unreadable,
+}
 
 with test_tabs
 
@@ -108,8 +110,7 @@ test "changes from before there were plans still open, and a damaged plan is rep
   saved = tab.stored(:local, "changes") else panic("the plan was saved")
   tab.store(:local, "changes", saved.replace(march(6), march(2)))
   tab.reload()
-  expect notices(tab)
-    == ["Your saved changes couldn't be read, and aren't included in the answers below."]
+  expect notices(tab) == [unreadable]
   expect stand_ins(tab) == ["Tomás Ibáñez"]
 }
 

@@ -1,13 +1,10 @@
 import random
 import test_tabs { BrowserTab, css, open_tab }
-import ../visits { enter_days, fill_in_plan, march, notices, open_page, plans }
+import ../visits { enter_days, fill_in_plan, march, notices, open_page, plans, unreadable }
 
 with test_tabs
 
 const unsaved = "Your latest changes aren't saved. Closing or reloading this page will lose them."
-
-const unreadable = "Your saved changes couldn't be read, and aren't included in the answers below. "
-  + "A new change will replace them."
 
 // Everywhere that a change can be made. The form is drawn inside the profile.
 table Place | alerts: Str {
