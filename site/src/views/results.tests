@@ -150,3 +150,23 @@ test "an everyday word doesn't empty the list, and the page says that it was lef
       == left_out.map(word => "Nobody matches “{word}”, so that word was left out.")
   }
 }
+
+test "a hyphen doesn't hide a word of someone's work, or join other words" {
+  set_time_limit(120s)
+  tab = open_page("/?q=okafor")
+  cases: List<(Str, List<Text>)> = [
+    ("Wi-Fi", ["Oluwaseun Bello"]),
+    ("who looks after the Wi-Fi?", ["Oluwaseun Bello"]),
+    ("e-mail", ["Nguyễn Thị Lan", "Samantha Oyelaran"]),
+    ("store-keeper", ["Ayşe Yılmaz"]),
+    ("sea-grass", ["Eleanor Frost"]),
+    ("first-aid", ["Patrick Doyle"]),
+    ("Anne-Marie", ["Anne-Marie Dubois"]),
+  ]
+  for (typed, listed) in cases {
+    tab.type("Search", typed)
+    expect names(tab) == listed and tab.count(css(".left-out")) == 0
+  }
+
+  expect tab.texts(css(".tier h2")) == ["Exact name"]
+}
