@@ -134,6 +134,29 @@ test "whoever has every word of a duty, title or department leads the others in 
   }
 }
 
+test "a word of anyone's work finds the same with a hyphen anywhere in it" {
+  set_time_limit(120s)
+  company = load()
+  directory = Directory(company)
+  for key in Set.of(work_phrases(company).flat_map(phrase => words.keys(phrase))) {
+    expected = directory.look_up(key, january(4))
+    for at in 1..key.size {
+      typed = "{key.first_bytes(at)}-{key.bytes[at..].utf8_lossy()}"
+      expect (typed, directory.look_up(typed, january(4))) == (typed, expected)
+    }
+  }
+}
+
+test "a hyphen between the words of a name, a title, a duty or a team is as good as a space" {
+  company = load()
+  directory = Directory(company)
+  for phrase in work_phrases(company) + company.people.map(person => person.name) {
+    keys = words.keys(phrase)
+    expect directory.look_up(keys.join("-"), january(4))
+      == directory.look_up(keys.join(" "), january(4))
+  }
+}
+
 fn date(text: Str) -> Date { Date.parse(text) else panic("{text} isn't a date") }
 
 test "all through the week of March 1, 2027, Bill has cover at a remove and Payroll is a circle" {
