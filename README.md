@@ -109,6 +109,10 @@ from filler such as "someone", "called" or "do".
 - An "or" with nothing but filler before it, or nothing but filler after it, joins nothing, and is
   plain filler. So "Bill Smith or something" answers as "Bill Smith" does.
 
+**A hyphen** separates words, unless the typed word without its hyphens is a whole word of anyone's
+title, duties or teams. So "Wi-Fi" is "wifi", and "first-aid" is two words. A word whose parts are
+all names is never joined.
+
 **Words that the directory doesn't know:**
 
 - When a search finds nobody in the whole company, each word that matches nobody by itself is left
@@ -127,7 +131,7 @@ from filler such as "someone", "called" or "do".
 - One side with a single word changes how all are read. "Bill Hartley or Priya" looks for a Bill who
   is also a Hartley or a Priya, so it omits Priya, with no notice. Leaving a word out can shorten a
   side in this way.
-- A hyphen separates words, so "Anne-Marie" counts as two, and "Al-Farsi or Okafor" omits Okafor.
+- "Anne-Marie" counts as two words, so "Al-Farsi or Okafor" omits Okafor.
 - An unknown word that stays spoils its guess. "Mr Okafor or Mr Hartley" finds nobody, and "Mr Bill
   Hartley or Will Okafor" finds only William Okafor.
 - A word that matches anyone, even by accident, stays. "My laptop is broken, ask Bill" finds nobody,

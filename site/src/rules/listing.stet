@@ -10,7 +10,12 @@ import ./search { Match, Tier }
 import ./words
 
 // A company with its words worked out in advance, so that typing stays quick.
-pub type Directory { pub readonly company: Company, entries: List<Entry>, names: Set<Text> }
+pub type Directory {
+  pub readonly company: Company,
+  entries: List<Entry>,
+  names: Set<Text>,
+  work: Set<Text>,
+}
   // Each entry is made from the person in the same position, and holds their names.
   claim @entries.size == @company.people.size
   claim every id, person in @company.people {
@@ -20,13 +25,18 @@ pub type Directory { pub readonly company: Company, entries: List<Entry>, names:
   claim every key: Text {
     @names.has(key) == any entry in @entries { entry.names.has(key) }
   }
+  // Hyphens are only taken out to make a word of somebody's title, duties or teams.
+  claim every key: Text {
+    @work.has(key) == any entry in @entries { entry.work.has(key) or entry.teams.has(key) }
+  }
 
 pub fn Directory.new(take company: Company) -> Directory {
   claim result.company == old company
 
   entries = company.people.map(person => Entry(company, person))
   names = Set.of(entries.flat_map(entry => entry.names))
-  Directory { company, entries, names }
+  work = Set.of(entries.flat_map(entry => entry.work + entry.teams))
+  Directory { company, entries, names, work }
 }
 
 pub data Row { found: Match, chain: Chain }
@@ -47,7 +57,7 @@ spec fn is_closer_or_a_to_z(company: Company, above: Match, below: Match) -> Boo
 pub fn Directory.look_up(self, typed: Str, day: Date) -> Listing {
   // The rows keep the search's order, and each has its own person's chain.
   claim result.rows.map(row => row.found)
-    == loosening.find(@entries, query.parse(typed, @names)).matches
+    == loosening.find(@entries, query.parse(typed, @names, @work)).matches
   claim every row in result.rows {
     row.found.id < @company.people.size and row.chain == cover.follow(@company, row.found.id, day)
   }
@@ -62,7 +72,7 @@ pub fn Directory.look_up(self, typed: Str, day: Date) -> Listing {
   }
 
   // The day has no say in which words are left out.
-  claim result.left_out == loosening.find(@entries, query.parse(typed, @names)).left_out
+  claim result.left_out == loosening.find(@entries, query.parse(typed, @names, @work)).left_out
 
   // Whoever a row says to call is at work that day.
   claim every row in result.rows {
@@ -71,7 +81,7 @@ pub fn Directory.look_up(self, typed: Str, day: Date) -> Listing {
     }
   }
 
-  outcome = loosening.find(@entries, query.parse(typed, @names))
+  outcome = loosening.find(@entries, query.parse(typed, @names, @work))
   Listing {
     rows: outcome.matches.map(found => Row { found, chain: cover.follow(@company, found.id, day) }),
     left_out: outcome.left_out,
@@ -97,7 +107,7 @@ pub proof fn a_typed_name_comes_first(directory: Directory, typed: Str, day: Dat
   }
 
   // Names are never filler, so the search is one guess with every typed word.
-  parsed = query.parse(typed, directory.names)
+  parsed = query.parse(typed, directory.names, directory.work)
   guesses = query.guesses(parsed)
   prove directory.entries[id].has_names_of(people[id])
   prove every key in query.keys_in(typed) {
@@ -130,7 +140,7 @@ pub proof fn a_typed_name_comes_first(directory: Directory, typed: Str, day: Dat
 
 // Returns each typed word that finds somebody by itself, with the number that it finds.
 pub fn Directory.suggestions(self, typed: Str) -> Map<Text, Int> {
-  keys = query.parse(typed, @names).map(word => word.key)
+  keys = query.parse(typed, @names, @work).map(word => word.key)
   var found = Map.of(keys, key => (key, Int(search.search(@entries, [[[key]]]).size)))
   found.retain((_, count) => count > 0)
   found

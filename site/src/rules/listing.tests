@@ -95,7 +95,10 @@ fn spell(tokens: [Token]) -> Text {
 
 // "Find me" keeps a lone "or" from being read as part of a name.
 fn matches_of_every_word(directory: Directory, tokens: [Token]) -> List<Match> {
-  search.search(directory.entries, query.guesses(query.parse("find me {spell(tokens)}", Set())))
+  search.search(
+    directory.entries,
+    query.guesses(query.parse("find me {spell(tokens)}", Set(), Set())),
+  )
 }
 
 test "unknown words are left out just when that turns nobody into somebody" (sentence: Sentence) {

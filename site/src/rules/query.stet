@@ -1,5 +1,5 @@
 // Reads what was typed, which may be a few fragments or a whole sentence.
-import ./words
+import ./words { Compound }
 
 // The keys of words that were joined by "or". A person has to match one of them.
 pub type Term = List<Text>
@@ -20,7 +20,31 @@ const filler = words.keys("""
   think to today who who's with works
   """)
 
-pub spec fn keys_in(typed: Str) -> [Text] { words.sentence_keys(typed.replace("/", " or ")) }
+fn compounds_in(typed: Str) -> List<Compound> { words.compounds(typed.replace("/", " or ")) }
+
+pub spec fn keys_in(typed: Str) -> [Text] { compounds_in(typed).flat_map(parts => parts) }
+
+// "Wi-Fi" is one word if somebody's work has "wifi". Any other hyphen separates words.
+fn read_hyphens(typed: [Compound], names: Set<Text>, work: Set<Text>) -> List<Text> {
+  // Names are read as they're typed, even if together they spell somebody's work.
+  spec apart = typed.flat_map(parts => parts)
+  claim if every key in apart { names.has(key) } { result == apart }
+
+  // No word is made up that would match nobody.
+  claim every key in result { apart.has(key) or work.has(key) }
+
+  var keys = List<Text>()
+  for parts in typed {
+    joined = parts.join("")
+    if work.has(joined) and not parts.all(part => names.has(part)) {
+      keys.push(joined)
+    } else {
+      keys.extend(parts)
+    }
+  }
+
+  keys
+}
 
 spec fn is_word(key: Text, names: Set<Text>) -> Bool { names.has(key) or not filler.has(key) }
 
@@ -68,8 +92,11 @@ spec fn is_each_or_between_words(found: [Word]) -> Bool {
 }
 
 // `names` has the keys of people's names, which are never dropped: An and Can are names too.
-pub fn parse(typed: Str, names: Set<Text>) -> List<Word> {
-  spec all = keys_in(typed)
+// `work` has those of their titles, duties and teams.
+pub fn parse(typed: Str, names: Set<Text>, work: Set<Text>) -> List<Word> {
+  spec all = read_hyphens(compounds_in(typed), names, work)
+  claim if every key in keys_in(typed) { names.has(key) } { all == keys_in(typed) }
+
   spec is_lone_word = all.size == 1 and not typed.has('/')
   claim if is_lone_word { result == [Word { key: all[0] }] }
 
@@ -87,7 +114,7 @@ pub fn parse(typed: Str, names: Set<Text>) -> List<Word> {
     }
   }
 
-  keys = words.sentence_keys(typed.replace("/", " or "))
+  keys = read_hyphens(compounds_in(typed), names, work)
 
   // A word on its own may be the start of something, as "the" is of Theodore. A slash can't be.
   if keys is [key] and not typed.has('/') { return [Word { key }] }

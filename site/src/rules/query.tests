@@ -1,5 +1,5 @@
-fn read(typed: Str, names: [Text] = []) -> Text {
-  guesses(parse(typed, Set.of(names)))
+fn read(typed: Str, names: [Text] = [], work: [Text] = []) -> Text {
+  guesses(parse(typed, Set.of(names), Set.of(work)))
     .map(guess => guess.map(term => term.join("|")).join(" "))
     .join("; ")
 }
@@ -39,7 +39,7 @@ test "a small word is kept if it's alone, or is somebody's name" {
 }
 
 test "filler may come between a word and its 'or'" {
-  expect parse("buyer Bill maybe or perhaps Will Okafor", Set()) == [
+  expect parse("buyer Bill maybe or perhaps Will Okafor", Set(), Set()) == [
     Word { key: "buyer" },
     Word { key: "bill", precedes_or: true },
     Word { key: "will", follows_or: true },
@@ -62,4 +62,18 @@ test "the usual ways of asking leave just what's asked about" {
       "talk to anybody who runs krill",
     )
   ) == "krill"
+}
+
+test "a typed word loses its hyphens just if all of it is then a word of someone's work" {
+  work: List<Text> = ["wifi", "aid"]
+  expect read(each("Wi-Fi", "the WI-FI's", "w-i-f-i?", "wi\u{2011}fi", "-wi-fi-"), work: work)
+    == "wifi"
+  expect read(each("wi fi", "wi - fi", "wi- fi", "wi–fi"), work: work) == "wi fi"
+  expect read("wi-fi-router first-aid", work: work) == "wi fi router first aid"
+  expect read("wi-fi or first-aid", work: work) == "wifi|first aid"
+}
+
+test "a hyphenated name stays a name, even if it spells someone's work" {
+  expect read("Ann-Ex", names: ["ann", "ex"], work: ["annex"]) == "ann ex"
+  expect read("Ann-Ex", names: ["ann"], work: ["annex"]) == "annex"
 }

@@ -15,8 +15,10 @@ const people: List<Person> = [
 
 fn found(typed: Str) -> List<Text> {
   staff = company_of(people, departments: [Department { name: "Purchasing" }])
-  matches =
-    search(people.map(person => Entry(staff, person)), query.guesses(query.parse(typed, Set())))
+  matches = search(
+    people.map(person => Entry(staff, person)),
+    query.guesses(query.parse(typed, Set(), Set())),
+  )
   matches.map(it => "{people[it.id].name}: {it.tier().name}")
 }
 

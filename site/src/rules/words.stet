@@ -40,9 +40,24 @@ pub fn parts_of(joined: Str, text: Str) -> List<Text> {
 // Cutting these short would turn "it's" into IT, and "he's" into the start of "head".
 const contractions = keys("he's here's how's it's let's she's that's there's what's where's who's")
 
-// Like `keys`, but "Bill's" is Bill.
-pub fn sentence_keys(text: Str) -> List<Text> {
-  pieces(text).filter(piece => not piece.key.is_empty()).map(piece => piece.owner() else piece.key)
+// The keys of the parts of a word such as "Wi-Fi". A word with no hyphen has one part.
+pub type Compound = List<Text>
+
+// Like `keys`, but "Bill's" is Bill, and words that hyphens join stay together.
+pub fn compounds(text: Str) -> List<Compound> {
+  var found = List<Compound>(), is_joined = false
+  for piece in pieces(text) {
+    if piece.key.is_empty() {
+      is_joined = is_joined and piece.text.chars.list().all(is_hyphen)
+      continue
+    }
+
+    if not is_joined { found.push([]) }
+    found[found.size - 1].push(piece.owner() else piece.key)
+    is_joined = true
+  }
+
+  found
 }
 
 // Returns the key of the word before a possessive "'s".
@@ -56,6 +71,8 @@ fn Piece.owner(self) -> Text? {
 pub fn slug(name: Str) -> Text { keys(name).join("-") }
 
 fn is_apostrophe(c: Char) -> Bool { c is '\'' | '’' | '‘' | 'ʻ' | 'ʼ' }
+
+fn is_hyphen(c: Char) -> Bool { c is '-' | '\u{2010}' | '\u{2011}' }
 
 fn is_in_word(c: Char) -> Bool { is_apostrophe(c) or (c != '_' and unicode.is_word_char(c)) }
 

@@ -19,6 +19,8 @@ test "only whole words that are side by side, and in order, are the parts of a j
   expect parts_of(each("janberg", "dervan", "vande", ""), "Jan van der Berg").is_empty()
 }
 
+fn sentence_keys(text: Str) -> List<Text> { compounds(text).flat_map(parts => parts) }
+
 test "only a possessive loses its s" {
   expect sentence_keys("O'Brien's INÊS’S Min-jun's") == ["obrien", "ines", "min", "jun"]
   expect sentence_keys("bills Reyes' O'Shea 's ''s") == ["bills", "reyes", "oshea", "s", "s"]

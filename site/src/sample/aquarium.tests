@@ -101,7 +101,7 @@ fn work_phrases(company: Company) -> List<Text> {
 
 test "no duty, title or department is all filler, which would list everybody" {
   for phrase in work_phrases(load()) {
-    expect not query.parse("who handles {phrase}", Set()).is_empty()
+    expect not query.parse("who handles {phrase}", Set(), Set()).is_empty()
   }
 }
 
@@ -112,7 +112,7 @@ test "nobody's name or nickname is also filler" {
   for person in company.people {
     entry = Entry(company, person)
     for key in entry.names + entry.nicknames.keys() {
-      expect query.parse("ask {key}", Set()).map(word => word.key) == [key]
+      expect query.parse("ask {key}", Set(), Set()).map(word => word.key) == [key]
     }
   }
 }
@@ -122,7 +122,7 @@ test "whoever has every word of a duty, title or department leads the others in 
   directory = Directory(company)
   for phrase in work_phrases(company) {
     for typed in words.keys(phrase) + [phrase] {
-      wanted = query.parse(typed, Set())
+      wanted = query.parse(typed, Set(), Set())
       places = directory.look_up(typed, january(4)).rows.map(row => {
         entry = Entry(company, company.people[row.found.id])
         lacks_a_word = wanted.any(word => not (entry.work + entry.teams).has(word.key))
@@ -204,6 +204,7 @@ fn found(typed: Str) -> Text {
   rows.map(row => directory.company.people[row.found.id].name).join(", ")
 }
 
+expect Directory(load()).suggestions("Wi-Fi payslips").keys() == ["wifi", "payslips"]
 expect found("steven clarke") == "Stephen Clarke, Steven Clark"
 expect found(each("abbern", "abbernath", "abbernathy")) == "Will Abernathy"
 expect found("who buys fish") == "William Okafor"
