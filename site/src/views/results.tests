@@ -170,3 +170,22 @@ test "a hyphen doesn't hide a word of someone's work, or join other words" {
 
   expect tab.texts(css(".tier h2")) == ["Exact name"]
 }
+
+test "the head of a department is found as that, and their card and profile say so" {
+  set_time_limit(120s)
+  tab = open_page("/?q=head+of+operations")
+  expect names(tab) == ["Chukwuemeka Eze", "Catherine Ashby"]
+  expect tab.texts(css(".facts > p:first-of-type"))[0]
+    == "Deputy Director and Head of Operations: emergency plans, insurance"
+  tab.click("Chukwuemeka Eze")
+  expect tab.texts(css("hgroup p")) == ["Deputy Director and Head of Operations"]
+  tab.click("Close")
+
+  tab.type("Search", "head of animal care")
+  expect names(tab) == ["Inês Carvalho", "Alexandra Petrova", "Katarzyna Wójcik", "Søren Dahl"]
+  tab.type("Search", "head of purchasing")
+  expect names(tab) == ["Catherine Ashby"]
+  tab.type("Search", "head of finance")
+  expect names(tab) == ["François Lefèvre"]
+  expect tab.texts(css(".facts > p:first-of-type")) == ["Head of Finance: budgets, audit"]
+}
