@@ -134,6 +134,17 @@ test "whoever has every word of a duty, title or department leads the others in 
   }
 }
 
+test "whoever heads a department comes first for 'head of' it, by words of their own" {
+  company = load()
+  directory = Directory(company)
+  for department in company.departments {
+    head = department.head else continue
+    first = directory.look_up("the head of {department.name}", january(4)).rows.first()?.found
+    expect (department.name, first?.id) == (department.name, some(head))
+    expect first is some(best) and best.hits.all(hit => hit.fit == :own_work)
+  }
+}
+
 test "a word of anyone's work finds the same with a hyphen anywhere in it" {
   set_time_limit(120s)
   company = load()

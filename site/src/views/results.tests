@@ -189,3 +189,22 @@ test "the head of a department is found as that, and their card and profile say 
   expect names(tab) == ["François Lefèvre"]
   expect tab.texts(css(".facts > p:first-of-type")) == ["Head of Finance: budgets, audit"]
 }
+
+test "each head's card and profile say once what they head, and nobody else's title grows" {
+  set_time_limit(120s)
+  company = aquarium.load()
+  tab = open_page()
+  cards = tab.texts(css(".facts > p:first-of-type"))
+  for id, person in company.people {
+    (role, _) = cards[id].cut(':')
+    department = company.departments.first_where(it => it.head == id) else {
+      expect role == person.title
+      continue
+    }
+
+    expect role.starts_with(person.title)
+      and role.split_text("Head of {department.name}").list().size == 2
+    tab.visit("/?q=okafor&person={words.slug(person.name)}")
+    expect tab.texts(css("hgroup p")) == [role]
+  }
+}
