@@ -40,7 +40,9 @@ departments have heads, and they're in departments.csv.
 - If the head has no cover, the line says that, and gives no number. A head's own box has no line
   then, since it says "No cover" already.
 - Whoever is named isn't covering for the person. They still have no cover in every count, bar,
-  calendar and forecast, and being a head plays no part in a search.
+  calendar and forecast.
+- A head is searched for as if "Head of" their department were among their duties. Their card and
+  profile add that to their title, unless the title says just that.
 
 ## The sample's leave
 

@@ -83,6 +83,13 @@ pub spec fn Company.is_a_to_z(self) -> Bool {
   }
 }
 
+// Returns "Head of Operations", or the like, for each department that the person heads.
+pub fn Company.headships(self, id: PersonId) -> List<Text> {
+  @departments
+    .filter(department => department.head == id)
+    .map(department => "Head of {department.name}")
+}
+
 pub fn Company.find_department(self, slug: Str) -> DepartmentId? {
   @departments.find_where(department => words.slug(department.name) == slug)
 }

@@ -19,7 +19,7 @@ pub type Directory {
   // Each entry is made from the person in the same position, and holds their names.
   claim @entries.size == @company.people.size
   claim every id, person in @company.people {
-    identical(@entries[id], Entry(@company, person)) and @entries[id].has_names_of(person)
+    identical(@entries[id], Entry(@company, id)) and @entries[id].has_names_of(person)
   }
   // A word is saved from being filler just when it's somebody's name.
   claim every key: Text {
@@ -33,7 +33,7 @@ pub type Directory {
 pub fn Directory.new(take company: Company) -> Directory {
   claim result.company == old company
 
-  entries = company.people.map(person => Entry(company, person))
+  entries = List.filled_by(company.people.size, id => Entry(company, id))
   names = Set.of(entries.flat_map(entry => entry.names))
   work = Set.of(entries.flat_map(entry => entry.work + entry.teams))
   Directory { company, entries, names, work }

@@ -1,7 +1,7 @@
 // How one typed word can match one person.
 import unicode
 import ./branches
-import ./company { Company, Person }
+import ./company { Company, Person, PersonId }
 import ./nicknames
 import ./query { Term }
 import ./spelling
@@ -43,8 +43,19 @@ pub spec fn Entry.has_names_of(self, person: Person) -> Bool {
   @names == name_keys(person.name) and every key in words.keys(person.name) { @names.has(key) }
 }
 
-pub fn Entry.new(company: Company, person: Person) -> Entry {
-  claim result.has_names_of(person)
+pub fn Entry.new(company: Company, id: PersonId) -> Entry {
+  require id < company.people.size
+  claim result.has_names_of(company.people[id])
+
+  // A head has every word of "Head of" their department among their own.
+  claim every department in company.departments {
+    if department.head == id {
+      every key in words.keys("Head of {department.name}") { result.work.has(key) }
+    }
+  }
+
+  person = company.people[id]
+  duties = person.duties + company.headships(id)
 
   // A last name has no nicknames: Mr. Al-Farsi isn't an Alexander.
   (first_names, _) = person.name.cut_last(' ')
@@ -54,8 +65,8 @@ pub fn Entry.new(company: Company, person: Person) -> Entry {
   Entry {
     names: name_keys(person.name),
     nicknames: Map.of(pairs, pair => pair),
-    work: words.keys(person.title) + person.duties.flat_map(duty => words.keys(duty)),
-    teams: departments.flat_map(id => words.keys(company.departments[id].name)),
+    work: words.keys(person.title) + duties.flat_map(duty => words.keys(duty)),
+    teams: departments.flat_map(team => words.keys(company.departments[team].name)),
   }
 }
 

@@ -16,7 +16,7 @@ const people: List<Person> = [
 fn found(typed: Str) -> List<Text> {
   staff = company_of(people, departments: [Department { name: "Purchasing" }])
   matches = search(
-    people.map(person => Entry(staff, person)),
+    List.filled_by(people.size, id => Entry(staff, id)),
     query.guesses(query.parse(typed, Set(), Set())),
   )
   matches.map(it => "{people[it.id].name}: {it.tier().name}")
@@ -37,7 +37,7 @@ test "with no name typed, someone's own work comes before their team's, and a sl
     Person { name: "Di", teams: [0] },
   ]
   feed = company_of(staff, departments: [Department { name: "Krill" }])
-  expect search(staff.map(person => Entry(feed, person)), [[["krill"]]]).map(it => it.id)
+  expect search(List.filled_by(staff.size, id => Entry(feed, id)), [[["krill"]]]).map(it => it.id)
     == [2, 1, 3, 0]
 }
 

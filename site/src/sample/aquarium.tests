@@ -67,8 +67,8 @@ test "any name or nickname finds the same with 's after it, however that's typed
   company = load()
   directory = Directory(company)
   ending = each("'s", "’S")
-  for person in company.people {
-    entry = Entry(company, person)
+  for id, person in company.people {
+    entry = Entry(company, id)
     for typed in entry.names + entry.nicknames.keys() + [person.name] {
       expect directory.look_up(typed + ending, january(4)) == directory.look_up(typed, january(4))
     }
@@ -77,14 +77,14 @@ test "any name or nickname finds the same with 's after it, however that's typed
 
 test "everyone is found by each word of their title, their duties and the departments above them" {
   company = load()
-  for person in company.people {
-    entry = Entry(company, person)
+  for id, person in company.people {
+    entry = Entry(company, id)
     var phrases = person.duties + [person.title]
     for team in person.teams {
       var above: DepartmentId? = team
-      while above is some(id) {
-        phrases.push(company.departments[id].name)
-        above = company.departments[id].parent
+      while above is some(branch) {
+        phrases.push(company.departments[branch].name)
+        above = company.departments[branch].parent
       }
     }
 
@@ -109,8 +109,8 @@ test "no duty, title or department is all filler, which would list everybody" {
 // word. A nickname that's filler would be dropped without notice. No claim rules out either.
 test "nobody's name or nickname is also filler" {
   company = load()
-  for person in company.people {
-    entry = Entry(company, person)
+  for id, person in company.people {
+    entry = Entry(company, id)
     for key in entry.names + entry.nicknames.keys() {
       expect query.parse("ask {key}", Set(), Set()).map(word => word.key) == [key]
     }
@@ -124,7 +124,7 @@ test "whoever has every word of a duty, title or department leads the others in 
     for typed in words.keys(phrase) + [phrase] {
       wanted = query.parse(typed, Set(), Set())
       places = directory.look_up(typed, january(4)).rows.map(row => {
-        entry = Entry(company, company.people[row.found.id])
+        entry = Entry(company, row.found.id)
         lacks_a_word = wanted.any(word => not (entry.work + entry.teams).has(word.key))
         (row.found.tier().rank, lacks_a_word)
       })
@@ -220,7 +220,7 @@ expect found("steven clarke") == "Stephen Clarke, Steven Clark"
 expect found(each("abbern", "abbernath", "abbernathy")) == "Will Abernathy"
 expect found("who buys fish") == "William Okafor"
 expect found("it's Bill, he's in purchasing") == "William Okafor"
-expect found("Director's Office") == "Chukwuemeka Eze, Margaret Lindqvist, Philippa Thorne"
+expect found("Director's Office") == "Margaret Lindqvist, Chukwuemeka Eze, Philippa Thorne"
 expect found("pengiun") == "Elizabeth Moyo, Kenji Watanabe, Søren Dahl, Zoë Papadakis"
 expect found("Bill Hartley or Will Okafor") == "Bill Hartley, William Okafor"
 

@@ -30,6 +30,7 @@ pub view Results(rows: [Row], day: Date) {
 
 view Summary(found: Match, day: Date) {
   person = state.company.people[found.id]
+  position = wording.position(state.company, found.id)
   absence = wording.absence(person.schedule, day, state.today)
   keys = found.hits.map(hit => hit.found)
   name_keys = keys.flat_map(key => words.parts_of(key, person.name))
@@ -43,7 +44,7 @@ view Summary(found: Match, day: Date) {
         </h3>
         if absence is some(note) { <span class="badge warning absence">{note}</span> }
       </div>
-      <p><Marked text="{person.title}: {person.duties.join(", ")}" keys={keys}/></p>
+      <p><Marked text="{position}: {person.duties.join(", ")}" keys={keys}/></p>
       <p class="teams">
         for team in person.teams {
           <span><Marked text={wording.team_path(state.company, team)} keys={keys}/></span>

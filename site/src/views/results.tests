@@ -38,8 +38,8 @@ test "the highlights spell each joined name in the sample, even if it's cut shor
   set_time_limit(120s)
   company = aquarium.load()
   tab = open_page("/?q=okafor")
-  for person in company.people {
-    for name in Entry(company, person).names {
+  for id, person in company.people {
+    for name in Entry(company, id).names {
       if words.keys(person.name).has(name) { continue }
       start = name.first_bytes(name.size - 1)
       for typed in ["{name}", "{start}", "{start}x"] {

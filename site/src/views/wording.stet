@@ -2,7 +2,7 @@
 import locale
 import time { Date }
 import ../rules/branches
-import ../rules/company { Company, DepartmentId, Person }
+import ../rules/company { Company, DepartmentId, Person, PersonId }
 import ../rules/matching { Hit }
 import ../rules/schedule { Schedule }
 import ../rules/words
@@ -31,6 +31,12 @@ pub fn absence(schedule: Schedule, day: Date, today: Date) -> Text? {
 pub fn name_of(company: Company, slug: Str) -> Text {
   id = company.find_person(slug) else return "someone who has left"
   company.people[id].name
+}
+
+// Returns someone's title, and what they head unless the title says just that.
+pub fn position(company: Company, id: PersonId) -> Text {
+  title = company.people[id].title
+  ([title] + company.headships(id).filter(headship => headship != title)).join(" and ")
 }
 
 pub fn team_path(company: Company, team: DepartmentId) -> Text {
