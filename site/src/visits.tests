@@ -1,12 +1,18 @@
 // What the tests of the page share.
+import clock { FakeClock }
 import tasks
 import test_tabs { BrowserTab, css, open_tab }
 import time
 
+pub fn noon_on(day: Str) -> Moment {
+  time.parse("{day}T12:00:00Z") else panic("{day} isn't a date")
+}
+
+pub fn clock_on(today: Str) -> FakeClock { FakeClock { ms: noon_on(today).ms() } }
+
 // Opens the page at noon on Wednesday, March 3, 2027, or some time after that.
 pub fn open_page(address: Str = "/", after_noon: Duration = 0s) -> BrowserTab {
-  noon = time.parse("2027-03-03T12:00:00Z") else panic("that's a time")
-  _ = tasks.sleep(noon + after_noon - Clock.now())
+  _ = tasks.sleep(noon_on("2027-03-03") + after_noon - Clock.now())
   open_tab(address)
 }
 
@@ -16,8 +22,9 @@ pub fn stand_ins(tab: BrowserTab) -> List<Text> { tab.texts(css(".stand-in stron
 
 pub fn notices(tab: BrowserTab) -> List<Text> { tab.texts(css(".changes p")) }
 
-pub const unreadable = "Your saved changes couldn't be read, and aren't included in the answers below. "
-  + "A new change will replace them."
+pub const unreadable =
+  "Your saved changes couldn't be read, and aren't included in the answers below. "
+    + "A new change will replace them."
 
 pub fn march(day: Int) -> Text { "2027-03-{day.zero_pad(2)}" }
 

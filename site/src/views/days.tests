@@ -2,7 +2,7 @@ import clock { FakeClock }
 import json
 import test_tabs { BrowserTab, css, open_blank_tab, open_tab, wait }
 import time
-import ../visits { open_page, stand_ins }
+import ../visits { clock_on, noon_on, open_page, stand_ins }
 
 with test_tabs
 
@@ -94,12 +94,6 @@ test "today changes at the visitor's own midnight, whenever the page was opened"
 
 // Why someone is away, when they're back and who covers.
 fn answer(tab: BrowserTab) -> List<Text> { tab.texts(css(".absence, .stand-in strong")) }
-
-fn noon_on(day: Str) -> Moment {
-  time.parse("{day}T12:00:00Z") else panic("{day} isn't a date")
-}
-
-fn clock_on(today: Str) -> FakeClock { FakeClock { ms: noon_on(today).ms() } }
 
 test "what's said of March 10 is the same before, on and after that day" {
   with Clock = clock_on(each("2027-01-08", "2027-03-03", "2027-03-10", "2027-04-01")) {

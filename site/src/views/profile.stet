@@ -23,7 +23,8 @@ pub view Profile(id: PersonId, day: Date, on.select_day: Date, on.close) {
       <header class="water">
         <Avatar name={person.name} class="face" aria-hidden="true"/>
         <hgroup>
-          <h2 key={id} tabindex="-1" autofocus>{person.name}</h2><p>{wording.position(state.company, id)}</p>
+          <h2 key={id} tabindex="-1" autofocus>{person.name}</h2>
+          <p>{wording.position(state.company, id)}</p>
         </hgroup>
         <button class="ghost icon close" aria-label="Close" on.click={on.close()}>
           <Icon name={icons.x}/>
