@@ -1,5 +1,7 @@
 // Whether the page fits a phone.
-import test_tabs { BrowserTab, css, open_tab, wait }
+import test_tabs { BrowserTab, css, open_blank_tab, open_tab, wait }
+import ./rules/words
+import ./sample/aquarium
 import ./visits { clock_on, open_page }
 
 with test_tabs
@@ -33,5 +35,81 @@ test "the whole list fits at 320 and 360, even when the days back have a year" {
       tab.resize(width, 700)
       for selector in ["html", ".absence"] { expect_whole(tab, selector, width) }
     }
+  }
+}
+
+// A phone's controls are larger than a desktop's.
+fn open_phone() -> BrowserTab {
+  tab = open_blank_tab()
+  tab.add_touch_screen()
+  tab.resize(320, 700)
+  tab
+}
+
+// The arrows of a circle of stand-ins hang outside it on purpose.
+const parts = ":is(header, footer, section, form, div, p, h1, h2, h3, li, dd, label, button, span):not(.circle, .circle > *)"
+
+fn expect_list_fits(tab: BrowserTab, width: Int) {
+  tab.resize(width, 700)
+  for selector in ["html", ".water {parts}", "main {parts}"] { expect_whole(tab, selector, width) }
+
+  labels = tab.bounding_boxes(css(".day small"))
+  for i, button in tab.bounding_boxes(css(".day")) { expect labels[i].width <= button.width }
+}
+
+test "everyone's card fits at any width from 320, whatever the day or the year" {
+  set_time_limit(120s)
+  with Clock = clock_on("2026-12-31") {
+    tab = open_phone()
+    for day in ["2026-12-31", "2027-03-10", "2027-09-29", "9999-12-29"] {
+      tab.visit("/?date={day}")
+      for width in [320, 340, 360, 390, 420, 480, 720, 840] { expect_list_fits(tab, width) }
+    }
+  }
+}
+
+test "so do a long explanation, the notices, and the ways on when nobody is found" {
+  set_time_limit(120s)
+  tab = open_phone()
+  long = "z".repeat(60)
+  for query in [
+    "annemarei+{long}",
+    "rehabilitation+rehabilitations+photography+{long}",
+    "okafor&team=finance",
+  ] {
+    tab.visit("/?q={query}")
+    tab.store(:local, "changes", "[nonsense")
+    expect_list_fits(tab, 320)
+  }
+}
+
+test "everyone's profile and form fit at 320, with a year in every date" {
+  set_time_limit(120s)
+  share = each(0..8)
+  with Clock = clock_on("2026-12-31") {
+    tab = open_phone()
+    for id, person in aquarium.load().people {
+      if id % 8 != share { continue }
+      tab.visit("/?q=okafor&date=2027-03-10&person={words.slug(person.name)}")
+      tab.click("Plan time away")
+      tab.type("Last day", "2027-03-24")
+      expect_whole(tab, ".plan-form, .plan-form {parts}", 320)
+      tab.click("Save plan")
+      expect_whole(tab, ".profile, .profile {parts}", 320)
+    }
+  }
+}
+
+test "the form has as much room for a stand-in's name as the profile has" {
+  set_time_limit(120s)
+  tab = open_phone()
+  tab.visit("/?q=okafor&person=tomas-ibanez")
+  tab.click("Plan time away")
+  for width in [320, 340, 360, 390, 420, 480, 720] {
+    tab.resize(width, 700)
+    wait(1s)
+    expect tab.bounding_box("Stand-in for those days").width
+      >= tab.bounding_box(css(".choice select")).width
+    expect_whole(tab, ".plan-form, .plan-form {parts}", width)
   }
 }
