@@ -319,6 +319,8 @@ branches.stet).
 - Each person has at most one stand-in on a day. Two people who name each other are only a circle on
   a day when both are away. A chain that just stops has no cover either.
 - A stand-in may come from outside the chosen department.
+- The list, a profile and the form fit any screen from 320 wide, with no text cut off. That's only
+  tested, in Chromium, for every person on a few days.
 - "Today" is the visitor's own date, and a page that's left open follows it.
 
 ## The code

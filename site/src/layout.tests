@@ -61,10 +61,9 @@ test "everyone's card fits at any width from 320, whatever the day or the year" 
   set_time_limit(120s)
   with Clock = clock_on("2026-12-31") {
     tab = open_phone()
-    for day in ["2026-12-31", "2027-03-10", "2027-09-29", "9999-12-29"] {
-      tab.visit("/?date={day}")
-      for width in [320, 340, 360, 390, 420, 480, 720, 840] { expect_list_fits(tab, width) }
-    }
+    day = each("2026-12-31", "2027-03-10", "2027-09-29", "9999-12-29")
+    tab.visit("/?date={day}")
+    for width in [320, 340, 360, 390, 420, 480, 720, 840] { expect_list_fits(tab, width) }
   }
 }
 

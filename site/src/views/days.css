@@ -38,10 +38,18 @@
 
 .day small {
   color: var(--muted-foreground);
-  font-size: 0.72rem;
+  font-size: min(0.72rem, 3.2vw);
 }
 
 .day b { font-size: 1.1rem }
+
+/* The arrows give way, so that "Today" fits its button. */
+@media (width < 26rem) {
+  .week > .icon {
+    width: 1.5rem;
+    min-width: 0;
+  }
+}
 
 .bar {
   display: flex;

@@ -45,6 +45,8 @@ input {
   font-size: inherit;
 }
 
+input::placeholder { font-size: min(1em, 3.9vw) }
+
 :focus-visible {
   outline: 2px solid #ffd08a;
   outline-offset: 2px;
@@ -52,13 +54,13 @@ input {
 
 .examples {
   display: flex;
+  flex-wrap: wrap;
   align-items: center;
   gap: 0.4rem;
   margin-top: 0.6rem;
   padding-block: 0.25rem;
-  overflow-x: auto;
   color: #b5e3e8;
-  font-size: 0.85rem;
+  font-size: min(0.85rem, 3.75vw);
 }
 
 .examples button {

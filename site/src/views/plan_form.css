@@ -39,7 +39,7 @@ h2, p { margin: 0 }
 
 .fields {
   display: grid;
-  grid-template-columns: repeat(auto-fit, minmax(max(9rem, 40%), 1fr));
+  grid-template-columns: repeat(auto-fit, minmax(max(12rem, 40%), 1fr));
   gap: 0.75rem;
 }
 

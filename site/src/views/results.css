@@ -56,6 +56,11 @@ ul {
   gap: 0.1rem 0.8rem;
 }
 
+.absence {
+  max-width: 100%;
+  white-space: normal;
+}
+
 h3, p { margin: 0 }
 h3 { font-size: 1.1rem }
 .teams, .why { font-size: 0.8rem }
