@@ -208,3 +208,13 @@ test "each head's card and profile say once what they head, and nobody else's ti
     expect tab.texts(css("hgroup p")) == [role]
   }
 }
+
+test "a near spelling of a joined name gives the name as it's written" {
+  tab = open_page("/?q=okafor")
+  for (typed, name) in [
+    ("devreis", "de Vries"), ("annemarei", "Anne-Marie"), ("alfarsy", "Al-Farsi"),
+  ] {
+    tab.type("Search", typed)
+    expect tab.texts(css(".why")) == ["“{typed}” is close to {name}"]
+  }
+}
