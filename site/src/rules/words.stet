@@ -37,6 +37,22 @@ pub fn parts_of(joined: Str, text: Str) -> List<Text> {
   parts
 }
 
+// Returns the first stretch of `text` that spells `joined`, as "de Vries" spells "devries".
+pub fn as_written(joined: Str, text: Str) -> Text? {
+  all = pieces(text)
+  for from, first in all {
+    if first.key.is_empty() { continue }
+    var spelled = "", written = ""
+    for piece in all[from..] {
+      spelled.add(piece.key)
+      written.add(piece.text)
+      if spelled == joined { return written }
+    }
+  }
+
+  none
+}
+
 // Cutting these short would turn "it's" into IT, and "he's" into the start of "head".
 const contractions = keys("he's here's how's it's let's she's that's there's what's where's who's")
 

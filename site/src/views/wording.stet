@@ -45,8 +45,7 @@ pub fn team_path(company: Company, team: DepartmentId) -> Text {
 
 // Explains a match that the highlighted word doesn't explain by itself.
 pub fn explain(hit: Hit, person: Person) -> Text? {
-  found =
-    words.pieces(person.name).first_where(piece => piece.key == hit.found)?.text else hit.found
+  found = words.as_written(hit.found, person.name) else hit.found
   match hit.fit {
     :nickname => "“{hit.typed}” and {found} can be the same name"
     :near_name | :near_work => "“{hit.typed}” is close to {found}"
