@@ -69,6 +69,29 @@ test "bad dates are refused, with the reason, and nothing is saved" {
   expect plans(tab).size == 1 and notices(tab) == ["The answers below include 3 changes of yours."]
 }
 
+test "a year before 1000 is refused, and the form says to give it in full" {
+  set_time_limit(120s)
+  tab = open_page("/?q=payslips&person=anne-marie-dubois")
+  tab.click("Plan time away")
+  in_full = "Give the year in full, with all four digits."
+  cases: List<(Text, Text, Text)> = [
+    ("0027-03-04", march(12), in_full),
+    (march(4), "0027-03-12", in_full),
+    ("0999-03-04", "0999-03-12", in_full),
+    ("0027-03-04", "", in_full),
+    ("", march(12), "The plan needs a first day."),
+  ]
+  for (first, last, why) in cases {
+    enter_days(tab, first, last)
+    tab.click("Save plan")
+    expect refusals(tab) == [why] and plans(tab).is_empty() and tab.value("First day") == first
+  }
+
+  enter_days(tab, "1000-03-04", "1000-03-12")
+  tab.click("Save plan")
+  expect plans(tab).size == 1
+}
+
 test "of two tabs that fill in the same days, only the first to save gets them" {
   set_time_limit(120s)
   tab = open_page("/?q=okafor&person=tomas-ibanez")
