@@ -59,14 +59,23 @@ pub data Entries {
   replaces: Plan? = none,
 } where @stand_in != @person
 
-pub type Refusal = no_first_day | no_last_day | backwards | too_long(days: Int) | clash(Plan)
+pub type Refusal =
+  | no_first_day
+  | no_last_day
+  | short_year
+  | backwards
+  | too_long(days: Int)
+  | clash(Plan)
+
 pub type Verdict = accepted(Plan) | refused(Refusal)
 
 pub fn Entries.judge(self, saved: [Plan]) -> Verdict {
-  // Just these are accepted: both dates, in order, at most 366 days, and none in another plan.
+  // Just these are accepted: both dates, with full years and in order, at most 366 days, and none
+  // in another plan.
   claim (result is :accepted(_))
     == (@first is some(first)
       and @last is some(last)
+      and first.year >= 1000
       and first <= last
       and first.through(last).size <= 366
       and every other in saved {
@@ -74,6 +83,14 @@ pub fn Entries.judge(self, saved: [Plan]) -> Verdict {
           or other.person != @person
           or every day: Date { not (first <= day <= last and other.includes(day)) }
       })
+
+  // A day is only called missing if it is, and the first fault in the dates is the one that's
+  // given.
+  claim (result == :refused(:no_first_day)) == (@first is none)
+  claim (result == :refused(:no_last_day))
+    == (@first is some(first) and first.year >= 1000 and @last is none)
+  claim (result == :refused(:short_year))
+    == (@first is some(first) and (first.year < 1000 or (@last is some(last) and last.year < 1000)))
 
   // The plan is what was filled in.
   claim if result is :accepted(plan) {

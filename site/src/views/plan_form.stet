@@ -84,6 +84,7 @@ fn explain(refusal: Refusal) -> Text {
   match refusal {
     :no_first_day => "The plan needs a first day."
     :no_last_day => "The plan needs a last day."
+    :short_year => "Give the year in full, with all four digits."
     :backwards => "The last day is before the first."
     :too_long(days) =>
       "A plan can have {plans.max_days} days at most, and this has {days.with_commas()}."
