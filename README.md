@@ -54,8 +54,9 @@ most weeks.
 ## Planning time away
 
 A plan has a first and a last day, a reason, and a stand-in for those days, or "As usual". It's
-refused if a date is missing, if it ends before it begins, if it's longer than 366 days, or if it
-shares a day with another of that person's plans. It may overlap their leave, marks and days off.
+refused if a date is missing or has a year before 1000, if it ends before it begins, if it's longer
+than 366 days, or if it shares a day with another of that person's plans. It may overlap their leave,
+marks and days off.
 
 - **On its days** the person is away for its reason, and their Away switch is locked. Its stand-in
   takes the place of their own in every chain. It never repeats, and counts as one change.
@@ -92,8 +93,9 @@ saved, which saves the earlier ones too, or when the unsaved ones are undone.
 - A mark on a past day still counts as a change, since past days can be chosen.
 - A change that's saved under a name that nobody has is taken to be about someone who has left, and
   not to be damaged. It's counted, but changes nothing.
-- A saved plan that the form would refuse makes all the changes unreadable. So does one with a
-  reason that the form doesn't offer, or with the person as their own stand-in.
+- A saved plan that the form would refuse makes all the changes unreadable, unless it just has a year
+  before 1000. So does one with a reason that the form doesn't offer, or with the person as their own
+  stand-in.
 
 ## How a sentence is read
 
@@ -251,16 +253,18 @@ branches.stet).
 
 **A plan does what it says on its own days, and nothing on any other** (plans.stet, changes.stet).
 
-- Proved: a plan is accepted just when it has both dates, in order, has at most 366 days, and shares
-  none with another of that person's plans, apart from the one that it replaces. What's saved is
-  what was filled in. Nobody ever has two plans for one day.
+- Proved: a plan is accepted just when it has both dates, with full years and in order, has at most
+  366 days, and shares none with another of that person's plans, apart from the one that it replaces.
+  What's saved is what was filled in. Nobody ever has two plans for one day.
+- Proved: a refusal says that a date is missing, or that its year is short, just when that's the
+  first fault in the dates.
 - Proved: on its days, the person is away for its reason, and their stand-in is the one that it
   names, or else their own, as changed. Nobody else's days or stand-in change.
 - Proved: saving, editing or removing a plan changes nobody's absence or chain outside its days, old
   and new. Removing a plan that was just added leaves the changes exactly as they were.
 - An earlier day's "back on" and "Try … on" look ahead, so a plan can move those dates.
-- Only tested: which reason a refusal gives, the words for each kind of time away, and what happens
-  when two tabs make or edit plans together.
+- Only tested: reading the dates from the form, the other reasons for a refusal, the words for each
+  kind of time away, and what happens when two tabs make or edit plans together.
 
 **The forecast lists just the people and days whose cover saving takes away or brings**
 (forecast.stet).

@@ -14,6 +14,9 @@ pub table Purpose | label: Str       | reason: Reason {
 
 pub const max_days = 366
 
+// An earlier year has been typed short, such as 27 for 2027.
+const least_year = 1000
+
 // Both the first day and the last are spent away. With no stand-in, the person's own is used.
 pub data Plan { person: Text, first: Date, last: Date, purpose: Purpose, stand_in: Text? = none }
   where 0 <= time.days_between(@first, @last) < max_days and @stand_in != @person
@@ -102,7 +105,9 @@ pub fn Entries.judge(self, saved: [Plan]) -> Verdict {
   }
 
   first = @first else return :refused(:no_first_day)
+  if first.year < least_year { return :refused(:short_year) }
   last = @last else return :refused(:no_last_day)
+  if last.year < least_year { return :refused(:short_year) }
   days = time.days_between(first, last) + 1
   if days < 1 { return :refused(:backwards) }
   if days > max_days { return :refused(:too_long(days)) }

@@ -10,8 +10,9 @@ import ./who_to_ask { WhoToAsk }
 import ./wording
 
 pub view PlanForm(id: PersonId, day: Date, editing: Plan?, on.close) {
-  var first: Date? = editing?.first else day
-  var last: Date? = editing?.last else day
+  // These are text, since a field that's tied to a date takes a short year for no date at all.
+  var first = "{editing?.first else day}"
+  var last = "{editing?.last else day}"
   var purpose = editing?.purpose else Purpose.holiday
   var stand_in = if editing?.stand_in is some(slug) {
     state.company.find_person(slug)
@@ -21,8 +22,8 @@ pub view PlanForm(id: PersonId, day: Date, editing: Plan?, on.close) {
 
   live entries = Entries {
     person: state.slug_of(id),
-    first: @first,
-    last: @last,
+    first: Date.parse(@first),
+    last: Date.parse(@last),
     purpose: @purpose,
     stand_in: @stand_in.map(it => state.slug_of(it)),
     replaces: editing,

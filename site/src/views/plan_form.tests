@@ -92,6 +92,17 @@ test "a year before 1000 is refused, and the form says to give it in full" {
   expect plans(tab).size == 1
 }
 
+test "a plan that was saved with a short year still opens, and can be mended" {
+  tab = open_page("/?q=okafor&person=tomas-ibanez")
+  plan = `{"person":"tomas-ibanez","first":"0027-03-08","last":"0027-03-08","purpose":"leave"}`
+  tab.store(:local, "changes", `{"plans":[` + plan + "]}")
+  tab.click(css(".plan button", text: "Edit"))
+  expect tab.value("First day") == "0027-03-08" and refusals(tab).size == 1
+  enter_days(tab, march(8), march(8))
+  tab.click("Save plan")
+  expect plans(tab) == ["Mar 8 Leave. Stand-in: As usual"]
+}
+
 test "of two tabs that fill in the same days, only the first to save gets them" {
   set_time_limit(120s)
   tab = open_page("/?q=okafor&person=tomas-ibanez")
