@@ -178,3 +178,9 @@ test "a plan whose stand-in has left has nobody, until it's edited" {
   tab.click("Save plan")
   expect plans(tab) == ["Mar 3 Leave. Stand-in: As usual"] and stand_ins(tab) == ["Catherine Ashby"]
 }
+
+test "someone who is on leave isn't said to have nothing planned" {
+  tab = open_page("/?q=payslips&person=anne-marie-dubois")
+  expect tab.texts(css(".step small"))[0] == "On parental leave, back on Mon, Mar 22"
+  expect tab.texts(css(".plans > p")) == ["You haven't added any plans."]
+}
