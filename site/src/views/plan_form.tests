@@ -28,7 +28,7 @@ test "closing the form changes nothing, and leaves the profile open" {
   if each(false, true) { tab.click("Cancel") } else { tab.press("escape") }
   expect tab.texts(css("dialog h2")) == ["Giuseppe Romano"] and tab.is_focused("Plan time away")
   expect tab.texts(css(".verdict")) == ["At work today"] and notices(tab).is_empty()
-  expect tab.is_visible("Nothing is planned.")
+  expect tab.is_visible("You haven't added any plans.")
   tab.click("Plan time away")
   expect tab.value("Last day") == march(3)
 }

@@ -24,7 +24,7 @@ pub view PlanList(id: PersonId, day: Date) {
       </button>
     </div>
     saved = state.plans_of(id)
-    if saved.is_empty() { <p class="muted">"Nothing is planned."</p> }
+    if saved.is_empty() { <p class="muted">"You haven't added any plans."</p> }
     for plan in saved key plan.first.day_number() {
       <PlanRow plan={plan} on.open={open_form(plan)}/>
     }
