@@ -30,20 +30,27 @@ fn read_hyphens(typed: [Compound], names: Set<Text>, work: Set<Text>) -> List<Te
   spec apart = typed.flat_map(parts => parts)
   claim if every key in apart { names.has(key) } { result == apart }
 
-  // No word is made up that would match nobody.
-  claim every key in result { apart.has(key) or work.has(key) }
+  // So is a sentence in which no hyphen hides a word of somebody's work.
+  claim if every parts in typed { not work.has(parts.join("")) or parts is [_] } { result == apart }
 
-  var keys = List<Text>()
-  for parts in typed {
-    joined = parts.join("")
-    if work.has(joined) and not parts.all(part => names.has(part)) {
-      keys.push(joined)
+  // Each word is kept, joined just if that makes it somebody's work and it isn't a name.
+  claim every parts in typed {
+    if work.has(parts.join("")) and any part in parts { not names.has(part) } {
+      result.has(parts.join(""))
     } else {
-      keys.extend(parts)
+      every part in parts { result.has(part) }
     }
   }
 
-  keys
+  // No word is made up that would match nobody.
+  claim every key in result { apart.has(key) or work.has(key) }
+
+  typed.flat_map(parts => read_compound(parts, names, work))
+}
+
+fn read_compound(parts: Compound, names: Set<Text>, work: Set<Text>) -> List<Text> {
+  joined = parts.join("")
+  if work.has(joined) and not parts.all(part => names.has(part)) { [joined] } else { parts }
 }
 
 spec fn is_word(key: Text, names: Set<Text>) -> Bool { names.has(key) or not filler.has(key) }
