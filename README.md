@@ -26,10 +26,6 @@ and keeps all of those. Opening a profile and closing it are each a step that Ba
 
 ## When it can't wait
 
-**A question for the owner:** who should be called when the head is away too? The ticket doesn't
-say, and the page never suggests someone who is away. So for now it's whoever covers for the head,
-and if the head has no cover either, nobody. It doesn't go on to the Director or another department.
-
 Under "No cover", in the box and under the chain in a profile, a line says who to call if it can't
 wait, with their extension and email link. That's the head of the top department above the first
 team that the person's profile lists, whichever department is chosen in the tree. Only top
@@ -37,8 +33,8 @@ departments have heads, and they're in departments.csv.
 
 - It goes by the chosen day, and by your changes and plans, as a chain does.
 - If the head is away, the line names whoever covers for them, and says so.
-- If the head has no cover, the line says that, and gives no number. A head's own box has no line
-  then, since it says "No cover" already.
+- If the head has no cover, the line says that, and the call goes no further. A head's own box has
+  no line then, since it says "No cover" already.
 - Whoever is named isn't covering for the person. They still have no cover in every count, bar,
   calendar and forecast.
 - A head is searched for as if "Head of" their department were among their duties. Their card and
@@ -55,8 +51,8 @@ most weeks.
 
 A plan has a first and a last day, a reason, and a stand-in for those days, or "As usual". It's
 refused if a date is missing or has a year before 1000, if it ends before it begins, if it's longer
-than 366 days, or if it shares a day with another of that person's plans. It may overlap their leave,
-marks and days off.
+than 366 days, or if it shares a day with another of that person's plans. It may overlap their
+leave, marks and days off.
 
 - **On its days** the person is away for its reason, and their Away switch is locked. Its stand-in
   takes the place of their own in every chain. It never repeats, and counts as one change.
@@ -90,12 +86,14 @@ saved, which saves the earlier ones too, or when the unsaved ones are undone.
   and one of two tabs that save at the same instant can lose its change.
 - If another tab saves after this one has failed to, this one won't overwrite that. It keeps its own
   answers and its warning, and saves nothing until it's reloaded or its changes are discarded.
+- If the saved text is damaged while a tab is open, that tab warns at once, but goes on including
+  the changes that it had read. Its next change saves them again.
 - A mark on a past day still counts as a change, since past days can be chosen.
 - A change that's saved under a name that nobody has is taken to be about someone who has left, and
   not to be damaged. It's counted, but changes nothing.
-- A saved plan that the form would refuse makes all the changes unreadable, unless it just has a year
-  before 1000. So does one with a reason that the form doesn't offer, or with the person as their own
-  stand-in.
+- A saved plan that the form would refuse makes all the changes unreadable, unless it just has a
+  year before 1000. So does one with a reason that the form doesn't offer, or with the person as
+  their own stand-in.
 
 ## How a sentence is read
 
@@ -145,6 +143,10 @@ all names is never joined.
   his card says that "hill" is close to Bill.
 - A name that's also filler is always the name, so with an Or on the staff, "Bill or Will" would
   find nobody. A test keeps such names out of the sample.
+- A comma is never an "or". "Bill, Will or Phil in purchasing" is two whole guesses, so it lists
+  Bills and Wills from any department. A polite word that isn't filler, such as "thanks", is a word
+  like any other.
+- A nickname has to be spelled as it's listed, so "Lizzy" finds nobody.
 - What a word means plays no part: "not Bill" lists the Bills, and says that "not" was left out.
 
 ## The rules that it keeps
@@ -153,8 +155,8 @@ The proofs are about the functions in site/src/rules, and hold for any company. 
 all of the rules below:
 
 - The page around those functions is only tested: what it draws, what it passes to them, its
-  buttons, its storage, the days that it offers and the loading of the sample. The page tests compare
-  its lists, counts, chains and bars with answers worked out by hand.
+  buttons, its storage, the days that it offers and the loading of the sample. The page tests
+  compare its lists, counts, chains and bars with answers worked out by hand.
 - What counts as a match is only tested. That's cutting text into words, ignoring case, accents and
   a typed "'s", and recognizing a nickname, part of a name, a near spelling or a word of someone's
   work.
@@ -180,8 +182,9 @@ all of the rules below:
   is under their own tier's heading, and no heading comes twice.
 - Proved: a word fits someone who has all of it in their work or teams more closely than someone who
   hasn't, unless it's that other person's name, nickname or part of their name.
-- Only tested: gathering those words from titles, duties and departments; that for each of those in
-  the sample, the people who have every word lead their tier; and that the sample is from A to Z.
+- Proved: a head's own work has every word of "Head of" their department.
+- Only tested: gathering the other words from titles, duties and departments; that for each of those
+  in the sample, the people who have every word lead their tier; and that the sample is from A to Z.
 
 **Whole guesses list just the people who match all of one, each once** (query.stet, search.stet).
 
@@ -196,8 +199,10 @@ all of the rules below:
 **A search that finds somebody is never loosened, and no word but filler is left out silently**
 (query.stet, loosening.stet, listing.stet).
 
-- Proved: reading a sentence drops just the filler words that aren't anybody's name. A word that's
-  typed alone is kept.
+- Proved: once its hyphens are read, a sentence loses just the filler words that aren't anybody's
+  name. A word that's typed alone is kept.
+- Proved: a hyphenated word is joined if that makes it a word of someone's work or teams, unless
+  its parts are all names. Otherwise each part is kept. A search with no word to join is unchanged.
 - Proved: if the words as typed find somebody, nothing is left out. Otherwise the search is made
   again without the words that match nobody, apart from those that have to stay. Each word that's
   left out is reported, was typed, and matches nobody. The day and the filters play no part.
@@ -229,14 +234,15 @@ branches.stet).
 
 - Proved: this is for everyone with no cover who has a head, and for nobody else. Their head is that
   of the top department above their first team.
-- Proved: the one to call is the head if they're at work, and otherwise whoever covers for them. It's
-  never someone who is away that day, or the person themselves.
+- Proved: the one to call is the head if they're at work, and otherwise whoever covers for them.
+  It's never someone who is away that day, or the person themselves.
 - There isn't always someone to call. If the head has no cover either, nobody is named, which is
   common in the sample.
 - Only tested: who the sample's heads are; that the box and the profile, which draw the same view,
   name the same person; and that the counts, bars, calendars and forecasts are as they were.
 
-**Who is away on a day, who covers and when each is back never depend on when you ask** (state.stet).
+**Who is away on a day, who covers and when each is back never depend on when you ask**
+(state.stet).
 
 - The sample is a constant, and the rules about cover are given the chosen day, and not today's
   date.
@@ -254,8 +260,8 @@ branches.stet).
 **A plan does what it says on its own days, and nothing on any other** (plans.stet, changes.stet).
 
 - Proved: a plan is accepted just when it has both dates, with full years and in order, has at most
-  366 days, and shares none with another of that person's plans, apart from the one that it replaces.
-  What's saved is what was filled in. Nobody ever has two plans for one day.
+  366 days, and shares none with another of that person's plans, apart from the one that it
+  replaces. What's saved is what was filled in. Nobody ever has two plans for one day.
 - Proved: a refusal says that a date is missing, or that its year is short, just when that's the
   first fault in the dates.
 - Proved: on its days, the person is away for its reason, and their stand-in is the one that it
@@ -325,6 +331,7 @@ branches.stet).
 - A stand-in may come from outside the chosen department.
 - The list, a profile and the form fit any screen from 320 wide, with no text cut off. That's only
   tested, in Chromium, for every person on a few days.
+- High-contrast mode isn't supported.
 - "Today" is the visitor's own date, and a page that's left open follows it.
 
 ## The code
@@ -344,4 +351,5 @@ It uses Stet's look, tree_view, dialog, tooltips, shortcuts, avatar and icons. I
   options. A stand-in is one of 54 names, for which the browser's own select is enough.
 - panes, since the tree needs no resizing, and folds away on a phone.
 - tabs, since the availability buttons filter one list and don't switch between panels.
-- toasts, since each change shows at once in the profile where it's made.
+- toasts, since each change shows at once in the profile where it's made, and a warning has to stay
+  and cover nothing.
