@@ -74,3 +74,8 @@ test "clicking and typing at random breaks nothing" {
   set_time_limit(120s)
   open_page(each("/?q=bill", "/?q=okafor&person=tomas-ibanez")).run_random_steps(40)
 }
+
+test "an address whose date can't be read is about today" {
+  tab = open_page("/?q=okafor&date={each("nonsense", "2027-02-30")}")
+  expect names(tab) == ["William Okafor"] and tab.texts(css("h1")) == ["Who can help today?"]
+}

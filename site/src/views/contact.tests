@@ -1,5 +1,5 @@
 import test_tabs { BrowserTab, css }
-import ../visits { march, open_page }
+import ../visits { fill_in_plan, march, open_page }
 
 with test_tabs
 
@@ -150,4 +150,24 @@ test "who to call follows your changes to the head" {
   expect in_box(tab) == ["The head of Finance is away too, and has no cover."]
   tab.click("Away today")
   expect in_box(tab) == call_francois
+}
+
+test "who to call follows a plan of the head's, even one that changes nobody's cover" {
+  tab = open_page("/?q=payslips&person=francois-lefevre")
+  fill_in_plan(tab, 4, 5, reason: "Course", stand_in: "Deborah Klein")
+  expect tab.texts(css(".forecast p")) == ["It changes nobody's cover."]
+  tab.click("Save plan")
+
+  // Deborah has Fridays off.
+  covering = "who is covering for François Lefèvre, the head of Finance."
+  cases: List<(Int, List<Text>)> = [
+    (3, call_francois),
+    (4, ["If it can't wait, call Deborah Klein, {covering}", "Ext. 210"]),
+    (5, ["If it can't wait, call Rajesh Iyer, {covering}", "Ext. 238"]),
+    (8, call_francois),
+  ]
+  for (day, lines) in cases {
+    tab.visit("/?q=payslips&date={march(day)}")
+    expect in_box(tab) == lines
+  }
 }

@@ -218,3 +218,34 @@ test "a near spelling of a joined name gives the name as it's written" {
     expect tab.texts(css(".why")) == ["“{typed}” is close to {name}"]
   }
 }
+
+test "a hyphenated word and 'head of' work beside 'or', and beside a word that's left out" {
+  tab = open_page("/?q=okafor")
+  tab.type("Search", "Wi-Fi or payslips")
+  expect names(tab) == ["Anne-Marie Dubois", "Oluwaseun Bello"]
+  tab.type("Search", "Mr Wi-Fi")
+  expect names(tab) == ["Oluwaseun Bello"]
+  expect tab.texts(css(".left-out")) == ["Nobody matches “mr”, so that word was left out."]
+  tab.type("Search", "head of science or head of finance")
+  expect names(tab) == ["François Lefèvre", "José María Muñoz"]
+}
+
+// README.md gives these, and the next test's, among the limits of a search.
+test "a side of 'or' can be lost with no notice, and a nickname has to be spelled as it's listed" {
+  tab = open_page("/?q=okafor")
+  cases: List<(Str, List<Text>)> = [
+    ("Bill Hartley or Priya", ["Bill Hartley"]),
+    ("Al-Farsi or Okafor", ["Mohammed Al-Farsi"]),
+    ("A keeper called Kenji or Zoe, thanks", ["Kenji Watanabe"]),
+    ("Lizzy", []),
+  ]
+  for (typed, listed) in cases {
+    tab.type("Search", typed)
+    expect names(tab) == listed and tab.count(css(".left-out")) == 0
+  }
+}
+
+test "two typed words may match one word of a name" {
+  expect open_page("/?q=Bill+Hill").texts(css(".tier h2, .tier h3"))
+    == ["Almost the exact name", "Bill Hartley", "Near spelling", "Will Abernathy", "Jill Marsh"]
+}

@@ -1,0 +1,66 @@
+// What's kept in the browser, and what the page makes of it when it's read again.
+import test_tabs { css }
+import ./visits { fill_in_plan, march, notices, open_page, stand_ins, unreadable }
+
+with test_tabs
+
+// Visitors have text like this in their browsers, so its form must never change.
+const one_of_each = `{"absences":[{"person":"tomas-ibanez","day":"2027-03-03"}],"stand_ins":{"tomas-ibanez":""},"plans":[{"person":"tomas-ibanez","first":"2027-03-04","last":"2027-03-04","purpose":"holiday"},{"person":"tomas-ibanez","first":"2027-03-05","last":"2027-03-05","purpose":"course","stand_in":"mei-chen"}]}`
+
+test "a mark, Nobody, 'As usual' and a named stand-in are saved as just this text" {
+  tab = open_page("/?q=okafor&person=tomas-ibanez")
+  tab.click("Away today")
+  tab.type("Stand-in", "Nobody")
+  fill_in_plan(tab, 4, 4)
+  tab.click("Save plan")
+  fill_in_plan(tab, 5, 5, reason: "Course", stand_in: "Mei Chen")
+  tab.click("Save plan")
+  expect tab.stored(:local, "changes") == one_of_each
+}
+
+test "a saved Nobody ends a chain, 'As usual' follows that, and a named stand-in overrides it" {
+  tab = open_page("/?q=okafor")
+  tab.store(:local, "changes", one_of_each, is_heard: false)
+  for day in [3, 4] {
+    tab.visit("/?q=okafor&date={march(day)}")
+    expect notices(tab) == ["The answers below include 4 changes of yours."]
+    expect tab.texts(css(".route, .first-back")) == [
+      "The stand-ins run out: William Okafor → Priya Raman → Tomás Ibáñez → nobody.",
+      "Try Mei Chen on Fri, Mar 5.",
+    ]
+  }
+
+  tab.visit("/?q=okafor&date={march(5)}")
+  expect stand_ins(tab) == ["Mei Chen"]
+}
+
+test "a tab keeps the changes that it had read when their text is damaged, and saves them again" {
+  tab = open_page("/?q=okafor&person=tomas-ibanez")
+  tab.click("Away today")
+  tab.store(:local, "changes", "[nonsense")
+  expect notices(tab) == [unreadable]
+  expect tab.is_checked("Away today") and stand_ins(tab) == ["Catherine Ashby"]
+
+  tab.type("Stand-in", "Alex Tan")
+  for _ in 0..2 {
+    expect tab.count(css("[role=alert]")) == 0 and stand_ins(tab) == ["Alex Tan"]
+    expect notices(tab) == ["The answers below include 2 changes of yours."]
+    tab.reload()
+  }
+}
+
+test "changes that name someone who has left are counted, and such a stand-in is Nobody" {
+  tab = open_page("/?q=okafor")
+  tab.store(
+    :local,
+    "changes",
+    `{"absences":[{"person":"nemo","day":"2027-03-03"}],"stand_ins":{"priya-raman":"nemo"}}`,
+  )
+  tab.visit("/?q=okafor&person=priya-raman")
+  expect notices(tab) == ["The answers below include 2 changes of yours."]
+  expect tab.texts(css(".route, .first-back")) == [
+    "The stand-ins run out: William Okafor → Priya Raman → nobody.",
+    "Try Priya Raman on Wed, Mar 10.",
+  ]
+  expect tab.texts(css(".choice option:checked")) == ["Nobody"]
+}
