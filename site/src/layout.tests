@@ -1,8 +1,9 @@
 // Whether the page fits a phone.
 import test_tabs { BrowserTab, css, open_blank_tab, open_tab, wait }
+import ./rules/saved_text
 import ./rules/words
 import ./sample/aquarium
-import ./visits { clock_on, open_page }
+import ./visits { clock_on, open_page, store_changes }
 
 with test_tabs
 
@@ -77,7 +78,7 @@ test "so do a long explanation, the notices, and the ways on when nobody is foun
     "okafor&team=finance",
   ] {
     tab.visit("/?q={query}")
-    tab.store(:local, "changes", "[nonsense")
+    store_changes(tab, saved_text.damaged)
     expect_list_fits(tab, 320)
   }
 }

@@ -1,6 +1,10 @@
 // What's kept in the browser, and what the page makes of it when it's read again.
 import test_tabs { css }
-import ./visits { fill_in_plan, march, notices, open_page, stand_ins, unreadable }
+import ./rules/saved_text
+import ./visits {
+  changes_notice, fill_in_plan, including, march, open_page, stand_ins, store_changes,
+  stored_changes, unreadable,
+}
 
 with test_tabs
 
@@ -15,15 +19,15 @@ test "a mark, Nobody, 'As usual' and a named stand-in are saved as just this tex
   tab.click("Save plan")
   fill_in_plan(tab, 5, 5, reason: "Course", stand_in: "Mei Chen")
   tab.click("Save plan")
-  expect tab.stored(:local, "changes") == one_of_each
+  expect stored_changes(tab) == one_of_each
 }
 
 test "a saved Nobody ends a chain, 'As usual' follows that, and a named stand-in overrides it" {
   tab = open_page("/?q=okafor")
-  tab.store(:local, "changes", one_of_each, is_heard: false)
+  store_changes(tab, one_of_each, is_heard: false)
   for day in [3, 4] {
     tab.visit("/?q=okafor&date={march(day)}")
-    expect notices(tab) == ["The answers below include 4 changes of yours."]
+    expect changes_notice(tab) == [including(4)]
     expect tab.texts(css(".route, .first-back")) == [
       "The stand-ins run out: William Okafor → Priya Raman → Tomás Ibáñez → nobody.",
       "Try Mei Chen on Fri, Mar 5.",
@@ -37,27 +41,24 @@ test "a saved Nobody ends a chain, 'As usual' follows that, and a named stand-in
 test "a tab keeps the changes that it had read when their text is damaged, and saves them again" {
   tab = open_page("/?q=okafor&person=tomas-ibanez")
   tab.click("Away today")
-  tab.store(:local, "changes", "[nonsense")
-  expect notices(tab) == [unreadable]
+  store_changes(tab, saved_text.damaged)
+  expect changes_notice(tab) == [unreadable]
   expect tab.is_checked("Away today") and stand_ins(tab) == ["Catherine Ashby"]
 
   tab.type("Stand-in", "Alex Tan")
   for _ in 0..2 {
     expect tab.count(css("[role=alert]")) == 0 and stand_ins(tab) == ["Alex Tan"]
-    expect notices(tab) == ["The answers below include 2 changes of yours."]
+    expect changes_notice(tab) == [including(2)]
     tab.reload()
   }
 }
 
 test "changes that name someone who has left are counted, and such a stand-in is Nobody" {
   tab = open_page("/?q=okafor")
-  tab.store(
-    :local,
-    "changes",
-    `{"absences":[{"person":"nemo","day":"2027-03-03"}],"stand_ins":{"priya-raman":"nemo"}}`,
-  )
+  mark = saved_text.mark("nemo", march(3))
+  store_changes(tab, saved_text.of(marks: [mark], stand_ins: [("priya-raman", "nemo")]))
   tab.visit("/?q=okafor&person=priya-raman")
-  expect notices(tab) == ["The answers below include 2 changes of yours."]
+  expect changes_notice(tab) == [including(2)]
   expect tab.texts(css(".route, .first-back")) == [
     "The stand-ins run out: William Okafor → Priya Raman → nobody.",
     "Try Priya Raman on Wed, Mar 10.",

@@ -20,11 +20,26 @@ pub fn names(tab: BrowserTab) -> List<Text> { tab.texts(css(".result h3")) }
 
 pub fn stand_ins(tab: BrowserTab) -> List<Text> { tab.texts(css(".stand-in strong")) }
 
-pub fn notices(tab: BrowserTab) -> List<Text> { tab.texts(css(".changes p")) }
+pub fn left_out_notice(tab: BrowserTab) -> List<Text> { tab.texts(css("[role=status] .left-out")) }
+
+pub fn leaving_out(word: Str) -> Text { "Nobody matches “{word}”, so that word was left out." }
+
+pub fn changes_notice(tab: BrowserTab) -> List<Text> { tab.texts(css(".changes p")) }
+
+pub fn including(count: Int) -> Text {
+  "The answers below include {count} {if count == 1 { "change" } else { "changes" }} of yours."
+}
 
 pub const unreadable =
   "Your saved changes couldn't be read, and aren't included in the answers below. "
     + "A new change will replace them."
+
+// The page hears this as another tab's save, unless `is_heard` is false.
+pub fn store_changes(tab: BrowserTab, text: Str, is_heard: Bool = true) {
+  tab.store(:local, "changes", text, is_heard: is_heard)
+}
+
+pub fn stored_changes(tab: BrowserTab) -> Text? { tab.stored(:local, "changes") }
 
 pub fn march(day: Int) -> Text { "2027-03-{day.zero_pad(2)}" }
 

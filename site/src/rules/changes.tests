@@ -1,5 +1,6 @@
 import ./company { Person }
 import ./fixtures { company_of, january }
+import ./saved_text
 import ./schedule { Reason }
 
 fn pair() -> Company {
@@ -79,28 +80,24 @@ test "an edit replaces a plan, and someone's plans are listed by date" {
   expect changes.plans_of("ann-ash").map(plan => plan.last.day) == [2, 9] and changes.count() == 3
 }
 
-fn plan_text(first: Str, last: Str, rest: Str = `"purpose":"leave"`) -> Text {
-  `{"person":"ann-ash",` + "\"first\":\"{first}\",\"last\":\"{last}\",{rest}}"
-}
-
-fn parse_plans(plans: [Text]) -> Changes? { parse(`{"plans":[` + plans.join(",") + "]}") }
-
 test "a saved plan that the form would refuse, or couldn't make, is unreadable" {
-  good = plan_text("2027-01-05", "2027-01-06")
-  expect parse_plans([good, plan_text("2027-01-07", "2028-01-07")])?.plans.size == 2
+  good = saved_text.plan("ann-ash", "2027-01-05", "2027-01-06")
+  longest = saved_text.plan("ann-ash", "2027-01-07", "2028-01-07")
+  expect parse(saved_text.of(plans: [good, longest]))?.plans.size == 2
 
   bad = each(
     good,
-    plan_text("2027-01-06", "2027-01-09"),
-    plan_text("2027-01-09", "2027-01-08"),
-    plan_text("2027-01-07", "2028-01-08"),
-    plan_text("2027-01-07", ""),
+    saved_text.plan("ann-ash", "2027-01-06", "2027-01-09"),
+    saved_text.plan("ann-ash", "2027-01-09", "2027-01-08"),
+    saved_text.plan("ann-ash", "2027-01-07", "2028-01-08"),
+    saved_text.plan("ann-ash", "2027-01-07", ""),
     `{"person":"ann-ash","first":"2027-01-07","purpose":"leave"}`,
-    plan_text("2027-01-07", "2027-01-08", rest: `"purpose":"marked"`),
-    plan_text("2027-01-07", "2027-01-08", rest: `"purpose":"leave","stand_in":"ann-ash"`),
-    plan_text("2027-01-07", "2027-01-08", rest: `"purpose":"leave","standin":"bo-birch"`),
+    saved_text.plan("ann-ash", "2027-01-07", "2027-01-08", purpose: "marked"),
+    saved_text.plan("ann-ash", "2027-01-07", "2027-01-08", stand_in: "ann-ash"),
+    saved_text.plan("ann-ash", "2027-01-07", "2027-01-08", stand_in: "bo-birch")
+      .replace("stand_in", "standin"),
   )
-  expect parse_plans([good, bad]) is none
+  expect parse(saved_text.of(plans: [good, bad])) is none
 }
 
 test "a mark that's taken off and made again leaves the same changes" {

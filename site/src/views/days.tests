@@ -1,8 +1,8 @@
 import clock { FakeClock }
-import json
 import test_tabs { BrowserTab, css, open_blank_tab, open_tab, wait }
 import time
-import ../visits { clock_on, noon_on, open_page, stand_ins }
+import ../rules/saved_text
+import ../visits { clock_on, including, noon_on, open_page, stand_ins, store_changes }
 
 with test_tabs
 
@@ -165,7 +165,7 @@ test "who is away, who covers and when each is back don't depend on the day of a
   set_time_limit(120s)
   day = each("2026-01-01", "2027-03-14", "2036-12-29")
   changes =
-    json.fill(`{"absences":[{"person":"tomas-ibanez","day":?}],"stand_ins":{"mei-chen":""}}`, day)
+    saved_text.of(marks: [saved_text.mark("tomas-ibanez", day)], stand_ins: [("mei-chen", "")])
 
   // The browser only starts from this clock, so the test keeps track of the time itself.
   var now = noon_on("2020-01-01"), answers = List<List<Text>>()
@@ -175,9 +175,9 @@ test "who is away, who covers and when each is back don't depend on the day of a
       asked = noon_on(day) + 24h * days_later
       wait(asked - now)
       now = asked
-      tab.store(:local, "changes", changes)
+      store_changes(tab, changes)
       tab.visit("/?date={day}")
-      expect tab.is_visible("The answers below include 2 changes of yours.")
+      expect tab.is_visible(including(2))
       expect tab.is_visible("Back to today") == (days_later != 0)
       lines = tab.texts(css(".result h3, .absence, .stand-in strong, .route, .first-back"))
       answers.push(lines.map(line => without_year(line)))

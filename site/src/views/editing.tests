@@ -1,5 +1,6 @@
 import test_tabs { css, open_tab }
-import ../visits { notices, open_page, stand_ins, unreadable }
+import ../rules/saved_text
+import ../visits { changes_notice, including, open_page, stand_ins, store_changes, unreadable }
 
 with test_tabs
 
@@ -30,8 +31,7 @@ test "two tabs that take turns at making changes keep each other's" {
 
   // Mei has Wednesdays off.
   expect stand_ins(tab) == ["Alex Tan"] and stand_ins(other) == ["Tomás Ibáñez"]
-  notice = "The answers below include 4 changes of yours."
-  expect tab.texts(css(".changes p")) == [notice] and other.texts(css(".changes p")) == [notice]
+  expect changes_notice(tab) == [including(4)] and changes_notice(other) == [including(4)]
 }
 
 test "the choice of stand-in shows the present one, and offers nobody or anybody else" {
@@ -61,7 +61,7 @@ test "changes outlast a reload, until discarding them is confirmed" {
   tab.type("Stand-in", "William Okafor")
   tab.click("Close")
   tab.reload()
-  expect tab.is_visible("The answers below include 1 change of yours.")
+  expect tab.is_visible(including(1))
   tab.click("Discard my changes")
   tab.click("Cancel")
   expect tab.texts(css(".verdict")) == ["No cover today"]
@@ -73,11 +73,11 @@ test "changes outlast a reload, until discarding them is confirmed" {
 test "changes that can't be read are reported above the list, until a new one is made" {
   set_time_limit(120s)
   tab = open_page("/?q=okafor")
-  expect notices(tab).is_empty()
-  tab.store(:local, "changes", "[nonsense", is_heard: false)
+  expect changes_notice(tab).is_empty()
+  store_changes(tab, saved_text.damaged, is_heard: false)
   for _ in 0..2 {
     tab.reload()
-    expect stand_ins(tab) == ["Tomás Ibáñez"] and notices(tab) == [unreadable]
+    expect stand_ins(tab) == ["Tomás Ibáñez"] and changes_notice(tab) == [unreadable]
   }
 
   expect tab.bounding_box(css(".changes")).y < tab.bounding_box(css(".result")).y
@@ -86,7 +86,7 @@ test "changes that can't be read are reported above the list, until a new one is
   tab.click("Close")
   for _ in 0..2 {
     expect stand_ins(tab) == ["Catherine Ashby"]
-    expect notices(tab) == ["The answers below include 1 change of yours."]
+    expect changes_notice(tab) == [including(1)]
     tab.reload()
   }
 }
@@ -94,27 +94,27 @@ test "changes that can't be read are reported above the list, until a new one is
 test "changes that can't be read are reported in every tab, until they're discarded" {
   set_time_limit(120s)
   tab = open_page("/?q=okafor")
-  tab.store(:local, "changes", "[nonsense")
+  store_changes(tab, saved_text.damaged)
   other = open_tab("/?q=okafor")
-  expect notices(tab) == [unreadable] and notices(other) == [unreadable]
+  expect changes_notice(tab) == [unreadable] and changes_notice(other) == [unreadable]
   tab.click("Discard my changes")
   tab.click("Cancel")
-  expect notices(tab) == [unreadable]
+  expect changes_notice(tab) == [unreadable]
   tab.click("Discard my changes")
   tab.click("Discard")
-  expect notices(tab).is_empty() and notices(other).is_empty()
+  expect changes_notice(tab).is_empty() and changes_notice(other).is_empty()
   tab.reload()
-  expect notices(tab).is_empty()
+  expect changes_notice(tab).is_empty()
 }
 
 test "discarding works when the storage is too full to have taken a change" {
   set_time_limit(120s)
   tab = open_page("/?q=okafor&person=tomas-ibanez")
-  if each(false, true) { tab.store(:local, "changes", "[nonsense") }
+  if each(false, true) { store_changes(tab, saved_text.damaged) }
   tab.set_storage_full(true)
   for button in ["Away today", "Close", "Discard my changes", "Discard"] { tab.click(button) }
 
-  expect stand_ins(tab) == ["Tomás Ibáñez"] and notices(tab).is_empty()
+  expect stand_ins(tab) == ["Tomás Ibáñez"] and changes_notice(tab).is_empty()
 }
 
 // A mark and a new stand-in, as the page saves them. A slug is kept whole with its quotes, since a
@@ -129,15 +129,15 @@ test "wherever the saved text is cut short, shortened or overwritten, that's rep
   tab = open_page("/?q=okafor")
   for at in 0..saved_pieces.size {
     (before, after) = (saved_pieces[..at].join(""), saved_pieces[at + 1..].join(""))
-    for damaged in [before, before + after, "{before}x{after}"] {
-      tab.store(:local, "changes", damaged)
-      expect (damaged, notices(tab)) == (damaged, [unreadable])
+    for text in [before, before + after, "{before}x{after}"] {
+      store_changes(tab, text)
+      expect (text, changes_notice(tab)) == (text, [unreadable])
     }
   }
 
-  tab.store(:local, "changes", saved_pieces.join(""))
+  store_changes(tab, saved_pieces.join(""))
   expect stand_ins(tab) == ["Alex Tan"]
-  expect notices(tab) == ["The answers below include 2 changes of yours."]
+  expect changes_notice(tab) == [including(2)]
 }
 
 test "a mark is made on the chosen day" {

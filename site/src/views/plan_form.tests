@@ -1,6 +1,8 @@
 import test_tabs { BrowserTab, becomes_true, css, open_tab }
+import ../rules/saved_text
 import ../visits {
-  enter_days, fill_in_plan, march, notices, open_page, plans, stand_ins, unreadable,
+  changes_notice, enter_days, fill_in_plan, including, march, open_page, plans, stand_ins,
+  store_changes, stored_changes, unreadable,
 }
 
 with test_tabs
@@ -27,7 +29,7 @@ test "closing the form changes nothing, and leaves the profile open" {
   fill_in_plan(tab, 3, 12)
   if each(false, true) { tab.click("Cancel") } else { tab.press("escape") }
   expect tab.texts(css("dialog h2")) == ["Giuseppe Romano"] and tab.is_focused("Plan time away")
-  expect tab.texts(css(".verdict")) == ["At work today"] and notices(tab).is_empty()
+  expect tab.texts(css(".verdict")) == ["At work today"] and changes_notice(tab).is_empty()
   expect tab.is_visible("You haven't added any plans.")
   tab.click("Plan time away")
   expect tab.value("Last day") == march(3)
@@ -38,7 +40,7 @@ test "bad dates are refused, with the reason, and nothing is saved" {
   tab = open_page("/?q=okafor&person=tomas-ibanez")
   fill_in_plan(tab, 8, 12)
   tab.click("Save plan")
-  saved = tab.stored(:local, "changes")
+  saved = stored_changes(tab)
 
   clash = "This shares a day with the plan for Mar 8 – Mar 12."
   cases: List<(Text, Text, Text)> = [
@@ -53,7 +55,7 @@ test "bad dates are refused, with the reason, and nothing is saved" {
   for (first, last, why) in cases {
     enter_days(tab, first, last)
     tab.click("Save plan")
-    expect refusals(tab) == [why] and tab.stored(:local, "changes") == saved
+    expect refusals(tab) == [why] and stored_changes(tab) == saved
   }
 
   enter_days(tab, march(13), "2028-03-12")
@@ -66,7 +68,7 @@ test "bad dates are refused, with the reason, and nothing is saved" {
   tab.visit("/?q=okafor&person=priya-raman")
   fill_in_plan(tab, 8, 12)
   tab.click("Save plan")
-  expect plans(tab).size == 1 and notices(tab) == ["The answers below include 3 changes of yours."]
+  expect plans(tab).size == 1 and changes_notice(tab) == [including(3)]
 }
 
 test "a year before 1000 is refused, and the form says to give it in full" {
@@ -94,8 +96,8 @@ test "a year before 1000 is refused, and the form says to give it in full" {
 
 test "a plan that was saved with a short year still opens, and can be mended" {
   tab = open_page("/?q=okafor&person=tomas-ibanez")
-  plan = `{"person":"tomas-ibanez","first":"0027-03-08","last":"0027-03-08","purpose":"leave"}`
-  tab.store(:local, "changes", `{"plans":[` + plan + "]}")
+  plan = saved_text.plan("tomas-ibanez", "0027-03-08", "0027-03-08")
+  store_changes(tab, saved_text.of(plans: [plan]))
   tab.click(css(".plan button", text: "Edit"))
   expect tab.value("First day") == "0027-03-08" and refusals(tab).size == 1
   enter_days(tab, march(8), march(8))
@@ -120,8 +122,8 @@ test "of two tabs that fill in the same days, only the first to save gets them" 
 test "a plan that this tab hasn't heard of yet still refuses a clash" {
   tab = open_page("/?q=okafor&person=tomas-ibanez")
   fill_in_plan(tab, 12, 15)
-  plan = `{"person":"tomas-ibanez","first":"2027-03-08","last":"2027-03-12","purpose":"leave"}`
-  tab.store(:local, "changes", `{"plans":[` + plan + "]}", is_heard: false)
+  plan = saved_text.plan("tomas-ibanez", march(8), march(12))
+  store_changes(tab, saved_text.of(plans: [plan]), is_heard: false)
   tab.click("Save plan")
   expect refusals(tab) == ["This shares a day with the plan for Mar 8 – Mar 12."]
   expect plans(tab) == ["Mar 8 – Mar 12 Leave. Stand-in: As usual"]
@@ -130,21 +132,21 @@ test "a plan that this tab hasn't heard of yet still refuses a clash" {
 test "changes from before there were plans still open, and a damaged plan is reported" {
   set_time_limit(120s)
   tab = open_page("/?q=okafor&person=tomas-ibanez")
-  mark = `"absences":[{"person":"tomas-ibanez","day":"2027-03-03"}]`
-  tab.store(:local, "changes", "\{{mark}," + `"stand_ins":{"ayse-yilmaz":"alex-tan"}}`)
+  mark = saved_text.mark("tomas-ibanez", march(3))
+  store_changes(tab, saved_text.of(marks: [mark], stand_ins: [("ayse-yilmaz", "alex-tan")]))
   tab.reload()
-  expect notices(tab) == ["The answers below include 2 changes of yours."]
+  expect changes_notice(tab) == [including(2)]
   expect stand_ins(tab) == ["Alex Tan"]
 
   fill_in_plan(tab, 4, 6, reason: "Leave")
   tab.click("Save plan")
-  expect notices(tab) == ["The answers below include 3 changes of yours."]
+  expect changes_notice(tab) == [including(3)]
   expect tab.texts(css(".step small"))[0] == "Marked as away, back on Tue, Mar 9"
 
-  saved = tab.stored(:local, "changes") else panic("the plan was saved")
-  tab.store(:local, "changes", saved.replace(march(6), march(2)))
+  saved = stored_changes(tab) else panic("the plan was saved")
+  store_changes(tab, saved.replace(march(6), march(2)))
   tab.reload()
-  expect notices(tab) == [unreadable]
+  expect changes_notice(tab) == [unreadable]
   expect stand_ins(tab) == ["Tomás Ibáñez"]
 }
 

@@ -1,5 +1,9 @@
 import test_tabs { BrowserTab, css, open_tab }
-import ../visits { enter_days, fill_in_plan, march, notices, open_page, plans, stand_ins }
+import ../rules/saved_text
+import ../visits {
+  changes_notice, enter_days, fill_in_plan, including, march, open_page, plans, stand_ins,
+  store_changes,
+}
 
 with test_tabs
 
@@ -59,9 +63,9 @@ test "an edit replaces a plan, and removing it brings back the old answers" {
   enter_days(tab, march(4), march(8))
   tab.click("Save plan")
   expect plans(tab) == ["Mar 4 – Mar 8 Course. Stand-in: Wilhelmina de Vries"]
-  expect notices(tab) == ["The answers below include 1 change of yours."]
+  expect changes_notice(tab) == [including(1)]
   tab.click("Remove the plan for Mar 4 – Mar 8")
-  expect notices(tab).is_empty() and next_try(tab) == ["Try Robert Müller on Thu, Mar 11."]
+  expect changes_notice(tab).is_empty() and next_try(tab) == ["Try Robert Müller on Thu, Mar 11."]
   expect tab.screen() == before
 }
 
@@ -144,7 +148,7 @@ test "an edit that's closed changes nothing, and plans are discarded like other 
   expect stand_ins(tab) == ["Catherine Ashby"]
   for button in ["Close", "Discard my changes", "Discard"] { tab.click(button) }
 
-  expect stand_ins(tab) == ["Tomás Ibáñez"] and notices(tab).is_empty()
+  expect stand_ins(tab) == ["Tomás Ibáñez"] and changes_notice(tab).is_empty()
 }
 
 test "an edit says so if another tab changes its plan, and doesn't overwrite that" {
@@ -167,12 +171,8 @@ test "an edit says so if another tab changes its plan, and doesn't overwrite tha
 
 test "a plan whose stand-in has left has nobody, until it's edited" {
   tab = open_page("/?q=okafor&person=tomas-ibanez")
-  days = `"first":"2027-03-03","last":"2027-03-03","purpose":"leave"`
-  tab.store(
-    :local,
-    "changes",
-    `{"plans":[{"person":"tomas-ibanez","stand_in":"nemo",` + days + "}]}",
-  )
+  plan = saved_text.plan("tomas-ibanez", march(3), march(3), stand_in: "nemo")
+  store_changes(tab, saved_text.of(plans: [plan]))
   expect plans(tab) == ["Mar 3 Leave. Stand-in: someone who has left"] and stand_ins(tab).is_empty()
   tab.click("Edit the plan for Mar 3")
   tab.click("Save plan")

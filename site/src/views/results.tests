@@ -1,7 +1,7 @@
 import test_tabs { css }
 import ../rules/matching { Entry }
 import ../sample/aquarium
-import ../visits { names, open_page }
+import ../visits { leaving_out, left_out_notice, names, open_page }
 
 with test_tabs
 
@@ -146,8 +146,7 @@ test "an everyday word doesn't empty the list, and the page says that it was lef
   for (typed, name, left_out) in cases {
     tab.type("Search", typed)
     expect names(tab) == [name]
-    expect tab.texts(css(".left-out"))
-      == left_out.map(word => "Nobody matches “{word}”, so that word was left out.")
+    expect left_out_notice(tab) == left_out.map(word => leaving_out(word))
   }
 }
 
@@ -225,7 +224,7 @@ test "a hyphenated word and 'head of' work beside 'or', and beside a word that's
   expect names(tab) == ["Anne-Marie Dubois", "Oluwaseun Bello"]
   tab.type("Search", "Mr Wi-Fi")
   expect names(tab) == ["Oluwaseun Bello"]
-  expect tab.texts(css(".left-out")) == ["Nobody matches “mr”, so that word was left out."]
+  expect left_out_notice(tab) == [leaving_out("mr")]
   tab.type("Search", "head of science or head of finance")
   expect names(tab) == ["François Lefèvre", "José María Muñoz"]
 }

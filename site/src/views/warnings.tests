@@ -1,6 +1,10 @@
 import random
 import test_tabs { BrowserTab, css, open_tab }
-import ../visits { enter_days, fill_in_plan, march, notices, open_page, plans, unreadable }
+import ../rules/saved_text
+import ../visits {
+  changes_notice, enter_days, fill_in_plan, including, march, open_page, plans, store_changes,
+  stored_changes, unreadable,
+}
 
 with test_tabs
 
@@ -49,7 +53,7 @@ test "the profile, the form and the list warn of unsaved changes, until they're 
   tab.type("Stand-in", "Patrick Doyle")
   expect warnings(tab, :profile).is_empty() and warnings(tab, :list).is_empty()
   tab.reload()
-  expect notices(tab) == ["The answers below include 3 changes of yours."]
+  expect changes_notice(tab) == [including(3)]
 }
 
 test "a tab keeps its unsaved changes and its warning when another tab saves" {
@@ -72,8 +76,8 @@ test "a profile and the form warn of unreadable changes, above their controls" {
   tab = open_on_phone()
   fill_in_plan(tab, 10, 12)
   tab.click("Save plan")
-  saved = tab.stored(:local, "changes") else panic("the plan was saved")
-  tab.store(:local, "changes", saved.first_bytes(saved.size - 1), is_heard: false)
+  saved = stored_changes(tab) else panic("the plan was saved")
+  store_changes(tab, saved.first_bytes(saved.size - 1), is_heard: false)
   tab.reload()
   expect warnings(tab, :profile) == [unreadable]
   expect_in_view(tab, css(Place.profile.alerts))
@@ -87,7 +91,7 @@ test "a profile and the form warn of unreadable changes, above their controls" {
   tab.click("Cancel")
   tab.click("Away today")
   expect warnings(tab, :profile).is_empty()
-  expect notices(tab) == ["The answers below include 1 change of yours."]
+  expect changes_notice(tab) == [including(1)]
 }
 
 type Step =
@@ -100,8 +104,6 @@ type Step =
   | free_storage
   | reload
   | damage
-
-const damaged = "[nonsense"
 
 // All the changes that a Step can make show here.
 fn changes_shown(tab: BrowserTab) -> (Bool, List<Text>, List<Text>) {
@@ -128,7 +130,7 @@ fn take_step(tab: BrowserTab, step: Step) {
       expect warnings(tab, :form) == warnings(tab, :profile)
       tab.click("Cancel")
     }
-    :discard if notices(tab).is_empty() => {}
+    :discard if changes_notice(tab).is_empty() => {}
     :discard => {
       for button in ["Close", "Discard my changes", "Discard", "Giuseppe Romano"] {
         tab.click(button)
@@ -138,7 +140,7 @@ fn take_step(tab: BrowserTab, step: Step) {
     :free_storage => tab.set_storage_full(false)
     :reload => tab.reload()
     :damage => {
-      tab.store(:local, "changes", damaged)
+      store_changes(tab, saved_text.damaged)
       tab.reload()
     }
   }
@@ -153,7 +155,7 @@ fn expect_true_warnings(steps: [Step]) {
     if step == :damage { witness.reload() }
     var due = List<Text>()
     if changes_shown(tab) != changes_shown(witness) { due.push(unsaved) }
-    if tab.stored(:local, "changes") == damaged { due.push(unreadable) }
+    if stored_changes(tab) == saved_text.damaged { due.push(unreadable) }
     expect (steps[..=at], warnings(tab, :profile)) == (steps[..=at], due)
     expect warnings(tab, :list) == due and tab.count(css("[role=alert] button")) == 0
 
@@ -194,7 +196,7 @@ test "changes from before the damage don't count as stored" {
   set_time_limit(120s)
   tab = open_on_phone()
   tab.click("Away today")
-  tab.store(:local, "changes", damaged)
+  store_changes(tab, saved_text.damaged)
   tab.set_storage_full(true)
   for _ in 0..2 { take_step(tab, :stand_in) }
 

@@ -1,5 +1,5 @@
 import test_tabs { BrowserTab, css, open_tab }
-import ../visits { fill_in_plan, march, notices, open_page, stand_ins }
+import ../visits { changes_notice, fill_in_plan, including, march, open_page, stand_ins }
 
 with test_tabs
 
@@ -19,7 +19,9 @@ test "a click makes a colleague the stand-in, and the plan holds after a reload 
   tab.click(css(".offer", showing: "Guðrún Jónsdóttir"))
   expect tab.texts(css("form option:checked")) == ["Holiday", "Guðrún Jónsdóttir"]
   expect tab.texts(css(".offer[aria-pressed=true] strong")) == ["Guðrún Jónsdóttir"]
-  expect offered(tab) == expected and tab.count(css(".losing")) == 0 and notices(tab).is_empty()
+  expect offered(tab) == expected
+    and tab.count(css(".losing")) == 0
+    and changes_notice(tab).is_empty()
   tab.click("Save plan")
   expect_the_plan_holds(other)
   tab.reload()
@@ -27,7 +29,7 @@ test "a click makes a colleague the stand-in, and the plan holds after a reload 
 }
 
 fn expect_the_plan_holds(tab: BrowserTab) {
-  expect notices(tab) == ["The answers below include 1 change of yours."]
+  expect changes_notice(tab) == [including(1)]
   expect tab.is_visible("On holiday, back on Sat, Mar 13")
   for (day, name) in [(3, "Guðrún Jónsdóttir"), (6, "Bill Hartley")] {
     tab.visit("/?q=giuseppe+or+dorothy&date={march(day)}")
