@@ -58,18 +58,6 @@ test "/index.html is the same page as /, whatever follows it, and takes one Back
   expect names(tab) == ["Bill Hartley"]
 }
 
-test "on a small phone everything fits, and the departments unfold" {
-  tab = open_page("/?q=bill")
-  tab.resize(340, 700)
-  expect not tab.is_visible(css("[role=tree]"))
-  tab.click("Department: Everyone")
-  tab.click(css(".branch .label", text: "Café & Shop"))
-  expect names(tab) == ["Jill Marsh"] and tab.is_visible("Department: Café & Shop")
-  expect not tab.overflows_horizontally(css("html"))
-  tab.click("Jill Marsh")
-  expect not tab.overflows_horizontally(css("dialog, .scroller"))
-}
-
 test "clicking and typing at random breaks nothing" {
   set_time_limit(120s)
   open_page(each("/?q=bill", "/?q=okafor&person=tomas-ibanez")).run_random_steps(40)

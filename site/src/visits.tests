@@ -10,9 +10,13 @@ pub fn noon_on(day: Str) -> Moment {
 
 pub fn clock_on(today: Str) -> FakeClock { FakeClock { ms: noon_on(today).ms() } }
 
-// Opens the page at noon on Wednesday, March 3, 2027, or some time after that.
-pub fn open_page(address: Str = "/", after_noon: Duration = 0s) -> BrowserTab {
+// Most tests begin at noon on Wednesday, March 3, 2027. Those of another day use `clock_on`.
+pub fn wait_for_march_3(after_noon: Duration = 0s) {
   _ = tasks.sleep(noon_on("2027-03-03") + after_noon - Clock.now())
+}
+
+pub fn open_page(address: Str = "/", after_noon: Duration = 0s) -> BrowserTab {
+  wait_for_march_3(after_noon)
   open_tab(address)
 }
 

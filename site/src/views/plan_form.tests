@@ -1,4 +1,4 @@
-import test_tabs { BrowserTab, becomes_true, css, open_tab }
+import test_tabs { BrowserTab, css, open_tab }
 import ../rules/saved_text
 import ../visits {
   changes_notice, enter_days, fill_in_plan, including, march, open_page, plans, stand_ins,
@@ -150,19 +150,6 @@ test "changes from before there were plans still open, and a damaged plan is rep
   expect stand_ins(tab) == ["Tomás Ibáñez"]
 }
 
-test "the form and the list fit a small phone, even with the longest plan" {
-  set_time_limit(120s)
-  tab = open_page("/?q=giuseppe&person=giuseppe-romano")
-  tab.resize(340, 700)
-  tab.click("Plan time away")
-  enter_days(tab, march(13), "2028-03-12")
-  box = tab.bounding_box(css(".plan-form"))
-  expect box.x >= 0 and box.x + box.width <= 340 and box.y >= 0 and box.y + box.height <= 700
-  expect not tab.overflows_horizontally(css(".plan-form, .plan-form .scroller"))
-  tab.click("Save plan")
-  expect plans(tab).size == 1 and not tab.overflows_horizontally(css("dialog, .scroller"))
-}
-
 test "the offers stay where they are when the forecast gets shorter" {
   tab = open_page("/?q=giuseppe&person=giuseppe-romano")
   fill_in_plan(tab, 3, 12)
@@ -170,55 +157,4 @@ test "the offers stay where they are when the forecast gets shorter" {
   top = tab.bounding_box(offer).y
   tab.click(offer)
   expect tab.bounding_box(offer).y == top
-}
-
-// Whether it's wholly between the top of the form's dialog and `bottom`.
-fn is_above(tab: BrowserTab, target: Str, bottom: F64) -> Bool {
-  box = tab.bounding_box(target)
-  box.y >= tab.bounding_box(css(".plan-form")).y and box.y + box.height <= bottom
-}
-
-fn is_clear_of_footer(tab: BrowserTab, target: Str) -> Bool {
-  is_above(tab, target, tab.bounding_box(css("form footer")).y)
-}
-
-fn expect_buttons_in_view(tab: BrowserTab) {
-  frame = tab.bounding_box(css(".plan-form"))
-  for label in ["Save plan", "Cancel"] {
-    box = tab.bounding_box(label)
-    expect box.x >= 0 and box.x + box.width <= 390
-    expect is_above(tab, label, min(800.0, frame.y + frame.height))
-  }
-}
-
-test "on a phone the buttons stay in view, and the end of the forecast scrolls clear of them" {
-  set_time_limit(120s)
-  tab = open_page("/?q=giuseppe&person=giuseppe-romano")
-  tab.resize(390, 800)
-  fill_in_plan(tab, 3, 12)
-  expect_buttons_in_view(tab)
-  tab.type("Last day", "2028-03-02")
-  expect_buttons_in_view(tab)
-
-  last_line = css(".forecast .still li")
-  expect not is_clear_of_footer(tab, last_line)
-  tab.scroll_by(css(".plan-form .scroller"), 0, 10000)
-  expect becomes_true(5s, () => is_clear_of_footer(tab, last_line))
-  expect_buttons_in_view(tab)
-}
-
-test "in a short window, the buttons hide neither a focused offer nor a refusal" {
-  set_time_limit(120s)
-  tab = open_page("/?q=giuseppe&person=giuseppe-romano")
-  tab.resize(390, 340)
-  fill_in_plan(tab, 3, 12)
-  tab.focus("Stand-in for those days")
-  for _ in 0..3 {
-    tab.press("tab")
-    expect is_clear_of_footer(tab, css(".offer:focus"))
-  }
-
-  tab.type("Last day", march(2))
-  tab.click("Save plan")
-  expect is_clear_of_footer(tab, css("#refusal"))
 }

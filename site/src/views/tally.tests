@@ -37,13 +37,11 @@ test "the filters have no say in which words are left out" {
   expect names(tab) == ["Bill Hartley"] and left_out_notice(tab) == [leaving_out("smith")]
 }
 
-test "the notice names each word once, and fits a phone" {
+test "the notice names each word once" {
   long = "z".repeat(80)
   tab = open_page("/?q=Smith+Bill+smith+{long}")
-  tab.resize(340, 700)
   expect left_out_notice(tab)
     == ["Nobody matches “smith” or “{long}”, so those words were left out."]
-  expect not tab.overflows_horizontally(css("html"))
 }
 
 test "nobody matches if only filler is left, or the other words still find nobody" {

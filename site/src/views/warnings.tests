@@ -1,9 +1,10 @@
 import random
 import test_tabs { BrowserTab, css, open_tab }
 import ../rules/saved_text
+import ../screens { expect_in_view, large_phone, open_phone }
 import ../visits {
-  changes_notice, enter_days, fill_in_plan, including, march, open_page, plans, store_changes,
-  stored_changes, unreadable,
+  changes_notice, enter_days, fill_in_plan, including, march, plans, store_changes, stored_changes,
+  unreadable, wait_for_march_3,
 }
 
 with test_tabs
@@ -19,28 +20,22 @@ table Place | alerts: Str {
 
 fn warnings(tab: BrowserTab, place: Place) -> List<Text> { tab.texts(css(place.alerts)) }
 
-// It's in a window 800 high without scrolling. `point_at` fails if something else lies over it.
-fn expect_in_view(tab: BrowserTab, target: Str) {
-  box = tab.bounding_box(target)
-  expect box.y >= 0 and box.y + box.height <= 800
-  for y in [3.0, box.height - 3.0] { tab.point_at(target, box.width / 2.0, y) }
-}
-
-fn open_on_phone() -> BrowserTab {
-  tab = open_page("/?q=giuseppe&person=giuseppe-romano")
-  tab.resize(390, 800)
-  tab
+fn open_giuseppe() -> BrowserTab {
+  wait_for_march_3()
+  open_phone("/?q=giuseppe&person=giuseppe-romano", large_phone)
 }
 
 test "the profile, the form and the list warn of unsaved changes, until they're saved" {
   set_time_limit(120s)
-  tab = open_on_phone()
+  tab = open_giuseppe()
   tab.set_storage_full(true)
   tab.click("Away today")
   expect warnings(tab, :profile) == [unsaved]
   fill_in_plan(tab, 10, 12)
   expect warnings(tab, :form) == [unsaved]
-  for target in [css(Place.form.alerts), "Save plan", "Cancel"] { expect_in_view(tab, target) }
+  for target in [css(Place.form.alerts), "Save plan", "Cancel"] {
+    expect_in_view(tab, target, large_phone)
+  }
 
   tab.click("Save plan")
   expect plans(tab).size == 1
@@ -58,7 +53,7 @@ test "the profile, the form and the list warn of unsaved changes, until they're 
 
 test "a tab keeps its unsaved changes and its warning when another tab saves" {
   set_time_limit(120s)
-  tab = open_on_phone()
+  tab = open_giuseppe()
   other = open_tab("/?q=okafor&person=tomas-ibanez")
   tab.set_storage_full(true)
   tab.click("Away today")
@@ -73,19 +68,19 @@ test "a tab keeps its unsaved changes and its warning when another tab saves" {
 
 test "a profile and the form warn of unreadable changes, above their controls" {
   set_time_limit(120s)
-  tab = open_on_phone()
+  tab = open_giuseppe()
   fill_in_plan(tab, 10, 12)
   tab.click("Save plan")
   saved = stored_changes(tab) else panic("the plan was saved")
   store_changes(tab, saved.first_bytes(saved.size - 1), is_heard: false)
   tab.reload()
   expect warnings(tab, :profile) == [unreadable]
-  expect_in_view(tab, css(Place.profile.alerts))
+  expect_in_view(tab, css(Place.profile.alerts), large_phone)
   expect tab.bounding_box(css(Place.profile.alerts)).y < tab.bounding_box("Close").y
 
   tab.click("Plan time away")
   expect warnings(tab, :form) == [unreadable]
-  expect_in_view(tab, css(Place.form.alerts))
+  expect_in_view(tab, css(Place.form.alerts), large_phone)
   expect tab.bounding_box(css(Place.form.alerts)).y < tab.bounding_box("First day").y
 
   tab.click("Cancel")
@@ -148,7 +143,7 @@ fn take_step(tab: BrowserTab, step: Step) {
 
 // The witness changes nothing, so it shows what a reload would leave.
 fn expect_true_warnings(steps: [Step]) {
-  tab = open_on_phone()
+  tab = open_giuseppe()
   witness = open_tab(tab.address())
   for at, step in steps {
     take_step(tab, step)
@@ -161,7 +156,7 @@ fn expect_true_warnings(steps: [Step]) {
 
     // Wherever the step has scrolled the profile to.
     for text in due {
-      expect_in_view(tab, css(".profile [role=alert]", text: text))
+      expect_in_view(tab, css(".profile [role=alert]", text: text), large_phone)
     }
   }
 }
@@ -194,7 +189,7 @@ test "unreadable changes are warned of until a new one is really saved" {
 
 test "changes from before the damage don't count as stored" {
   set_time_limit(120s)
-  tab = open_on_phone()
+  tab = open_giuseppe()
   tab.click("Away today")
   store_changes(tab, saved_text.damaged)
   tab.set_storage_full(true)
