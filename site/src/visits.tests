@@ -24,6 +24,11 @@ pub fn names(tab: BrowserTab) -> List<Text> { tab.texts(css(".result h3")) }
 
 pub fn stand_ins(tab: BrowserTab) -> List<Text> { tab.texts(css(".stand-in strong")) }
 
+// Why someone is away, when they're back and who covers.
+pub fn absence_and_cover(tab: BrowserTab) -> List<Text> {
+  tab.texts(css(".absence, .stand-in strong"))
+}
+
 pub fn left_out_notice(tab: BrowserTab) -> List<Text> { tab.texts(css("[role=status] .left-out")) }
 
 pub fn leaving_out(word: Str) -> Text { "Nobody matches “{word}”, so that word was left out." }

@@ -1,5 +1,6 @@
 import ./company { Department, Person }
-import ./fixtures { company_of }
+import ./fixtures { company_of, january }
+import ./listing { Directory, Filters }
 
 const top = 0
 const buying = 1
@@ -24,17 +25,24 @@ fn shop() -> Company {
   company_of(people, departments: departments)
 }
 
-fn counts(found: [PersonId]) -> List<Int> {
-  [top, buying, food, tools, sales].map(branch => found.count(id => has_member(shop(), branch, id)))
+const every_branch = [top, buying, food, tools, sales]
+
+test "a branch has the people of its subteams too" {
+  members = every_branch.map(branch => [0, 1, 2, 3].filter(id => has_member(shop(), branch, id)))
+  expect members == [[0, 1, 2, 3], [0, 1, 2], [0, 1], [0, 2], [2]]
 }
 
-test "a count includes subteams, and has each person once" {
-  expect counts([0, 1, 2, 3]) == [4, 3, 2, 2, 1]
+// The counts that the tree of departments is given for a search.
+fn counts(typed: Str) -> List<Int> {
+  found = Directory(shop()).look_up(typed, january(4))
+  every_branch.map(branch => found.count(shop(), Filters { branch }))
 }
+
+test "a count includes subteams, and has each person once" { expect counts("") == [4, 3, 2, 2, 1] }
 
 test "only those who were found are counted" {
-  expect counts([2]) == [1, 1, 0, 1, 1]
-  expect counts([]) == [0, 0, 0, 0, 0]
+  expect counts("two branches") == [1, 1, 0, 1, 1]
+  expect counts("zebra") == [0, 0, 0, 0, 0]
 }
 
 test "a path goes from the top down" {

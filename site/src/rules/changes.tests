@@ -30,7 +30,7 @@ test "whatever the page saves can be read again" (changes: Changes) {
   expect parse(json.encode(changes)) == changes
 }
 
-test "good JSON is unreadable too, if some of it would be skipped" {
+test "good JSON is unreadable if some of it would be skipped" {
   expect parse(
     each(
       `null`,

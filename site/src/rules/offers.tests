@@ -30,7 +30,7 @@ test "a deeper department comes first, however many days that leaves with no cov
   ]
 }
 
-test "then it's fewest days with no cover, most days at work and the company's order, up to three" {
+test "equally deep offers go by fewest days with no cover, most at work, then order, up to three" {
   patchy = colleague(1, days_off: [1])
   backed_up = colleague(1, days_off: [1, 2], stand_in: 3)
   expect offers_among([patchy, backed_up, colleague(1), colleague(1)]).map(it => it.id) == [3, 4, 2]

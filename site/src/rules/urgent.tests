@@ -43,7 +43,7 @@ test "someone who is in or covered isn't referred" {
   expect refer_first([away([tools], stand_in: 2), at_work, at_work]) is none
 }
 
-test "nor is someone with no team, or whose first has no head" {
+test "someone with no team, or whose first team has no head, isn't referred" {
   expect refer_first([away([]), at_work, at_work]) is none
   expect refer_first([away([headless, tools]), at_work, at_work]) is none
 }

@@ -1,5 +1,6 @@
-// Compares plans with a slow model, written from the ticket's words, over random changes to a few
-// people in the sample. The model takes only the sample's own days and links from the real code.
+// Compares plans with a slow model, written from the rules in README.md, over random changes to a
+// few people in the sample. The model takes only the sample's own days and links from the real
+// code.
 import time { Date }
 import ../rules/changes { Absence, Changes }
 import ../rules/company { Company, DepartmentId, PersonId }
@@ -224,7 +225,9 @@ test "plans, forecasts and offers agree with a slow model" (steps: [Step; 8]) {
   }
 }
 
-test "so do they when plans are saved and edited one after another" (fillings: [Filling; 6]) {
+test "plans that are saved and edited one after another agree with the slow model" (
+  fillings: [Filling; 6],
+) {
   set_time_limit(120s)
   var changes = Changes(), model = Model {}
   for filling in fillings { try_saving(edit changes, edit model, filling) }

@@ -229,7 +229,6 @@ test "a hyphenated word and 'head of' work beside 'or', and beside a word that's
   expect names(tab) == ["François Lefèvre", "José María Muñoz"]
 }
 
-// README.md gives these, and the next test's, among the limits of a search.
 test "a side of 'or' can be lost with no notice, and a nickname has to be spelled as it's listed" {
   tab = open_page("/?q=okafor")
   cases: List<(Str, List<Text>)> = [

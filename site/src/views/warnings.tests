@@ -174,7 +174,7 @@ test "a save that fails but loses nothing leaves no warning" {
   expect_true_warnings([:fill_storage, :refused_plan, :flip, :flip, :plan, :refused_plan, :discard])
 }
 
-test "a removal or a discard that isn't saved is warned of too" {
+test "a removal or a discard that isn't saved is warned of" {
   set_time_limit(120s)
   expect_true_warnings([:plan, :fill_storage, :plan, :plan, :discard, :reload])
 }
