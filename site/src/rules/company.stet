@@ -8,7 +8,8 @@ pub type DepartmentId = Size
 
 pub data Department { name: Text, parent: DepartmentId? = none, head: PersonId? = none }
 
-// From the first day to the last, this stand-in takes the place of someone's own. None is nobody.
+// From the first day to the last, this stand-in takes the place of someone's own. Here and in
+// Person, a stand-in of none is nobody.
 pub data Handover { first: Date, last: Date, stand_in: PersonId? }
 
 pub data Person {
@@ -20,6 +21,7 @@ pub data Person {
   email: Text = "",
   schedule: Schedule = Schedule {},
   stand_in: PersonId? = none,
+  // Where these overlap, the first counts.
   handovers: List<Handover> = [],
 }
 
@@ -105,10 +107,9 @@ pub fn Company.find_person(self, slug: Str) -> PersonId? {
 }
 
 pub fn Company.add_leave(edit self, id: PersonId, leave: Leave) {
-  @people[id].schedule.leave.push(leave)
+  @people[id].schedule.add_leave(leave)
 }
 
-// Its reason is given over any other.
 pub fn Company.add_overriding_leave(edit self, id: PersonId, leave: Leave) {
   claim every day: Date {
     @people[id].schedule.absence(day)
@@ -119,9 +120,10 @@ pub fn Company.add_overriding_leave(edit self, id: PersonId, leave: Leave) {
       }
   }
 
-  @people[id].schedule.leave.insert(0, leave)
+  @people[id].schedule.add_overriding_leave(leave)
 }
 
+// It overrides any other that has the same days.
 pub fn Company.add_handover(edit self, id: PersonId, handover: Handover) {
   require if handover.stand_in is some(other) { other < @people.size }
   claim every day: Date {

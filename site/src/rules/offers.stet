@@ -1,10 +1,9 @@
 // Who to ask to stand in during a plan.
 import time { Date }
 import ./branches
-import ./company { Company, Handover, PersonId }
+import ./company { Company, PersonId }
 import ./cover { has_cover }
 import ./plans { Plan }
-import ./schedule { Leave }
 
 // `depth` is that of the deepest department shared, and the days are counted among the plan's.
 pub data Offer { key id: PersonId, depth: Int, days_uncovered: Int, days_in: Int }
@@ -73,11 +72,9 @@ fn offer_for(company: Company, person: PersonId, plan: Plan, id: PersonId) -> Of
   if days_in == 0 { return none }
   prove any day in days { plan.includes(day) and not schedule.is_away(day) }
 
-  // These override whatever is saved for those days, such as the plan that's being edited.
+  // This overrides whatever is saved for those days, such as the plan that's being edited.
   var if_chosen = company
-  (first, last) = (plan.first, plan.last)
-  if_chosen.add_overriding_leave(person, Leave { reason: plan.purpose.reason, first, last })
-  if_chosen.add_handover(person, Handover { first, last, stand_in: id })
+  plan.carry_out(edit if_chosen, person, :colleague(id))
   Offer {
     id,
     depth,

@@ -157,7 +157,32 @@ pub spec fn is_as_planned(
   }
 }
 
-// A plan for someone who has left is ignored, and a stand-in who has left is no stand-in.
+// Who stands in on a plan's days.
+pub type Arrangement = as_usual | colleague(PersonId) | nobody
+
+// A stand-in who has left is nobody.
+pub fn Plan.arrangement(self, company: Company) -> Arrangement {
+  slug = @stand_in else return :as_usual
+  :colleague(company.find_person(slug) else return :nobody)
+}
+
+// Takes `id` away on the plan's days, whatever else they had then. Saving a plan and weighing up a
+// stand-in for one both come here, so an offer can't differ from what saving does.
+pub fn Plan.carry_out(self, edit company: Company, id: PersonId, arrangement: Arrangement) {
+  require if arrangement is :colleague(other) { other < company.people.size }
+
+  (first, last) = (@first, @last)
+  company.add_overriding_leave(id, Leave { reason: @purpose.reason, first, last })
+  stand_in: PersonId? = match arrangement {
+    :as_usual => return
+    :colleague(other) => other
+    :nobody => none
+  }
+
+  company.add_handover(id, Handover { first, last, stand_in })
+}
+
+// A plan for someone who has left is ignored.
 pub fn apply(plans: [Plan], before: Company) -> Company {
   claim result.departments == before.departments and result.people.size == before.people.size
   claim every id, person in result.people { is_same_but_for_plans(person, before.people[id]) }
@@ -177,11 +202,7 @@ pub fn apply(plans: [Plan], before: Company) -> Company {
 
     id = before.find_person(plan.person) else continue
     spec so_far = company
-    (first, last) = (plan.first, plan.last)
-    company.add_overriding_leave(id, Leave { reason: plan.purpose.reason, first, last })
-    if plan.stand_in is some(slug) {
-      company.add_handover(id, Handover { first, last, stand_in: before.find_person(slug) })
-    }
+    plan.carry_out(edit company, id, plan.arrangement(before))
 
     // That leaves everyone else and every other day alone, and does what the plan says on its own.
     prove every other in 0..before.people.size {

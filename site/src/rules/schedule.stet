@@ -37,7 +37,14 @@ pub fn Leave.includes(self, day: Date) -> Bool {
 // Monday is 1 and Sunday is 7, as in `Date.weekday`.
 pub type Weekday = Int where 1 <= it <= 7
 
+// Leave may overlap. On such a day, whichever comes first in the list gives the reason.
 pub data Schedule { leave: List<Leave> = [], days_off: List<Weekday> = [] }
+
+// Its reason is only given on days that have no other leave.
+pub fn Schedule.add_leave(edit self, leave: Leave) { @leave.push(leave) }
+
+// Its reason is given over any other.
+pub fn Schedule.add_overriding_leave(edit self, leave: Leave) { @leave.insert(0, leave) }
 
 // Returns none on a working day. Leave is a better explanation than a day off that falls in it.
 pub fn Schedule.absence(self, day: Date) -> Reason? {

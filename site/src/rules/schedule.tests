@@ -33,6 +33,14 @@ test "a day off comes every week, and leave is the reason given when both apply"
   expect schedule.absence(january(11)) is none
 }
 
+test "where leave overlaps, the reason is that of the earlier one added, unless one overrides" {
+  var schedule = Schedule { leave: [holiday(5, 6)] }
+  schedule.add_leave(Leave { ..holiday(6, 8), reason: :marked })
+  schedule.add_overriding_leave(Leave { ..holiday(8, 9), reason: :training })
+  expect [5, 6, 7, 8, 9].filter_map(day => schedule.absence(january(day)))
+    == [Reason.holiday, :holiday, :marked, :training, :training]
+}
+
 test "the day back skips days off and further leave, in whatever order that's listed" {
   schedule = Schedule { leave: [holiday(11, 12), holiday(4, 8)], days_off: [6, 7] }
   expect schedule.next_day_in(january(5)) == january(13)
