@@ -42,8 +42,9 @@ pub fn mark_away(id: PersonId, day: Date, is_away: Bool) {
 }
 
 pub fn choose_stand_in(id: PersonId, stand_in: PersonId?) {
-  (person, chosen) = (slug_of(id), slug_of(stand_in))
-  usual = slug_of(original.people[id].stand_in)
+  person = slug_of(id)
+  chosen = stand_in.map(it => slug_of(it))
+  usual = original.people[id].stand_in.map(it => slug_of(it))
   @saved.change(it => it.set_stand_in(person, chosen, usual))
 }
 
@@ -72,7 +73,7 @@ pub fn discard_changes() {
   @saved.set(Changes())
 }
 
-pub fn slug_of(id: PersonId?) -> Text { id.map(it => words.slug(original.people[it].name)) else "" }
+pub fn slug_of(id: PersonId) -> Text { words.slug(original.people[id].name) }
 
 fn local_today() -> Date { locale.local_date(Clock.now()) else time.date(Clock.now()) }
 

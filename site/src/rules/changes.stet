@@ -10,7 +10,9 @@ import ./schedule { Leave, Schedule }
 pub data Absence { person: Text, day: Date }
 pub Absence is Json
 
-// Someone who has been left without a stand-in has an empty slug in `stand_ins`.
+// How `stand_ins` saves a choice of Nobody. No person has this slug, so looking it up finds none.
+const nobody = ""
+
 pub type Changes {
   pub readonly absences: List<Absence> = [],
   stand_ins: Map<Text, Text> = Map(),
@@ -54,12 +56,12 @@ pub fn Changes.set_away(edit self, absence: Absence, is_away: Bool) {
   if is_away { @absences.push(absence) }
 }
 
-// Going back to the `usual` stand-in leaves no change behind.
-pub fn Changes.set_stand_in(edit self, person: Str, stand_in: Str, usual: Str) {
+// None is nobody. Going back to the `usual` stand-in leaves no change behind.
+pub fn Changes.set_stand_in(edit self, person: Str, stand_in: Str?, usual: Str?) {
   claim if stand_in == usual {
     not @stand_ins.has(person)
   } else {
-    @stand_ins.get(person) == stand_in
+    @stand_ins.get(person) == (stand_in else "")
   }
 
   claim every other: Text {
@@ -68,7 +70,11 @@ pub fn Changes.set_stand_in(edit self, person: Str, stand_in: Str, usual: Str) {
 
   claim @absences == old @absences and @plans == old @plans
 
-  if stand_in == usual { _ = @stand_ins.swap_remove(person) } else { @stand_ins[person] = stand_in }
+  if stand_in == usual {
+    _ = @stand_ins.swap_remove(person)
+  } else {
+    @stand_ins[person] = stand_in else nobody
+  }
 }
 
 // With none, nothing is removed.

@@ -20,7 +20,7 @@ test "a mark is for one person and one day, however often it's made" {
 
 test "saved changes can name people who have left" {
   var changes = Changes { absences: [Absence { person: "gone", day: january(5) }] }
-  changes.set_stand_in("gone", "ann-ash", "")
+  changes.set_stand_in("gone", "ann-ash", none)
   expect changes.applied_to(pair()) == pair()
   changes.set_stand_in("ann-ash", "gone", "bo-birch")
   expect changes.applied_to(pair()).people[0].stand_in is none
@@ -60,15 +60,15 @@ test "a plan's reason is given over a mark's, on just its days, and it doesn't r
 
 test "a plan's stand-in overrides a changed one, and 'As usual' follows it" {
   (named, expected) = each((some("bo-birch"), some(PersonId(1))), (none, none))
-  var changes = save(Changes {}, Entries { ..course, stand_in: named })
-  changes.set_stand_in("ann-ash", "", "bo-birch")
+  var changes = save(Changes {}, Entries { ..course, named_stand_in: named })
+  changes.set_stand_in("ann-ash", none, "bo-birch")
   ann = changes.applied_to(pair()).people[0]
   expect ann.stand_in_on(january(5)) == expected and ann.stand_in_on(january(7)) is none
 }
 
 test "a plan can be for someone who has left, or name them" {
   expect save(Changes {}, Entries { ..course, person: "gone" }).applied_to(pair()) == pair()
-  ann = save(Changes {}, Entries { ..course, stand_in: "gone" }).applied_to(pair()).people[0]
+  ann = save(Changes {}, Entries { ..course, named_stand_in: "gone" }).applied_to(pair()).people[0]
   expect ann.stand_in_on(january(5)) is none and ann.stand_in_on(january(7)) == 1
 }
 

@@ -23,7 +23,7 @@ test "a forecast has who loses cover, who gains it, and the days that still have
     still_uncovered: [january(5)],
   }
 
-  expect of_saving(Entries { ..holiday, stand_in: "cy" }, Changes(), staff()) == Forecast {
+  expect of_saving(Entries { ..holiday, named_stand_in: "cy" }, Changes(), staff()) == Forecast {
     losing: [],
     gaining: [Affected { id: 0, days: [january(5)] }],
     still_uncovered: [],

@@ -17,11 +17,17 @@ pub const max_days = 366
 // An earlier year has been typed short, such as 27 for 2027.
 const least_year = 1000
 
-// Both the first day and the last are spent away. With no stand-in, the person's own is used.
-pub data Plan { person: Text, first: Date, last: Date, purpose: Purpose, stand_in: Text? = none }
-  where 0 <= time.days_between(@first, @last) < max_days and @stand_in != @person
+// Both the first day and the last are spent away. A plan that names no stand-in is "As usual", and
+// never nobody. `arrangement` says what comes of it.
+pub data Plan {
+  person: Text,
+  first: Date,
+  last: Date,
+  purpose: Purpose,
+  named_stand_in: Text? = none,
+} where 0 <= time.days_between(@first, @last) < max_days and @named_stand_in != @person
 
-pub Plan is Json
+pub Plan is Json { named_stand_in as "stand_in" }
 
 pub fn Plan.includes(self, day: Date) -> Bool { @first <= day <= @last }
 
@@ -58,9 +64,9 @@ pub data Entries {
   first: Date?,
   last: Date?,
   purpose: Purpose = :holiday,
-  stand_in: Text? = none,
+  named_stand_in: Text? = none,
   replaces: Plan? = none,
-} where @stand_in != @person
+} where @named_stand_in != @person
 
 pub type Refusal =
   | no_first_day
@@ -101,7 +107,7 @@ pub fn Entries.judge(self, saved: [Plan]) -> Verdict {
       and plan.first == @first
       and plan.last == @last
       and plan.purpose == @purpose
-      and plan.stand_in == @stand_in
+      and plan.named_stand_in == @named_stand_in
   }
 
   first = @first else return :refused(:no_first_day)
@@ -112,7 +118,7 @@ pub fn Entries.judge(self, saved: [Plan]) -> Verdict {
   if days < 1 { return :refused(:backwards) }
   if days > max_days { return :refused(:too_long(days)) }
 
-  plan = Plan { person: @person, first, last, purpose: @purpose, stand_in: @stand_in }
+  plan = Plan { person: @person, first, last, purpose: @purpose, named_stand_in: @named_stand_in }
   clashes = saved.filter(other => other != @replaces and other.clashes_with(plan))
   if clashes.min_by(it => it.first.day_number()) is some(other) { return :refused(:clash(other)) }
   :accepted(plan)
@@ -148,7 +154,7 @@ pub spec fn is_as_planned(
     if plan.takes_away(before, id, day) {
       person.schedule.absence(day) == plan.purpose.reason
         and person.stand_in_on(day)
-          == if plan.stand_in is some(slug) {
+          == if plan.named_stand_in is some(slug) {
             before.find_person(slug)
           } else {
             unplanned.stand_in_on(day)
@@ -162,7 +168,7 @@ pub type Arrangement = as_usual | colleague(PersonId) | nobody
 
 // A stand-in who has left is nobody.
 pub fn Plan.arrangement(self, company: Company) -> Arrangement {
-  slug = @stand_in else return :as_usual
+  slug = @named_stand_in else return :as_usual
   :colleague(company.find_person(slug) else return :nobody)
 }
 
@@ -218,7 +224,7 @@ pub fn apply(plans: [Plan], before: Company) -> Company {
       if plan.includes(day) {
         company.people[id].schedule.absence(day) == plan.purpose.reason
           and company.people[id].stand_in_on(day)
-            == if plan.stand_in is some(slug) {
+            == if plan.named_stand_in is some(slug) {
               before.find_person(slug)
             } else {
               so_far.people[id].stand_in_on(day)

@@ -68,7 +68,12 @@ fn Model.contact(self, start: PersonId, day: Date) -> PersonId? {
 }
 
 fn Model.saving(self, plan: Plan, replaces: Plan?) -> Model {
-  added = Booked { plan, id: id_of(plan.person), named: plan.stand_in.map(slug => id_of(slug)) }
+  added = Booked {
+    plan,
+    id: id_of(plan.person),
+    named: plan.named_stand_in.map(slug => id_of(slug)),
+  }
+
   Model { ..copy self, booked: @booked.filter(it => it.plan != replaces) + [added] }
 }
 
@@ -129,7 +134,7 @@ fn Model.offers(self, plan: Plan, replaces: Plan?) -> List<(PersonId, Int, Int)>
     shared = departments_of(id).filter(it => departments_of(person).has(it))
     depth = shared.map(it => Int(it.size)).max() else continue
     name = sample.people[id].name
-    chosen = @saving(Plan { ..plan, stand_in: words.slug(name) }, replaces)
+    chosen = @saving(Plan { ..plan, named_stand_in: words.slug(name) }, replaces)
     days_in = Int(days.count(day => not @is_away(id, day)))
     gaps = Int(days.count(day => chosen.contact(person, day) is none))
     if days_in > 0 { ranked.push((-depth, gaps, -days_in, words.keys(name), id)) }
@@ -147,14 +152,14 @@ fn try_saving(edit changes: Changes, edit model: Model, filling: Filling) {
   (id, first) = (id_of(filling.who.slug), march(filling.first))
   last = first.plus_days(filling.extra) else panic("that's in 2027")
   replaces = if filling.edits is some(choice) { model.pick(filling.who, choice) } else { none }
-  stand_in = if filling.named == filling.who {
+  named_stand_in = if filling.named == filling.who {
     none
   } else {
     filling.named.map(it => Text(it.slug))
   }
 
   (person, purpose) = (Text(filling.who.slug), filling.purpose)
-  entries = Entries { person, first, last, purpose, stand_in, replaces }
+  entries = Entries { person, first, last, purpose, named_stand_in, replaces }
   foreseen = forecast.of_saving(entries, changes, sample)
 
   days = first.through(last)
@@ -164,7 +169,7 @@ fn try_saving(edit changes: Changes, edit model: Model, filling: Filling) {
     return
   }
 
-  plan = Plan { person, first, last, purpose, stand_in }
+  plan = Plan { person, first, last, purpose, named_stand_in }
   offered = offers.best(changes.applied_to(sample), id, plan)
   expect offered.map(it => (it.id, it.days_in, it.days_uncovered)) == model.offers(plan, replaces)
 
@@ -210,7 +215,7 @@ test "plans, forecasts and offers agree with a slow model" (steps: [Step; 8]) {
       }
       :choose(who, other) => {
         usual = sample.people[id_of(who.slug)].stand_in else panic("all four have one")
-        changes.set_stand_in(who.slug, other?.slug else "", words.slug(sample.people[usual].name))
+        changes.set_stand_in(who.slug, other?.slug, words.slug(sample.people[usual].name))
         model.own[id_of(who.slug)] = other.map(it => id_of(it.slug))
       }
       :save(filling) => try_saving(edit changes, edit model, filling)

@@ -43,8 +43,8 @@ pub view CoverForm(id: PersonId, day: Date) {
 view PlanNote(plan: Plan) {
   <p class="plan-note">
     "Away by the plan for {wording.range(plan.first, plan.last, state.today)}"
-    if plan.stand_in is some(slug) {
-      ", which names {wording.name_of(state.company, slug)} as the stand-in."
+    if wording.named_stand_in(state.company, plan) is some(name) {
+      ", which names {name} as the stand-in."
     } else {
       ", with cover as usual."
     }

@@ -14,8 +14,11 @@ pub view PlanForm(id: PersonId, day: Date, editing: Plan?, on.close) {
   var first = "{editing?.first else day}"
   var last = "{editing?.last else day}"
   var purpose = editing?.purpose else Purpose.holiday
-  var stand_in = if editing?.stand_in is some(slug) {
-    state.company.find_person(slug)
+
+  // None is "As usual". The form has no Nobody, so a stand-in who has left begins as that too.
+  var named_stand_in: PersonId? = if editing is some(plan)
+      and plan.arrangement(state.company) is :colleague(other) {
+    other
   } else {
     none
   }
@@ -25,7 +28,7 @@ pub view PlanForm(id: PersonId, day: Date, editing: Plan?, on.close) {
     first: Date.parse(@first),
     last: Date.parse(@last),
     purpose: @purpose,
-    stand_in: @stand_in.map(it => state.slug_of(it)),
+    named_stand_in: @named_stand_in.map(it => state.slug_of(it)),
     replaces: editing,
   }
 
@@ -57,7 +60,7 @@ pub view PlanForm(id: PersonId, day: Date, editing: Plan?, on.close) {
           </label>
           <label>
             "Stand-in for those days"
-            <select value={edit @stand_in}>
+            <select value={edit @named_stand_in}>
               <option value="">"As usual"</option>
               for other_id, other in state.company.people if other_id != id key other_id {
                 <option value="{other_id}">{other.name}</option>
@@ -69,7 +72,7 @@ pub view PlanForm(id: PersonId, day: Date, editing: Plan?, on.close) {
           :refused(refusal) => <p id="refusal" class="alert danger" role="alert" tabindex="-1">
             {explain(refusal)}
           </p>
-          :accepted(plan) => <WhoToAsk id={id} plan={plan} stand_in={edit @stand_in}/>
+          :accepted(plan) => <WhoToAsk id={id} plan={plan} chosen={edit @named_stand_in}/>
         }
         if state.forecast_of(@entries) is some(forecast) { <Outlook id={id} forecast={forecast}/> }
         <footer>

@@ -36,7 +36,7 @@ pub view PlanList(id: PersonId, day: Date) {
 
 view PlanRow(plan: Plan, on.open) {
   dates = wording.range(plan.first, plan.last, state.today)
-  stand_in = plan.stand_in.map(slug => wording.name_of(state.company, slug)) else "As usual"
+  stand_in = wording.named_stand_in(state.company, plan) else "As usual"
 
   <div class="plan">
     <p><strong>{dates}</strong>" "<small>"{plan.purpose.label}. Stand-in: {stand_in}"</small></p>

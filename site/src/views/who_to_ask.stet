@@ -5,7 +5,7 @@ import ../rules/offers
 import ../rules/plans { Plan }
 import ../state
 
-pub view WhoToAsk(id: PersonId, plan: Plan, edit stand_in: PersonId?) {
+pub view WhoToAsk(id: PersonId, plan: Plan, edit chosen: PersonId?) {
   live offered = offers.best(state.company, id, plan)
   length = plan.days().size.with_noun("day", "days")
 
@@ -19,8 +19,8 @@ pub view WhoToAsk(id: PersonId, plan: Plan, edit stand_in: PersonId?) {
       <button
         type="button"
         class="plain offer"
-        aria-pressed={offer.id == @stand_in}
-        on.click={@stand_in = offer.id}
+        aria-pressed={offer.id == @chosen}
+        on.click={@chosen = offer.id}
       >
         <Avatar name={name} aria-hidden="true"/>
         <span class="words">

@@ -4,6 +4,7 @@ import time { Date }
 import ../rules/branches
 import ../rules/company { Company, DepartmentId, Person, PersonId }
 import ../rules/matching { Hit }
+import ../rules/plans { Plan }
 import ../rules/schedule { Schedule }
 import ../rules/words
 
@@ -28,9 +29,13 @@ pub fn absence(schedule: Schedule, day: Date, today: Date) -> Text? {
   "{reason.label}, back {when(back, today)}"
 }
 
-pub fn name_of(company: Company, slug: Str) -> Text {
-  id = company.find_person(slug) else return "someone who has left"
-  company.people[id].name
+// Returns who a plan names as its stand-in, or none for "As usual".
+pub fn named_stand_in(company: Company, plan: Plan) -> Text? {
+  match plan.arrangement(company) {
+    :as_usual => none
+    :colleague(id) => company.people[id].name
+    :nobody => "someone who has left"
+  }
 }
 
 // Returns someone's title, and what they head unless the title says just that.
