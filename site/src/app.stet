@@ -7,15 +7,14 @@ import widgets/tooltips
 import ./rules/cover { Status }
 import ./rules/listing { Filters }
 import ./state
+import ./views/change_notices { ChangeNotices }
 import ./views/days { Days }
 import ./views/departments { Departments }
-import ./views/editing { ChangesNotice }
 import ./views/masthead { Masthead }
 import ./views/profile { Profile }
 import ./views/profile_link { show_profile }
 import ./views/results { Results }
 import ./views/tally { LeftOutNotice, NobodyFound, Tally }
-import ./views/warnings { UnsavedWarning }
 
 // Every visit ends at Page, so a separate download of its code would only delay it.
 const config = site.Config { split_by_screen: false }
@@ -63,8 +62,7 @@ view Page(
       />
       <main tabindex="-1">
         <LeftOutNotice keys={@listing.left_out}/>
-        <UnsavedWarning/>
-        <ChangesNotice/>
+        <ChangeNotices/>
         <Days
           listing={@listing}
           branch={@filters.branch}

@@ -39,7 +39,7 @@ pub fn including(count: Int) -> Text {
   "The answers below include {count} {if count == 1 { "change" } else { "changes" }} of yours."
 }
 
-pub const unreadable =
+pub const unreadable_warning =
   "Your saved changes couldn't be read, and aren't included in the answers below. "
     + "A new change will replace them."
 

@@ -4,8 +4,8 @@ import widgets/dialog
 import ../rules/company { PersonId }
 import ../rules/plans { Entries, Plan, Purpose, Refusal }
 import ../state
+import ./change_notices { BelowWarnings }
 import ./outlook { Outlook }
-import ./warnings { BelowWarnings }
 import ./who_to_ask { WhoToAsk }
 import ./wording
 

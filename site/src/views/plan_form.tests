@@ -1,8 +1,8 @@
 import test_tabs { BrowserTab, css, open_tab }
 import ../rules/saved_text
 import ../visits {
-  changes_notice, enter_days, fill_in_plan, including, march, open_page, plans, stand_ins,
-  store_changes, stored_changes, unreadable,
+  changes_notice, enter_days, fill_in_plan, including, march, open_page, plans, store_changes,
+  stored_changes,
 }
 
 with test_tabs
@@ -127,27 +127,6 @@ test "a plan that this tab hasn't heard of yet still refuses a clash" {
   tab.click("Save plan")
   expect refusals(tab) == ["This shares a day with the plan for Mar 8 – Mar 12."]
   expect plans(tab) == ["Mar 8 – Mar 12 Leave. Stand-in: As usual"]
-}
-
-test "changes from before there were plans still open, and a damaged plan is reported" {
-  set_time_limit(120s)
-  tab = open_page("/?q=okafor&person=tomas-ibanez")
-  mark = saved_text.mark("tomas-ibanez", march(3))
-  store_changes(tab, saved_text.of(marks: [mark], stand_ins: [("ayse-yilmaz", "alex-tan")]))
-  tab.reload()
-  expect changes_notice(tab) == [including(2)]
-  expect stand_ins(tab) == ["Alex Tan"]
-
-  fill_in_plan(tab, 4, 6, reason: "Leave")
-  tab.click("Save plan")
-  expect changes_notice(tab) == [including(3)]
-  expect tab.texts(css(".step small"))[0] == "Marked as away, back on Tue, Mar 9"
-
-  saved = stored_changes(tab) else panic("the plan was saved")
-  store_changes(tab, saved.replace(march(6), march(2)))
-  tab.reload()
-  expect changes_notice(tab) == [unreadable]
-  expect stand_ins(tab) == ["Tomás Ibáñez"]
 }
 
 test "the offers stay where they are when the forecast gets shorter" {

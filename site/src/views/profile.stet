@@ -8,11 +8,11 @@ import ../rules/cover
 import ../state
 import ./calendar { Calendar }
 import ./chain { ChainDiagram }
+import ./change_notices { BelowWarnings }
 import ./contact { IfUrgent }
-import ./editing { CoverForm }
+import ./cover_form { CoverForm }
 import ./plan_list { PlanList }
 import ./profile_link { ProfileLink }
-import ./warnings { BelowWarnings }
 import ./wording
 
 pub view Profile(id: PersonId, day: Date, on.select_day: Date, on.close) {

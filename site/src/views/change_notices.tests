@@ -3,13 +3,14 @@ import test_tabs { BrowserTab, css, open_tab }
 import ../rules/saved_text
 import ../screens { expect_in_view, large_phone, open_phone }
 import ../visits {
-  changes_notice, enter_days, fill_in_plan, including, march, plans, store_changes, stored_changes,
-  unreadable, wait_for_march_3,
+  changes_notice, enter_days, fill_in_plan, including, march, open_page, plans, stand_ins,
+  store_changes, stored_changes, unreadable_warning, wait_for_march_3,
 }
 
 with test_tabs
 
-const unsaved = "Your latest changes aren't saved. Closing or reloading this page will lose them."
+const unsaved_warning =
+  "Your latest changes aren't saved. Closing or reloading this page will lose them."
 
 // Everywhere that a change can be made. The form is drawn inside the profile.
 table Place | alerts: Str {
@@ -30,9 +31,9 @@ test "the profile, the form and the list warn of unsaved changes, until they're 
   tab = open_giuseppe()
   tab.set_storage_full(true)
   tab.click("Away today")
-  expect warnings(tab, :profile) == [unsaved]
+  expect warnings(tab, :profile) == [unsaved_warning]
   fill_in_plan(tab, 10, 12)
-  expect warnings(tab, :form) == [unsaved]
+  expect warnings(tab, :form) == [unsaved_warning]
   for target in [css(Place.form.alerts), "Save plan", "Cancel"] {
     expect_in_view(tab, target, large_phone)
   }
@@ -40,7 +41,7 @@ test "the profile, the form and the list warn of unsaved changes, until they're 
   tab.click("Save plan")
   expect plans(tab).size == 1
   tab.click("Close")
-  expect tab.texts(css("[role=alert]")) == [unsaved]
+  expect tab.texts(css("[role=alert]")) == [unsaved_warning]
   expect tab.bounding_box(css(Place.list.alerts)).y < tab.bounding_box(css(".result")).y
 
   tab.set_storage_full(false)
@@ -60,7 +61,7 @@ test "a tab keeps its unsaved changes and its warning when another tab saves" {
   tab.set_storage_full(false)
   other.click("Away today")
   tab.type("Stand-in", "Patrick Doyle")
-  expect tab.is_checked("Away today") and warnings(tab, :profile) == [unsaved]
+  expect tab.is_checked("Away today") and warnings(tab, :profile) == [unsaved_warning]
   expect other.is_checked("Away today") and warnings(other, :profile).is_empty()
   take_step(tab, :discard)
   expect warnings(tab, :profile).is_empty() and not other.is_checked("Away today")
@@ -74,12 +75,12 @@ test "a profile and the form warn of unreadable changes, above their controls" {
   saved = stored_changes(tab) else panic("the plan was saved")
   store_changes(tab, saved.first_bytes(saved.size - 1), is_heard: false)
   tab.reload()
-  expect warnings(tab, :profile) == [unreadable]
+  expect warnings(tab, :profile) == [unreadable_warning]
   expect_in_view(tab, css(Place.profile.alerts), large_phone)
   expect tab.bounding_box(css(Place.profile.alerts)).y < tab.bounding_box("Close").y
 
   tab.click("Plan time away")
-  expect warnings(tab, :form) == [unreadable]
+  expect warnings(tab, :form) == [unreadable_warning]
   expect_in_view(tab, css(Place.form.alerts), large_phone)
   expect tab.bounding_box(css(Place.form.alerts)).y < tab.bounding_box("First day").y
 
@@ -149,8 +150,8 @@ fn expect_true_warnings(steps: [Step]) {
     take_step(tab, step)
     if step == :damage { witness.reload() }
     var due = List<Text>()
-    if changes_shown(tab) != changes_shown(witness) { due.push(unsaved) }
-    if stored_changes(tab) == saved_text.damaged { due.push(unreadable) }
+    if changes_shown(tab) != changes_shown(witness) { due.push(unsaved_warning) }
+    if stored_changes(tab) == saved_text.damaged { due.push(unreadable_warning) }
     expect (steps[..=at], warnings(tab, :profile)) == (steps[..=at], due)
     expect warnings(tab, :list) == due and tab.count(css("[role=alert] button")) == 0
 
@@ -195,5 +196,68 @@ test "changes from before the damage don't count as stored" {
   tab.set_storage_full(true)
   for _ in 0..2 { take_step(tab, :stand_in) }
 
-  expect tab.is_checked("Away today") and warnings(tab, :profile) == [unsaved, unreadable]
+  expect tab.is_checked("Away today")
+    and warnings(tab, :profile) == [unsaved_warning, unreadable_warning]
+}
+
+test "changes outlast a reload, until discarding them is confirmed" {
+  tab = open_page("/?q=okafor&person=priya-raman")
+  tab.type("Stand-in", "William Okafor")
+  tab.click("Close")
+  tab.reload()
+  expect tab.is_visible(including(1))
+  tab.click("Discard my changes")
+  tab.click("Cancel")
+  expect tab.texts(css(".verdict")) == ["No cover today"]
+  tab.click("Discard my changes")
+  tab.click("Discard")
+  expect stand_ins(tab) == ["Tomás Ibáñez"]
+}
+
+test "changes that can't be read are reported above the list, until a new one is made" {
+  set_time_limit(120s)
+  tab = open_page("/?q=okafor")
+  expect changes_notice(tab).is_empty()
+  store_changes(tab, saved_text.damaged, is_heard: false)
+  for _ in 0..2 {
+    tab.reload()
+    expect stand_ins(tab) == ["Tomás Ibáñez"] and changes_notice(tab) == [unreadable_warning]
+  }
+
+  expect tab.bounding_box(css(".changes")).y < tab.bounding_box(css(".result")).y
+  tab.click("Tomás Ibáñez")
+  tab.click("Away today")
+  tab.click("Close")
+  for _ in 0..2 {
+    expect stand_ins(tab) == ["Catherine Ashby"]
+    expect changes_notice(tab) == [including(1)]
+    tab.reload()
+  }
+}
+
+test "changes that can't be read are reported in every tab, until they're discarded" {
+  set_time_limit(120s)
+  tab = open_page("/?q=okafor")
+  store_changes(tab, saved_text.damaged)
+  other = open_tab("/?q=okafor")
+  expect changes_notice(tab) == [unreadable_warning]
+    and changes_notice(other) == [unreadable_warning]
+  tab.click("Discard my changes")
+  tab.click("Cancel")
+  expect changes_notice(tab) == [unreadable_warning]
+  tab.click("Discard my changes")
+  tab.click("Discard")
+  expect changes_notice(tab).is_empty() and changes_notice(other).is_empty()
+  tab.reload()
+  expect changes_notice(tab).is_empty()
+}
+
+test "discarding works when the storage is too full to have taken a change" {
+  set_time_limit(120s)
+  tab = open_page("/?q=okafor&person=tomas-ibanez")
+  if each(false, true) { store_changes(tab, saved_text.damaged) }
+  tab.set_storage_full(true)
+  for button in ["Away today", "Close", "Discard my changes", "Discard"] { tab.click(button) }
+
+  expect stand_ins(tab) == ["Tomás Ibáñez"] and changes_notice(tab).is_empty()
 }

@@ -1,4 +1,4 @@
-.cover-form, .changes {
+.cover-form {
   display: flex;
   flex-wrap: wrap;
   align-items: center;
@@ -15,15 +15,10 @@
 
 select { width: 12rem }
 
-.plan-note { width: 100% }
-.changes { margin-bottom: 1rem }
-
-.plan-note, .changes {
+.plan-note {
+  width: 100%;
+  margin: 0;
   padding: 0.5rem 0.9rem;
   border-radius: 0.6rem;
   background: var(--selected);
 }
-
-.unreadable { background: var(--warning-soft) }
-
-p, .message { margin: 0 }

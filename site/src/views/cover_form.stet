@@ -1,10 +1,9 @@
-// The controls that change the company, and the one that puts it back.
+// A profile's controls, which mark someone as away or give them another stand-in.
 import time { Date }
-import widgets/dialog
 import ../rules/company { PersonId }
 import ../rules/plans { Plan }
+import ../saving
 import ../state
-import ./warnings { UnreadableWarning }
 import ./wording
 
 pub view CoverForm(id: PersonId, day: Date) {
@@ -33,7 +32,7 @@ pub view CoverForm(id: PersonId, day: Date) {
       </select>
     </label>
     if plan is some(planned) { <PlanNote plan={planned}/> }
-    if not state.are_changes_unsaved {
+    if not saving.is_unsaved {
       <small class="muted">"Changes are kept in this browser, and nobody else sees them."</small>
     }
   </div>
@@ -49,33 +48,4 @@ view PlanNote(plan: Plan) {
       ", with cover as usual."
     }
   </p>
-}
-
-pub view ChangesNotice() {
-  if state.change_count == 0 and not state.are_changes_unreadable { return }
-
-  count = state.change_count.with_noun("change", "changes")
-
-  <div class="changes" class.unreadable={state.are_changes_unreadable}>
-    if state.are_changes_unreadable {
-      <UnreadableWarning class="message"/>
-    } else {
-      <p>"The answers below include {count} of yours."</p>
-    }
-    <button class="link" on.click={discard()}>"Discard my changes"</button>
-  </div>
-}
-
-action discard() {
-  skip if running
-
-  detail = "Everyone gets their usual days and stand-in back."
-  if await dialog.confirm(
-    "Discard your changes?",
-    detail: detail,
-    accept: "Discard",
-    is_destructive: true,
-  ) {
-    state.discard_changes()
-  }
 }
