@@ -18,7 +18,7 @@ test "a slash goes to the search box after a department has been chosen" {
 }
 
 test "a slash goes to the search box from every control that Tab reaches, apart from a field" {
-  set_time_limit(120s)
+  set_time_limit(120s)  // It presses Tab hundreds of times.
   tab = open_page("/?q=okafor&date=2027-03-04")
   for stops in 1..=40 {
     for _ in 0..stops { tab.press("tab") }
@@ -43,7 +43,6 @@ fn appearance(tab: BrowserTab) -> (Text, Text, Bool) {
 }
 
 test "/index.html is the same page as /, whatever follows it, and takes one Back to leave" {
-  set_time_limit(120s)
   rest = each(
     "",
     "?q=Tom%C3%A1s%2FBill+%26+buyer%23",
@@ -59,7 +58,7 @@ test "/index.html is the same page as /, whatever follows it, and takes one Back
 }
 
 test "clicking and typing at random breaks nothing" {
-  set_time_limit(120s)
+  set_time_limit(120s)  // Any of its steps may draw the whole list.
   open_page(each("/?q=bill", "/?q=okafor&person=tomas-ibanez")).run_random_steps(40)
 }
 

@@ -38,7 +38,6 @@ test "at 320 wide, Anne-Marie's card, the availability buttons and her profile a
 }
 
 test "the whole list fits at 320 and 360, even when the days back have a year" {
-  set_time_limit(120s)
   with Clock = clock_on(each("2027-03-03", "2026-12-31")) {
     tab = open_tab("/")
     for screen in [small_phone, Screen { width: 360 }] {
@@ -67,7 +66,7 @@ fn expect_form_fits(tab: BrowserTab, screen: Screen) {
 }
 
 test "everyone's card fits at any width from 320, whatever the day or the year" {
-  set_time_limit(120s)
+  set_time_limit(120s)  // Each run measures all 55 cards at eight widths.
   with Clock = clock_on("2026-12-31") {
     day = each("2026-12-31", "2027-03-10", "2027-09-29", "9999-12-29")
     tab = open_phone("/?date={day}", small_phone)
@@ -76,7 +75,6 @@ test "everyone's card fits at any width from 320, whatever the day or the year" 
 }
 
 test "a long explanation, the notices, and the ways on when nobody is found all fit a small phone" {
-  set_time_limit(120s)
   tab = open_phone("/?q=okafor", small_phone)
   long = "z".repeat(60)
   for query in [
@@ -106,7 +104,7 @@ test "on a small phone the departments unfold, and they and a profile fit" {
 }
 
 test "everyone's profile and form fit at 320, with a year in every date" {
-  set_time_limit(120s)
+  set_time_limit(120s)  // Each run loads the page and saves a plan for seven people.
   share = each(0..8)
   with Clock = clock_on("2026-12-31") {
     tab = open_phone("/?q=okafor", small_phone)
@@ -123,7 +121,6 @@ test "everyone's profile and form fit at 320, with a year in every date" {
 }
 
 test "the form and the list of plans fit a small phone, even with the longest plan" {
-  set_time_limit(120s)
   screen = each(small_phones)
   wait_for_march_3()
   tab = open_phone(giuseppe, screen)
@@ -137,7 +134,6 @@ test "the form and the list of plans fit a small phone, even with the longest pl
 }
 
 test "the form has as much room for a stand-in's name as the profile has" {
-  set_time_limit(120s)
   tab = open_phone("/?q=okafor&person=tomas-ibanez", small_phone)
   tab.click("Plan time away")
   for screen in screens_up_to_a_tablet {
@@ -165,7 +161,6 @@ fn expect_buttons_in_view(tab: BrowserTab, screen: Screen) {
 }
 
 test "on a phone the buttons stay in view, and the end of the forecast scrolls clear of them" {
-  set_time_limit(120s)
   wait_for_march_3()
   tab = open_phone(giuseppe, large_phone)
   fill_in_plan(tab, 3, 12)
@@ -181,7 +176,6 @@ test "on a phone the buttons stay in view, and the end of the forecast scrolls c
 }
 
 test "in a short window, the buttons hide neither a focused offer nor a refusal" {
-  set_time_limit(120s)
   tab = open_page(giuseppe)
   resize(tab, Screen { width: 390, height: 340 })
   fill_in_plan(tab, 3, 12)

@@ -67,7 +67,6 @@ test "changes that name someone who has left are counted, and such a stand-in is
 }
 
 test "two tabs that take turns at making changes keep each other's" {
-  set_time_limit(120s)
   tab = open_page("/?q=okafor&person=tomas-ibanez")
   other = open_tab("/?q=okafor&person=mei-chen&date=2027-03-04")
   tab.click("Away today")
@@ -88,7 +87,6 @@ const saved_pieces: List<Text> = [
 ]
 
 test "wherever the saved text is cut short, shortened or overwritten, that's reported" {
-  set_time_limit(120s)
   tab = open_page("/?q=okafor")
   for at in 0..saved_pieces.size {
     (before, after) = (saved_pieces[..at].join(""), saved_pieces[at + 1..].join(""))
@@ -104,7 +102,6 @@ test "wherever the saved text is cut short, shortened or overwritten, that's rep
 }
 
 test "changes from before there were plans still open, and a damaged plan is reported" {
-  set_time_limit(120s)
   tab = open_page("/?q=okafor&person=tomas-ibanez")
   mark = saved_text.mark("tomas-ibanez", march(3))
   store_changes(tab, saved_text.of(marks: [mark], stand_ins: [("ayse-yilmaz", "alex-tan")]))

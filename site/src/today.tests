@@ -24,7 +24,6 @@ test "someone whose day off has just begun isn't still said to be at work today"
 }
 
 test "today changes at the visitor's own midnight, whenever the page was opened" {
-  set_time_limit(120s)
   (zone, utc) = each(("Pacific/Auckland", "03T11:00"), ("America/Los_Angeles", "04T08:00"))
   midnight = time.parse("2027-03-{utc}:00Z") else panic("that's a time")
   tab = open_blank_tab()
@@ -67,7 +66,7 @@ fn without_year(line: Str) -> Text {
 }
 
 test "who is away, who covers and when each is back don't depend on the day of asking" {
-  set_time_limit(120s)
+  set_time_limit(120s)  // Each run draws the whole list in five tabs.
   day = each("2026-01-01", "2027-03-14", "2036-12-29")
   changes =
     saved_text.of(marks: [saved_text.mark("tomas-ibanez", day)], stand_ins: [("mei-chen", "")])

@@ -146,7 +146,6 @@ test "whoever heads a department comes first for 'head of' it, by words of their
 }
 
 test "a word of anyone's work finds the same with a hyphen anywhere in it" {
-  set_time_limit(120s)
   company = load()
   directory = Directory(company)
   for key in Set.of(work_phrases(company).flat_map(phrase => words.keys(phrase))) {
@@ -192,7 +191,6 @@ fn days_of_leave(person: Person) -> Set<Int> {
 }
 
 test "from 2026 to 2036, all leave but parental repeats, and nobody who is away is suggested" {
-  set_time_limit(120s)
   company = load()
   leave = company.people.map(person => days_of_leave(person))
   for day in date("2026-01-01").through(date("2036-12-31")) {

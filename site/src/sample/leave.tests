@@ -5,7 +5,6 @@ import ../visits { absence_and_cover, clock_on, open_page }
 with test_tabs
 
 test "a holiday comes round every 56 days, earlier and later" {
-  set_time_limit(120s)
   (today, day, back) = each(
     ("2027-03-03", "2027-01-06", "Jan 18"),
     ("2027-01-06", "2027-01-06", "Jan 18"),

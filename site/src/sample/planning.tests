@@ -205,7 +205,6 @@ fn expect_the_same_answers(company: Company, model: Model) {
 }
 
 test "plans, forecasts and offers agree with a slow model" (steps: [Step; 8]) {
-  set_time_limit(120s)
   var changes = Changes(), model = Model {}
   for step in steps {
     match step {
@@ -233,7 +232,6 @@ test "plans, forecasts and offers agree with a slow model" (steps: [Step; 8]) {
 test "plans that are saved and edited one after another agree with the slow model" (
   fillings: [Filling; 6],
 ) {
-  set_time_limit(120s)
   var changes = Changes(), model = Model {}
   for filling in fillings { try_saving(edit changes, edit model, filling) }
 
@@ -241,7 +239,6 @@ test "plans that are saved and edited one after another agree with the slow mode
 }
 
 test "all through 2027, everyone is referred as the model says, and never to someone who is away" {
-  set_time_limit(120s)
   model = Model {}
   for day in Date { year: 2027, month: 1, day: 1 }.through(Date {
     year: 2027,

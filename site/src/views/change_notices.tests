@@ -27,7 +27,6 @@ fn open_giuseppe() -> BrowserTab {
 }
 
 test "the profile, the form and the list warn of unsaved changes, until they're saved" {
-  set_time_limit(120s)
   tab = open_giuseppe()
   tab.set_storage_full(true)
   tab.click("Away today")
@@ -53,7 +52,6 @@ test "the profile, the form and the list warn of unsaved changes, until they're 
 }
 
 test "a tab keeps its unsaved changes and its warning when another tab saves" {
-  set_time_limit(120s)
   tab = open_giuseppe()
   other = open_tab("/?q=okafor&person=tomas-ibanez")
   tab.set_storage_full(true)
@@ -68,7 +66,6 @@ test "a tab keeps its unsaved changes and its warning when another tab saves" {
 }
 
 test "a profile and the form warn of unreadable changes, above their controls" {
-  set_time_limit(120s)
   tab = open_giuseppe()
   fill_in_plan(tab, 10, 12)
   tab.click("Save plan")
@@ -163,7 +160,7 @@ fn expect_true_warnings(steps: [Step]) {
 }
 
 test "after any steps, the warnings say just what's unsaved and what's unreadable" {
-  set_time_limit(120s)
+  set_time_limit(120s)  // Each run compares two tabs after every one of 21 steps.
   var rng = random.new(each(1..=4))
   expect_true_warnings(
     [Step.fill_storage] + List.filled_by(20, _ => Step.all[rng.below(Step.all.size)])
@@ -171,17 +168,14 @@ test "after any steps, the warnings say just what's unsaved and what's unreadabl
 }
 
 test "a save that fails but loses nothing leaves no warning" {
-  set_time_limit(120s)
   expect_true_warnings([:fill_storage, :refused_plan, :flip, :flip, :plan, :refused_plan, :discard])
 }
 
 test "a removal or a discard that isn't saved is warned of" {
-  set_time_limit(120s)
   expect_true_warnings([:plan, :fill_storage, :plan, :plan, :discard, :reload])
 }
 
 test "unreadable changes are warned of until a new one is really saved" {
-  set_time_limit(120s)
   expect_true_warnings([
     :damage, :refused_plan, :fill_storage, :flip, :refused_plan, :flip, :plan, :free_storage,
     :stand_in,
@@ -189,7 +183,6 @@ test "unreadable changes are warned of until a new one is really saved" {
 }
 
 test "changes from before the damage don't count as stored" {
-  set_time_limit(120s)
   tab = open_giuseppe()
   tab.click("Away today")
   store_changes(tab, saved_text.damaged)
@@ -215,7 +208,6 @@ test "changes outlast a reload, until discarding them is confirmed" {
 }
 
 test "changes that can't be read are reported above the list, until a new one is made" {
-  set_time_limit(120s)
   tab = open_page("/?q=okafor")
   expect changes_notice(tab).is_empty()
   store_changes(tab, saved_text.damaged, is_heard: false)
@@ -236,7 +228,6 @@ test "changes that can't be read are reported above the list, until a new one is
 }
 
 test "changes that can't be read are reported in every tab, until they're discarded" {
-  set_time_limit(120s)
   tab = open_page("/?q=okafor")
   store_changes(tab, saved_text.damaged)
   other = open_tab("/?q=okafor")
@@ -253,7 +244,6 @@ test "changes that can't be read are reported in every tab, until they're discar
 }
 
 test "discarding works when the storage is too full to have taken a change" {
-  set_time_limit(120s)
   tab = open_page("/?q=okafor&person=tomas-ibanez")
   if each(false, true) { store_changes(tab, saved_text.damaged) }
   tab.set_storage_full(true)

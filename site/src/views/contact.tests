@@ -70,7 +70,6 @@ fn in_profile(tab: BrowserTab) -> List<Text> {
 }
 
 test "the box and the profile lead to the head, who isn't said to be covering" {
-  set_time_limit(120s)
   tab = open_page("/?q=payslips")
   expect in_box(tab) == call_francois
   expect tab.attribute("Email François Lefèvre", "href")
@@ -97,7 +96,6 @@ test "just those with no cover are told who to call, and they still count as hav
 }
 
 test "someone in two teams goes by the first, whichever department is chosen" {
-  set_time_limit(120s)
   tab = open_page("/?q=invoices&person=rajesh-iyer")
   tab.click("Away today")
   tab.type("Stand-in", "Nobody")
@@ -108,7 +106,6 @@ test "someone in two teams goes by the first, whichever department is chosen" {
 }
 
 test "who to call goes by the chosen day, and is never someone who is away" {
-  set_time_limit(120s)
   tab = open_page("/?q=seagrass&date={march(9)}")
   expect visits.names(tab) == ["Eleanor Frost"]
   expect tab.texts(css(".first-back")) == ["Try Dmitri Volkov on Mon, Mar 15."]
@@ -139,7 +136,6 @@ test "who to call goes by the chosen day, and is never someone who is away" {
 }
 
 test "who to call follows your changes to the head" {
-  set_time_limit(120s)
   tab = open_page("/?q=payslips&person=francois-lefevre")
   tab.click("Away today")
   expect in_box(tab) == [

@@ -43,7 +43,6 @@ test "a day's bar shows that day's cover, for the chosen branch" {
 }
 
 test "each day's bar has the counts that choosing that day gives, whatever the availability" {
-  set_time_limit(120s)
   tab = open_page("/?q=buyer&team=animal-feed&only=uncovered&date=2027-03-10")
 
   // Priya is back on the 10th and William on the 15th. Both have weekends off.

@@ -6,7 +6,6 @@ with test_tabs
 fn outlook(tab: BrowserTab) -> List<Text> { tab.texts(css(".forecast :is(h4, li, p)")) }
 
 test "the forecast follows the stand-in, and goes while the dates are refused" {
-  set_time_limit(120s)
   tab = open_page("/?q=giuseppe&person=giuseppe-romano")
   fill_in_plan(tab, 3, 12)
   expect outlook(tab) == [
@@ -29,7 +28,6 @@ test "the forecast follows the stand-in, and goes while the dates are refused" {
 }
 
 test "an edit's forecast is compared with the plan as it's saved" {
-  set_time_limit(120s)
   tab = open_page("/?q=payslips&person=robert-muller")
   fill_in_plan(tab, 5, 10, reason: "Course", stand_in: "Wilhelmina de Vries")
   expect outlook(tab)
@@ -60,7 +58,6 @@ test "a plan that would close a circle lists everyone in it" {
 }
 
 test "a forecast says when nothing changes, and follows a change in another tab" {
-  set_time_limit(120s)
   tab = open_page("/?q=okafor&person=tomas-ibanez")
   fill_in_plan(tab, 8, 12)
   expect outlook(tab) == ["It changes nobody's cover."]

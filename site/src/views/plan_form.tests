@@ -24,7 +24,6 @@ test "the form begins on the chosen day, and offers five reasons and anybody els
 }
 
 test "closing the form changes nothing, and leaves the profile open" {
-  set_time_limit(120s)
   tab = open_page("/?q=giuseppe&person=giuseppe-romano")
   fill_in_plan(tab, 3, 12)
   if each(false, true) { tab.click("Cancel") } else { tab.press("escape") }
@@ -36,7 +35,6 @@ test "closing the form changes nothing, and leaves the profile open" {
 }
 
 test "bad dates are refused, with the reason, and nothing is saved" {
-  set_time_limit(120s)
   tab = open_page("/?q=okafor&person=tomas-ibanez")
   fill_in_plan(tab, 8, 12)
   tab.click("Save plan")
@@ -72,7 +70,6 @@ test "bad dates are refused, with the reason, and nothing is saved" {
 }
 
 test "a year before 1000 is refused, and the form says to give it in full" {
-  set_time_limit(120s)
   tab = open_page("/?q=payslips&person=anne-marie-dubois")
   tab.click("Plan time away")
   in_full = "Give the year in full, with all four digits."
@@ -106,7 +103,6 @@ test "a plan that was saved with a short year still opens, and can be mended" {
 }
 
 test "of two tabs that fill in the same days, only the first to save gets them" {
-  set_time_limit(120s)
   tab = open_page("/?q=okafor&person=tomas-ibanez")
   other = open_tab("/?q=okafor&person=tomas-ibanez")
   fill_in_plan(tab, 8, 12)

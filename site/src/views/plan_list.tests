@@ -18,7 +18,6 @@ fn expect_cover(tab: BrowserTab, days: [(Int, Str)]) {
 }
 
 test "a plan mends Payroll's circle on its days, and no others" {
-  set_time_limit(120s)
   tab = open_page("/?q=payslips&person=robert-muller")
   fill_in_plan(tab, 5, 10, reason: "Course", stand_in: "Wilhelmina de Vries")
   tab.click("Save plan")
@@ -52,7 +51,6 @@ test "a plan mends Payroll's circle on its days, and no others" {
 }
 
 test "an edit replaces a plan, and removing it brings back the old answers" {
-  set_time_limit(120s)
   tab = open_page("/?q=payslips&person=robert-muller")
   before = tab.screen()
   fill_in_plan(tab, 5, 10, reason: "Course", stand_in: "Wilhelmina de Vries")
@@ -70,7 +68,6 @@ test "an edit replaces a plan, and removing it brings back the old answers" {
 }
 
 test "a plan can close a circle, or lead to a chain that runs out" {
-  set_time_limit(120s)
   tab = open_page("/?q=okafor&person=tomas-ibanez")
   fill_in_plan(tab, 3, 5, reason: "Fieldwork", stand_in: "William Okafor")
   tab.click("Save plan")
@@ -98,7 +95,6 @@ test "a plan can close a circle, or lead to a chain that runs out" {
 }
 
 test "'As usual' follows a later change of stand-in, and a named one overrides it" {
-  set_time_limit(120s)
   tab = open_page("/?q=okafor&person=tomas-ibanez&date={march(9)}")
   fill_in_plan(tab, 8, 12)
   tab.click("Save plan")
@@ -119,7 +115,6 @@ test "'As usual' follows a later change of stand-in, and a named one overrides i
 }
 
 test "a plan locks the switch, even over a mark, which is still there when it's removed" {
-  set_time_limit(120s)
   tab = open_page("/?q=okafor&person=tomas-ibanez")
   tab.click("Away today")
   fill_in_plan(tab, 3, 4)
@@ -132,7 +127,6 @@ test "a plan locks the switch, even over a mark, which is still there when it's 
 }
 
 test "an edit that's closed changes nothing, and plans are discarded like other changes" {
-  set_time_limit(120s)
   tab = open_page("/?q=okafor&person=tomas-ibanez")
   fill_in_plan(tab, 3, 3)
   tab.click("Save plan")
@@ -152,7 +146,6 @@ test "an edit that's closed changes nothing, and plans are discarded like other 
 }
 
 test "an edit says so if another tab changes its plan, and doesn't overwrite that" {
-  set_time_limit(120s)
   tab = open_page("/?q=okafor&person=tomas-ibanez")
   other = open_tab("/?q=okafor&person=tomas-ibanez")
   fill_in_plan(tab, 8, 12)

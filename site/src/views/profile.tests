@@ -77,7 +77,7 @@ fn make(tab: BrowserTab, move: Move) {
 fn shown(tab: BrowserTab) -> Text { tab.screen().lines()[1..].join("\n") }
 
 test "every press of Back changes the page, after any two moves in a profile" {
-  set_time_limit(120s)
+  set_time_limit(120s)  // Each run makes twelve moves, and goes back through them all.
   tab = open_page("/?q=hartley")
   tab.visit("/?q=okafor&person=william-okafor")
   first = Move.all[each(0..Move.all.size)]

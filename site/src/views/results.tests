@@ -35,7 +35,7 @@ test "words that were typed as one are highlighted" {
 }
 
 test "the highlights spell each joined name in the sample, even if it's cut short or has a slip" {
-  set_time_limit(120s)
+  set_time_limit(120s)  // It makes three searches for every joined name.
   company = aquarium.load()
   tab = open_page("/?q=okafor")
   for id, person in company.people {
@@ -97,7 +97,6 @@ test "when no one matches every word, the words that do match are offered" {
 }
 
 test "one more true detail beside 'or' still finds just the buyer" {
-  set_time_limit(120s)
   tab = open_page()
   for typed in [
     "a buyer called Bill or Will in purchasing",
@@ -120,7 +119,6 @@ test "two full names of different lengths find both people" {
 }
 
 test "a person is listed once, ranked and explained by the guess that fits them best" {
-  set_time_limit(120s)
   tab = open_page()
   tab.type("Search", "Will Okafor or Will Abernathy")
   expect names(tab) == ["Will Abernathy", "William Okafor"]
@@ -134,7 +132,6 @@ test "a person is listed once, ranked and explained by the guess that fits them 
 }
 
 test "an everyday word doesn't empty the list, and the page says that it was left out" {
-  set_time_limit(120s)
   tab = open_page()
   cases: List<(Str, Str, List<Text>)> = [
     ("someone in the purchasing department called Bill", "William Okafor", ["department"]),
@@ -151,7 +148,6 @@ test "an everyday word doesn't empty the list, and the page says that it was lef
 }
 
 test "a hyphen doesn't hide a word of someone's work, or join other words" {
-  set_time_limit(120s)
   tab = open_page("/?q=okafor")
   cases: List<(Str, List<Text>)> = [
     ("Wi-Fi", ["Oluwaseun Bello"]),
@@ -171,7 +167,6 @@ test "a hyphen doesn't hide a word of someone's work, or join other words" {
 }
 
 test "the head of a department is found as that, and their card and profile say so" {
-  set_time_limit(120s)
   tab = open_page("/?q=head+of+operations")
   expect names(tab) == ["Chukwuemeka Eze", "Catherine Ashby"]
   expect tab.texts(css(".facts > p:first-of-type"))[0]
@@ -190,7 +185,6 @@ test "the head of a department is found as that, and their card and profile say 
 }
 
 test "each head's card and profile say once what they head, and nobody else's title grows" {
-  set_time_limit(120s)
   company = aquarium.load()
   tab = open_page()
   cards = tab.texts(css(".facts > p:first-of-type"))

@@ -19,7 +19,6 @@ test "Bill Smith lists the Bills below a notice, and every count goes by that li
 }
 
 test "an 'or' that joins nothing doesn't keep Smith from being left out" {
-  set_time_limit(120s)
   tab = open_page("/?q=okafor")
   for typed in ["Bill Smith or something", "Bill Smith/", "or maybe Smith, Bill"] {
     tab.type("Search", typed)
@@ -45,7 +44,6 @@ test "the notice names each word once" {
 }
 
 test "nobody matches if only filler is left, or the other words still find nobody" {
-  set_time_limit(120s)
   tab = open_page()
   for typed in [
     "someone called Zebedee",

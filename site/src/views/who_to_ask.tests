@@ -6,7 +6,6 @@ with test_tabs
 fn offered(tab: BrowserTab) -> List<Text> { tab.texts(css(".offer .words, .offers p")) }
 
 test "a click makes a colleague the stand-in, and the plan holds after a reload and in another tab" {
-  set_time_limit(120s)
   tab = open_page("/?q=buildings&person=giuseppe-romano")
   other = open_tab("/?q=giuseppe")
   fill_in_plan(tab, 3, 12)
