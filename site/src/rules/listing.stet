@@ -3,19 +3,16 @@ import time { Date }
 import ./branches
 import ./company { Company, DepartmentId, PersonId }
 import ./cover { Chain, Status }
+import ./guessing
 import ./loosening
 import ./matching { Entry }
 import ./query
 import ./search { Match, Tier }
+import ./vocabulary { Vocabulary }
 import ./words
 
 // A company with its words worked out in advance, so that typing stays quick.
-pub type Directory {
-  pub readonly company: Company,
-  entries: List<Entry>,
-  names: Set<Text>,
-  work: Set<Text>,
-}
+pub type Directory { pub readonly company: Company, entries: List<Entry>, known: Vocabulary }
   // Each entry is made from the person in the same position, and holds their names.
   claim @entries.size == @company.people.size
   claim every id, person in @company.people {
@@ -23,11 +20,12 @@ pub type Directory {
   }
   // A word is saved from being filler just when it's somebody's name.
   claim every key: Text {
-    @names.has(key) == any entry in @entries { entry.names.has(key) }
+    @known.names.has(key) == any entry in @entries { entry.names.has(key) }
   }
   // Hyphens are only taken out to make a word of somebody's title, duties or teams.
   claim every key: Text {
-    @work.has(key) == any entry in @entries { entry.work.has(key) or entry.teams.has(key) }
+    @known.work_and_teams.has(key)
+      == any entry in @entries { entry.own_work.has(key) or entry.teams.has(key) }
   }
 
 pub fn Directory.new(take company: Company) -> Directory {
@@ -35,8 +33,8 @@ pub fn Directory.new(take company: Company) -> Directory {
 
   entries = List.filled_by(company.people.size, id => Entry(company, id))
   names = Set.of(entries.flat_map(entry => entry.names))
-  work = Set.of(entries.flat_map(entry => entry.work + entry.teams))
-  Directory { company, entries, names, work }
+  work_and_teams = Set.of(entries.flat_map(entry => entry.own_work + entry.teams))
+  Directory { company, entries, known: Vocabulary { names, work_and_teams } }
 }
 
 pub data Row { found: Match, chain: Chain }
@@ -57,7 +55,7 @@ spec fn is_closer_or_a_to_z(company: Company, above: Match, below: Match) -> Boo
 pub fn Directory.look_up(self, typed: Str, day: Date) -> Listing {
   // The rows keep the search's order, and each has its own person's chain.
   claim result.rows.map(row => row.found)
-    == loosening.find(@entries, query.parse(typed, @names, @work)).matches
+    == loosening.find(@entries, query.parse(typed, @known)).matches
   claim every row in result.rows {
     row.found.id < @company.people.size and row.chain == cover.follow(@company, row.found.id, day)
   }
@@ -72,7 +70,7 @@ pub fn Directory.look_up(self, typed: Str, day: Date) -> Listing {
   }
 
   // The day has no say in which words are left out.
-  claim result.left_out == loosening.find(@entries, query.parse(typed, @names, @work)).left_out
+  claim result.left_out == loosening.find(@entries, query.parse(typed, @known)).left_out
 
   // Whoever a row says to call is at work that day.
   claim every row in result.rows {
@@ -81,7 +79,7 @@ pub fn Directory.look_up(self, typed: Str, day: Date) -> Listing {
     }
   }
 
-  outcome = loosening.find(@entries, query.parse(typed, @names, @work))
+  outcome = loosening.find(@entries, query.parse(typed, @known))
   Listing {
     rows: outcome.matches.map(found => Row { found, chain: cover.follow(@company, found.id, day) }),
     left_out: outcome.left_out,
@@ -107,11 +105,11 @@ pub proof fn a_typed_name_comes_first(directory: Directory, typed: Str, day: Dat
   }
 
   // Names are never filler, so the search is one guess with every typed word.
-  parsed = query.parse(typed, directory.names, directory.work)
-  guesses = query.guesses(parsed)
+  parsed = query.parse(typed, directory.known)
+  guesses = guessing.guesses(parsed)
   prove directory.entries[id].has_names_of(people[id])
   prove every key in query.keys_in(typed) {
-    directory.entries[id].names.has(key) and directory.names.has(key)
+    directory.entries[id].names.has(key) and directory.known.names.has(key)
   }
 
   prove every word in parsed { not word.follows_or and query.keys_in(typed).has(word.key) }
@@ -140,7 +138,7 @@ pub proof fn a_typed_name_comes_first(directory: Directory, typed: Str, day: Dat
 
 // Returns each typed word that finds somebody by itself, with the number that it finds.
 pub fn Directory.suggestions(self, typed: Str) -> Map<Text, Int> {
-  keys = query.parse(typed, @names, @work).map(word => word.key)
+  keys = query.parse(typed, @known).map(word => word.key)
   var found = Map.of(keys, key => (key, Int(search.search(@entries, [[[key]]]).size)))
   found.retain((_, count) => count > 0)
   found

@@ -1,5 +1,5 @@
 import ./company { Department, Person }
-import ./fixtures { company_of, january }
+import ./fixtures { company_of, january, plain_words }
 import ./schedule { Schedule }
 
 fn shop() -> Company {
@@ -95,10 +95,7 @@ fn spell(tokens: [Token]) -> Text {
 
 // "Find me" keeps a lone "or" from being read as part of a name.
 fn matches_of_every_word(directory: Directory, tokens: [Token]) -> List<Match> {
-  search.search(
-    directory.entries,
-    query.guesses(query.parse("find me {spell(tokens)}", Set(), Set())),
-  )
+  search.search(directory.entries, guessing.guesses(plain_words("find me {spell(tokens)}")))
 }
 
 test "unknown words are left out just when that turns nobody into somebody" (sentence: Sentence) {

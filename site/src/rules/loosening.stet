@@ -1,6 +1,7 @@
 // When a search finds nobody, tries it again without the words that the directory doesn't know.
+import ./filler { Word }
+import ./guessing
 import ./matching { Entry }
-import ./query { Word }
 import ./search { Match }
 
 // `left_out` has the keys of the typed words that `matches` doesn't go by.
@@ -58,7 +59,7 @@ pub fn find(entries: [Entry], typed: [Word]) -> Outcome {
 }
 
 fn matches_for(entries: [Entry], typed: [Word]) -> List<Match> {
-  search.search(entries, query.guesses(typed))
+  search.search(entries, guessing.guesses(typed))
 }
 
 fn matches_nobody(entries: [Entry], key: Text) -> Bool {

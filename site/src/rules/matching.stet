@@ -2,8 +2,8 @@
 import unicode
 import ./branches
 import ./company { Company, Person, PersonId }
+import ./guessing { Term }
 import ./nicknames
-import ./query { Term }
 import ./spelling
 import ./words
 
@@ -32,7 +32,8 @@ pub data Entry {
   names: List<Text>,
   // Leads from a nickname to the name that it's for.
   nicknames: Map<Text, Text>,
-  work: List<Text>,
+  // Their title, their duties and what they head.
+  own_work: List<Text>,
   teams: List<Text>,
 }
 
@@ -50,7 +51,7 @@ pub fn Entry.new(company: Company, id: PersonId) -> Entry {
   // A head has every word of "Head of" their department among their own.
   claim every department in company.departments {
     if department.head == id {
-      every key in words.keys("Head of {department.name}") { result.work.has(key) }
+      every key in words.keys("Head of {department.name}") { result.own_work.has(key) }
     }
   }
 
@@ -65,7 +66,7 @@ pub fn Entry.new(company: Company, id: PersonId) -> Entry {
   Entry {
     names: name_keys(person.name),
     nicknames: Map.of(pairs, pair => pair),
-    work: words.keys(person.title) + duties.flat_map(duty => words.keys(duty)),
+    own_work: words.keys(person.title) + duties.flat_map(duty => words.keys(duty)),
     teams: departments.flat_map(team => words.keys(company.departments[team].name)),
   }
 }
@@ -88,9 +89,9 @@ spec fn Entry.is_true_hit(self, hit: Hit) -> Bool {
     :exact_name => @names.has(hit.found) and hit.found == hit.typed
     :nickname => @nicknames.get(hit.typed) == hit.found
     :part_of_name | :near_name => @names.has(hit.found)
-    :own_work | :part_of_work => @work.has(hit.found)
+    :own_work | :part_of_work => @own_work.has(hit.found)
     :team | :part_of_team => @teams.has(hit.found)
-    :near_work => @work.has(hit.found) or @teams.has(hit.found)
+    :near_work => @own_work.has(hit.found) or @teams.has(hit.found)
   }
 }
 
@@ -112,8 +113,8 @@ pub fn Entry.best_hit(self, term: Term) -> Hit? {
 // Someone whose work or team has the very word that was typed fits it more closely than someone
 // whose work and teams don't, unless it matched that person's name.
 pub proof fn a_whole_word_fits_best(owner: Entry, other: Entry, typed: Text) {
-  require owner.work.has(typed) or owner.teams.has(typed)
-  require not other.work.has(typed), not other.teams.has(typed)
+  require owner.own_work.has(typed) or owner.teams.has(typed)
+  require not other.own_work.has(typed), not other.teams.has(typed)
   claim owner.best_hit([typed]) is some(whole)
     and if other.best_hit([typed]) is some(rival) {
       whole.fit.cost < rival.fit.cost or rival.fit is :exact_name | :nickname | :part_of_name
@@ -142,13 +143,13 @@ fn Entry.word_that_fits(self, typed: Str, fit: Fit) -> Text? {
     :exact_name => if @names.has(typed) { typed } else { none }
     :nickname => @nicknames.get(typed)
     :part_of_name => @names.first_where(name => is_part_of(typed, name))
-    :own_work => if @work.has(typed) { typed } else { none }
+    :own_work => if @own_work.has(typed) { typed } else { none }
     :team => if @teams.has(typed) { typed } else { none }
-    :part_of_work => @work.first_where(word => word.starts_with(stem(typed)))
+    :part_of_work => @own_work.first_where(word => word.starts_with(stem(typed)))
     :part_of_team => @teams.first_where(word => word.starts_with(stem(typed)))
     :near_name => @names.first_where(name => is_nearly(typed, name))
     :near_work if typed.char_count() < least_near_work => none
-    :near_work => (@work + @teams).first_where(word => is_nearly(typed, word))
+    :near_work => (@own_work + @teams).first_where(word => is_nearly(typed, word))
   }
 }
 

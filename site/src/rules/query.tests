@@ -1,5 +1,9 @@
+// Reads sentences from end to end, through their hyphens, their filler and their guesses.
+import ./fixtures { plain_words }
+import ./guessing { guesses }
+
 fn read(typed: Str, names: [Text] = [], work: [Text] = []) -> Text {
-  guesses(parse(typed, Set.of(names), Set.of(work)))
+  guesses(parse(typed, Vocabulary { names: Set.of(names), work_and_teams: Set.of(work) }))
     .map(guess => guess.map(term => term.join("|")).join(" "))
     .join("; ")
 }
@@ -39,7 +43,7 @@ test "a small word is kept if it's alone, or is somebody's name" {
 }
 
 test "filler may come between a word and its 'or'" {
-  expect parse("buyer Bill maybe or perhaps Will Okafor", Set(), Set()) == [
+  expect plain_words("buyer Bill maybe or perhaps Will Okafor") == [
     Word { key: "buyer" },
     Word { key: "bill", precedes_or: true },
     Word { key: "will", follows_or: true },

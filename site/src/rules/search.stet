@@ -1,7 +1,7 @@
 // Finds the people who match every term of a guess, and ranks them.
 import ./company { PersonId }
+import ./guessing { Guess, Term }
 import ./matching { Entry, Fit, Hit }
-import ./query { Guess, Term }
 
 pub table Tier | rank: Int | label: Str {
   exact        | 0         | "Exact name"

@@ -1,5 +1,5 @@
 import ./company { Department, Person }
-import ./fixtures { company_of }
+import ./fixtures { company_of, plain_words }
 
 // The weakest matches come first, so that leaving them unsorted fails.
 const people: List<Person> = [
@@ -17,7 +17,7 @@ fn found(typed: Str) -> List<Text> {
   staff = company_of(people, departments: [Department { name: "Purchasing" }])
   matches = search(
     List.filled_by(people.size, id => Entry(staff, id)),
-    query.guesses(query.parse(typed, Set(), Set())),
+    guessing.guesses(plain_words(typed)),
   )
   matches.map(it => "{people[it.id].name}: {it.tier().name}")
 }

@@ -1,9 +1,8 @@
 import ../rules/company { DepartmentId }
 import ../rules/cover
-import ../rules/fixtures { january }
+import ../rules/fixtures { january, plain_words }
 import ../rules/listing { Directory }
 import ../rules/matching { Entry }
-import ../rules/query
 
 test "all leave belongs to somebody, and ends after it begins" {
   for row in leave_rows {
@@ -100,9 +99,7 @@ fn work_phrases(company: Company) -> List<Text> {
 }
 
 test "no duty, title or department is all filler, which would list everybody" {
-  for phrase in work_phrases(load()) {
-    expect not query.parse("who handles {phrase}", Set(), Set()).is_empty()
-  }
+  for phrase in work_phrases(load()) { expect not plain_words("who handles {phrase}").is_empty() }
 }
 
 // A name is never dropped as filler, so hiring an Or or a Do would spoil every sentence with that
@@ -112,7 +109,7 @@ test "nobody's name or nickname is also filler" {
   for id, person in company.people {
     entry = Entry(company, id)
     for key in entry.names + entry.nicknames.keys() {
-      expect query.parse("ask {key}", Set(), Set()).map(word => word.key) == [key]
+      expect plain_words("ask {key}").map(word => word.key) == [key]
     }
   }
 }
@@ -122,10 +119,10 @@ test "whoever has every word of a duty, title or department leads the others in 
   directory = Directory(company)
   for phrase in work_phrases(company) {
     for typed in words.keys(phrase) + [phrase] {
-      wanted = query.parse(typed, Set(), Set())
+      wanted = plain_words(typed)
       places = directory.look_up(typed, january(4)).rows.map(row => {
         entry = Entry(company, row.found.id)
-        lacks_a_word = wanted.any(word => not (entry.work + entry.teams).has(word.key))
+        lacks_a_word = wanted.any(word => not (entry.own_work + entry.teams).has(word.key))
         (row.found.tier().rank, lacks_a_word)
       })
 
