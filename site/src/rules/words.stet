@@ -19,38 +19,40 @@ pub fn pieces(text: Str) -> List<Piece> {
   found
 }
 
-pub fn keys(text: Str) -> List<Text> {
-  pieces(text).filter(piece => not piece.key.is_empty()).map(piece => piece.key)
+pub fn keys(text: Str) -> List<Text> { keys_among(pieces(text)) }
+
+fn keys_among(stretch: [Piece]) -> List<Text> {
+  stretch.filter(piece => not piece.key.is_empty()).map(piece => piece.key)
 }
 
-// Returns the keys of the neighboring words in `text` that spell `joined`, as de and Vries spell
+// Returns each stretch of neighboring words in `text` that spells `joined`, as "de Vries" spells
 // "devries". One word may do that by itself.
-pub fn parts_of(joined: Str, text: Str) -> List<Text> {
-  all = keys(text)
-  var parts = List<Text>()
-  for from in 0..all.size {
-    for to in from + 1..=all.size {
-      if all[from..to].join("") == joined { parts.extend(all[from..to]) }
-    }
-  }
-
-  parts
-}
-
-// Returns the first stretch of `text` that spells `joined`, as "de Vries" spells "devries".
-pub fn as_written(joined: Str, text: Str) -> Text? {
+fn spellings(joined: Str, text: Str) -> List<List<Piece>> {
   all = pieces(text)
+  var found = List<List<Piece>>()
   for from, first in all {
     if first.key.is_empty() { continue }
-    var spelled = "", written = ""
-    for piece in all[from..] {
-      spelled.add(piece.key)
-      written.add(piece.text)
-      if spelled == joined { return written }
+    var rest = joined
+    for to in from..all.size {
+      rest = rest.strip_prefix(all[to].key) else break
+      if rest.is_empty() {
+        found.push(all[from..=to])
+        break
+      }
     }
   }
 
-  none
+  found
+}
+
+// Returns the keys of the words in `text` that spell `joined`, wherever they do.
+pub fn parts_of(joined: Str, text: Str) -> List<Text> {
+  spellings(joined, text).flat_map(stretch => keys_among(stretch))
+}
+
+// Returns the first stretch of `text` that spells `joined`.
+pub fn as_written(joined: Str, text: Str) -> Text? {
+  spellings(joined, text).first().map(stretch => stretch.map(piece => piece.text).join(""))
 }
 
 // Cutting these short would turn "it's" into IT, and "he's" into the start of "head".

@@ -19,6 +19,12 @@ test "only whole words that are side by side, and in order, are the parts of a j
   expect parts_of(each("janberg", "dervan", "vande", ""), "Jan van der Berg").is_empty()
 }
 
+test "a word that's spelled twice has the parts of both, and is written as the first" {
+  expect parts_of("annmarie", "Ann-Marie Annmarie") == ["ann", "marie", "annmarie"]
+  expect as_written("annmarie", "Dr. Ann-Marie Annmarie") == "Ann-Marie"
+  expect as_written(each("annmari", "marieann", ""), "Ann-Marie Annmarie") is none
+}
+
 fn sentence_keys(text: Str) -> List<Text> { compounds(text).flat_map(parts => parts) }
 
 test "only a possessive loses its s" {
