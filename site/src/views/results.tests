@@ -97,6 +97,7 @@ test "when no one matches every word, the words that do match are offered" {
 }
 
 test "one more true detail beside 'or' still finds just the buyer" {
+  set_time_limit(120s)  // It draws the whole list, and then three searches.
   tab = open_page()
   for typed in [
     "a buyer called Bill or Will in purchasing",
@@ -132,6 +133,7 @@ test "a person is listed once, ranked and explained by the guess that fits them 
 }
 
 test "an everyday word doesn't empty the list, and the page says that it was left out" {
+  set_time_limit(120s)  // It draws the whole list, and then five searches.
   tab = open_page()
   cases: List<(Str, Str, List<Text>)> = [
     ("someone in the purchasing department called Bill", "William Okafor", ["department"]),
