@@ -28,7 +28,7 @@ test "a saved Nobody ends a chain, 'As usual' follows that, and a named stand-in
   for day in [3, 4] {
     tab.visit("/?q=okafor&date={march(day)}")
     expect changes_notice(tab) == [including(4)]
-    expect tab.texts(css(".route, .first-back")) == [
+    expect tab.texts(css(".route, .next-contact")) == [
       "The stand-ins run out: William Okafor → Priya Raman → Tomás Ibáñez → nobody.",
       "Try Mei Chen on Fri, Mar 5.",
     ]
@@ -59,7 +59,7 @@ test "changes that name someone who has left are counted, and such a stand-in is
   store_changes(tab, saved_text.of(marks: [mark], stand_ins: [("priya-raman", "nemo")]))
   tab.visit("/?q=okafor&person=priya-raman")
   expect changes_notice(tab) == [including(2)]
-  expect tab.texts(css(".route, .first-back")) == [
+  expect tab.texts(css(".route, .next-contact")) == [
     "The stand-ins run out: William Okafor → Priya Raman → nobody.",
     "Try Priya Raman on Wed, Mar 10.",
   ]

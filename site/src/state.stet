@@ -1,11 +1,11 @@
 // What the whole page shares: today's date, and the company with the visitor's changes.
 import locale
 import time { Date }
-import ./rules/changes { Absence }
+import ./rules/changes { Mark }
 import ./rules/company { PersonId }
 import ./rules/forecast { Forecast }
 import ./rules/listing { Directory }
-import ./rules/plans { Entries, Plan, Verdict }
+import ./rules/plans { Draft, Plan, Verdict }
 import ./rules/words
 import ./sample/aquarium
 import ./saving
@@ -19,12 +19,12 @@ pub live directory = Directory(saving.current.applied_to(original))
 pub live company = @directory.company
 
 pub fn is_marked_away(id: PersonId, day: Date) -> Bool {
-  saving.current.absences.has(Absence { person: slug_of(id), day })
+  saving.current.marks.has(Mark { person: slug_of(id), day })
 }
 
 pub fn mark_away(id: PersonId, day: Date, is_away: Bool) {
-  absence = Absence { person: slug_of(id), day }
-  saving.change(it => it.set_away(absence, is_away))
+  mark = Mark { person: slug_of(id), day }
+  saving.change(it => it.set_away(mark, is_away))
 }
 
 pub fn choose_stand_in(id: PersonId, stand_in: PersonId?) {
@@ -36,17 +36,17 @@ pub fn choose_stand_in(id: PersonId, stand_in: PersonId?) {
 
 pub fn plans_of(id: PersonId) -> List<Plan> { saving.current.plans_of(slug_of(id)) }
 
-pub fn judge(entries: Entries) -> Verdict { entries.judge(saving.current.plans) }
+pub fn judge(draft: Draft) -> Verdict { draft.judge(saving.current.plans) }
 
-pub fn forecast_of(entries: Entries) -> Forecast? {
-  forecast.of_saving(entries, saving.current, original)
+pub fn forecast_of(draft: Draft) -> Forecast? {
+  forecast.of_saving(draft, saving.current, original)
 }
 
-// Returns false if the entries are refused. They're judged again here, since another tab may just
+// Returns false if the draft is refused. It's judged again here, since another tab may just
 // have saved a plan that clashes.
-pub fn save_plan(entries: Entries) -> Bool {
+pub fn save_plan(draft: Draft) -> Bool {
   saving.change(it => {
-    it = it.with_plan(entries) else return false
+    it = it.with_plan(draft) else return false
     true
   })
 }

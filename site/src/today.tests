@@ -83,7 +83,7 @@ test "who is away, who covers and when each is back don't depend on the day of a
       tab.visit("/?date={day}")
       expect tab.is_visible(including(2))
       expect tab.is_visible("Back to today") == (days_later != 0)
-      lines = tab.texts(css(".result h3, .absence, .stand-in strong, .route, .first-back"))
+      lines = tab.texts(css(".result h3, .absence, .stand-in strong, .route, .next-contact"))
       answers.push(lines.map(line => without_year(line)))
       expect lines.size > 55 and answers.last() == answers[0]
       tab.close()

@@ -4,24 +4,25 @@ import json { Json }
 import time { Date }
 import ./company { Company, Person, PersonId }
 import ./cover
-import ./plans { Entries, Plan }
+import ./plans { Draft, Plan }
 import ./schedule { Leave, Schedule }
 
-pub data Absence { person: Text, day: Date }
-pub Absence is Json
+// Someone has been marked as away on this day.
+pub data Mark { person: Text, day: Date }
+pub Mark is Json
 
 // How `stand_ins` saves a choice of Nobody. No person has this slug, so looking it up finds none.
 const nobody = ""
 
 pub type Changes {
-  pub readonly absences: List<Absence> = [],
+  pub readonly marks: List<Mark> = [],
   stand_ins: Map<Text, Text> = Map(),
   pub readonly plans: List<Plan> = [],
 }
   // Saved text that breaks this can't be read.
   claim plans.are_apart(@plans)
 
-pub Changes is Json
+pub Changes is Json { marks as "absences" }
 
 pub fn Changes.new() -> Changes { Changes {} }
 
@@ -31,29 +32,29 @@ pub fn parse(saved: Str) -> Changes? {
   json.decode_strict<Changes>(saved) catch _ { return none }
 }
 
-pub fn Changes.count(self) -> Int { @absences.size + @stand_ins.size + @plans.size }
+pub fn Changes.count(self) -> Int { @marks.size + @stand_ins.size + @plans.size }
 
 // The order in which they were made doesn't matter.
 pub fn Changes.is_same_as(self, other: Changes) -> Bool {
   claim result
     == (@stand_ins == other.stand_ins
-      and (every absence: Absence { @absences.has(absence) == other.absences.has(absence) })
+      and (every mark: Mark { @marks.has(mark) == other.marks.has(mark) })
       and every plan: Plan { @plans.has(plan) == other.plans.has(plan) })
 
   @stand_ins == other.stand_ins
-    and Set.of(@absences) == Set.of(other.absences)
+    and Set.of(@marks) == Set.of(other.marks)
     and Set.of(@plans) == Set.of(other.plans)
 }
 
-pub fn Changes.set_away(edit self, absence: Absence, is_away: Bool) {
-  claim every other: Absence {
-    @absences.has(other) == if other == absence { is_away } else { (old @absences).has(other) }
+pub fn Changes.set_away(edit self, mark: Mark, is_away: Bool) {
+  claim every other: Mark {
+    @marks.has(other) == if other == mark { is_away } else { (old @marks).has(other) }
   }
 
   claim identical(@stand_ins, old @stand_ins) and @plans == old @plans
 
-  @absences.retain(other => other != absence)
-  if is_away { @absences.push(absence) }
+  @marks.retain(other => other != mark)
+  if is_away { @marks.push(mark) }
 }
 
 // None is nobody. Going back to the `usual` stand-in leaves no change behind.
@@ -68,7 +69,7 @@ pub fn Changes.set_stand_in(edit self, person: Str, stand_in: Str?, usual: Str?)
     other == person or @stand_ins.get(other) == (old @stand_ins).get(other)
   }
 
-  claim @absences == old @absences and @plans == old @plans
+  claim @marks == old @marks and @plans == old @plans
 
   if stand_in == usual {
     _ = @stand_ins.swap_remove(person)
@@ -88,18 +89,18 @@ pub fn Changes.without_plan(self, plan: Plan?) -> Changes {
   Changes { ..copy self, plans: @plans.filter(other => other != plan) }
 }
 
-// Returns what saving gives, or none if the entries are refused.
-pub fn Changes.with_plan(self, entries: Entries) -> Changes? {
-  claim if entries.judge(@plans) is :accepted(plan) {
+// Returns what saving gives, or none if the draft is refused.
+pub fn Changes.with_plan(self, draft: Draft) -> Changes? {
+  claim if draft.judge(@plans) is :accepted(plan) {
     result is some(saved)
-      and saved.plans == @without_plan(entries.replaces).plans + [plan]
+      and saved.plans == @without_plan(draft.replaces).plans + [plan]
       and identical(saved, Changes { ..self, plans: saved.plans })
   } else {
     result is none
   }
 
-  :accepted(plan) = entries.judge(@plans) else return none
-  Changes { ..copy self, plans: @without_plan(entries.replaces).plans + [plan] }
+  :accepted(plan) = draft.judge(@plans) else return none
+  Changes { ..copy self, plans: @without_plan(draft.replaces).plans + [plan] }
 }
 
 // Returns someone's plans, by date.
@@ -118,10 +119,8 @@ spec fn is_same_but_for_cover(person: Person, usual: Person) -> Bool {
   }
 }
 
-spec fn is_marked(absences: [Absence], company: Company, id: PersonId, day: Date) -> Bool {
-  any absence in absences {
-    absence.day == day and company.find_person(absence.person) == id
-  }
+spec fn is_marked(marks: [Mark], company: Company, id: PersonId, day: Date) -> Bool {
+  any mark in marks { mark.day == day and company.find_person(mark.person) == id }
 }
 
 spec fn is_chosen(
@@ -136,7 +135,7 @@ spec fn is_chosen(
 }
 
 // A change to someone who has left is ignored, and a stand-in who has left is no stand-in.
-fn before_plans(absences: [Absence], stand_ins: Map<Text, Text>, usual: Company) -> Company {
+fn before_plans(marks: [Mark], stand_ins: Map<Text, Text>, usual: Company) -> Company {
   // Only leave and stand-ins change, so everyone keeps their name, their teams and their position.
   claim result.departments == usual.departments and result.people.size == usual.people.size
   claim every id, person in result.people { is_same_but_for_cover(person, usual.people[id]) }
@@ -146,7 +145,7 @@ fn before_plans(absences: [Absence], stand_ins: Map<Text, Text>, usual: Company)
   claim every id, person in result.people {
     every day: Date {
       person.schedule.is_away(day)
-        == (usual.people[id].schedule.is_away(day) or is_marked(absences, usual, id, day))
+        == (usual.people[id].schedule.is_away(day) or is_marked(marks, usual, id, day))
     }
   }
 
@@ -179,7 +178,7 @@ fn before_plans(absences: [Absence], stand_ins: Map<Text, Text>, usual: Company)
   }
 
   spec unmarked = company
-  for at, absence in absences {
+  for at, mark in marks {
     invariant every other, person in company.people {
       is_same_but_for_cover(person, usual.people[other])
         and person.stand_in == unmarked.people[other].stand_in
@@ -189,12 +188,12 @@ fn before_plans(absences: [Absence], stand_ins: Map<Text, Text>, usual: Company)
       every day: Date {
         person.schedule.is_away(day)
           == (usual.people[other].schedule.is_away(day)
-            or is_marked(absences[..at], usual, other, day))
+            or is_marked(marks[..at], usual, other, day))
       }
     }
 
-    id = usual.find_person(absence.person) else continue
-    company.add_leave(id, Leave { reason: :marked, first: absence.day, last: absence.day })
+    id = usual.find_person(mark.person) else continue
+    company.add_leave(id, Leave { reason: :marked, first: mark.day, last: mark.day })
   }
 
   company
@@ -213,12 +212,12 @@ pub fn Changes.applied_to(self, usual: Company) -> Company {
   claim if usual.is_a_to_z() { result.is_a_to_z() }
 
   // Someone is away on just their usual days, those that they're marked for, and those of a plan.
-  spec unplanned = before_plans(@absences, @stand_ins, usual)
+  spec unplanned = before_plans(@marks, @stand_ins, usual)
   claim every id, person in result.people {
     every day: Date {
       person.schedule.is_away(day)
         == (usual.people[id].schedule.is_away(day)
-          or is_marked(@absences, usual, id, day)
+          or is_marked(@marks, usual, id, day)
           or any plan in @plans { plan.takes_away(unplanned, id, day) })
     }
   }
@@ -237,7 +236,7 @@ pub fn Changes.applied_to(self, usual: Company) -> Company {
     every day: Date { plans.is_as_planned(result, @plans, unplanned, id, day) }
   }
 
-  plans.apply(@plans, before_plans(@absences, @stand_ins, usual))
+  plans.apply(@plans, before_plans(@marks, @stand_ins, usual))
 }
 
 // Everyone is away for the same reason, or in, and has the same chain.
@@ -249,19 +248,14 @@ pub spec fn answer_alike(before: Company, after: Company, day: Date) -> Bool {
 }
 
 // Saving changes no day outside the plan and the one that it replaces.
-pub proof fn saving_keeps_to_its_days(
-  changes: Changes,
-  entries: Entries,
-  usual: Company,
-  day: Date,
-) {
-  require entries.judge(changes.plans) is :accepted(plan) and not plan.includes(day)
-  require if entries.replaces is some(plan) { not plan.includes(day) }
-  claim if changes.with_plan(entries) is some(saved) {
+pub proof fn saving_keeps_to_its_days(changes: Changes, draft: Draft, usual: Company, day: Date) {
+  require draft.judge(changes.plans) is :accepted(plan) and not plan.includes(day)
+  require if draft.replaces is some(plan) { not plan.includes(day) }
+  claim if changes.with_plan(draft) is some(saved) {
     answer_alike(changes.applied_to(usual), saved.applied_to(usual), day)
   }
 
-  if changes.with_plan(entries) is some(saved) {
+  if changes.with_plan(draft) is some(saved) {
     plans_keep_to_their_days(changes, saved, usual, day)
   }
 }
@@ -282,7 +276,7 @@ proof fn plans_keep_to_their_days(one: Changes, other: Changes, usual: Company, 
   claim answer_alike(one.applied_to(usual), other.applied_to(usual), day)
 
   (before, after) = (one.applied_to(usual), other.applied_to(usual))
-  unplanned = before_plans(one.absences, one.stand_ins, usual)
+  unplanned = before_plans(one.marks, one.stand_ins, usual)
   prove every id in 0..usual.people.size {
     before.people[id].schedule.absence(day) == after.people[id].schedule.absence(day)
       and before.people[id].stand_in_on(day) == after.people[id].stand_in_on(day)
@@ -298,9 +292,9 @@ proof fn plans_keep_to_their_days(one: Changes, other: Changes, usual: Company, 
 }
 
 // Every answer comes from the changes, and these are just as they were.
-pub proof fn removing_a_plan_undoes_it(changes: Changes, entries: Entries) {
-  require entries.replaces is none
-  claim if entries.judge(changes.plans) is :accepted(plan) {
-    changes.with_plan(entries) is some(saved) and identical(saved.without_plan(plan), changes)
+pub proof fn removing_a_plan_undoes_it(changes: Changes, draft: Draft) {
+  require draft.replaces is none
+  claim if draft.judge(changes.plans) is :accepted(plan) {
+    changes.with_plan(draft) is some(saved) and identical(saved.without_plan(plan), changes)
   }
 }

@@ -10,7 +10,7 @@ fn pair() -> Company {
 test "a mark is for one person and one day, however often it's made" {
   var changes = Changes {}
   for _ in 0..2 {
-    changes.set_away(Absence { person: "bo-birch", day: january(5) }, true)
+    changes.set_away(Mark { person: "bo-birch", day: january(5) }, true)
   }
 
   people = changes.applied_to(pair()).people
@@ -19,7 +19,7 @@ test "a mark is for one person and one day, however often it's made" {
 }
 
 test "saved changes can name people who have left" {
-  var changes = Changes { absences: [Absence { person: "gone", day: january(5) }] }
+  var changes = Changes { marks: [Mark { person: "gone", day: january(5) }] }
   changes.set_stand_in("gone", "ann-ash", none)
   expect changes.applied_to(pair()) == pair()
   changes.set_stand_in("ann-ash", "gone", "bo-birch")
@@ -43,15 +43,15 @@ test "good JSON is unreadable if some of it would be skipped" {
   ) is none
 }
 
-fn save(changes: Changes, entries: Entries) -> Changes {
-  changes.with_plan(entries) else panic("the test's plan was refused")
+fn save(changes: Changes, draft: Draft) -> Changes {
+  changes.with_plan(draft) else panic("the test's plan was refused")
 }
 
-const course = Entries { person: "ann-ash", first: january(5), last: january(6), purpose: :course }
+const course = Draft { person: "ann-ash", first: january(5), last: january(6), purpose: :course }
 
 test "a plan's reason is given over a mark's, on just its days, and it doesn't repeat" {
-  marks = [6, 7].map(day => Absence { person: "ann-ash", day: january(day) })
-  changes = save(Changes { absences: marks }, course)
+  marks = [6, 7].map(day => Mark { person: "ann-ash", day: january(day) })
+  changes = save(Changes { marks }, course)
   schedule = changes.applied_to(pair()).people[0].schedule
   reasons: List<Reason?> = [none, :training, :training, :marked, none]
   expect january(4).through(january(8)).map(day => schedule.absence(day)) == reasons
@@ -60,23 +60,23 @@ test "a plan's reason is given over a mark's, on just its days, and it doesn't r
 
 test "a plan's stand-in overrides a changed one, and 'As usual' follows it" {
   (named, expected) = each((some("bo-birch"), some(PersonId(1))), (none, none))
-  var changes = save(Changes {}, Entries { ..course, named_stand_in: named })
+  var changes = save(Changes {}, Draft { ..course, named_stand_in: named })
   changes.set_stand_in("ann-ash", none, "bo-birch")
   ann = changes.applied_to(pair()).people[0]
   expect ann.stand_in_on(january(5)) == expected and ann.stand_in_on(january(7)) is none
 }
 
 test "a plan can be for someone who has left, or name them" {
-  expect save(Changes {}, Entries { ..course, person: "gone" }).applied_to(pair()) == pair()
-  ann = save(Changes {}, Entries { ..course, named_stand_in: "gone" }).applied_to(pair()).people[0]
+  expect save(Changes {}, Draft { ..course, person: "gone" }).applied_to(pair()) == pair()
+  ann = save(Changes {}, Draft { ..course, named_stand_in: "gone" }).applied_to(pair()).people[0]
   expect ann.stand_in_on(january(5)) is none and ann.stand_in_on(january(7)) == 1
 }
 
 test "an edit replaces a plan, and someone's plans are listed by date" {
-  var changes = save(save(Changes {}, course), Entries { ..course, person: "bo-birch" })
-  changes = save(changes, Entries { ..course, first: january(1), last: january(2) })
+  var changes = save(save(Changes {}, course), Draft { ..course, person: "bo-birch" })
+  changes = save(changes, Draft { ..course, first: january(1), last: january(2) })
   expect changes.with_plan(course) is none
-  changes = save(changes, Entries { ..course, last: january(9), replaces: changes.plans[0] })
+  changes = save(changes, Draft { ..course, last: january(9), replaces: changes.plans[0] })
   expect changes.plans_of("ann-ash").map(plan => plan.last.day) == [2, 9] and changes.count() == 3
 }
 
@@ -101,8 +101,8 @@ test "a saved plan that the form would refuse, or couldn't make, is unreadable" 
 }
 
 test "a mark that's taken off and made again leaves the same changes" {
-  marks = [4, 5].map(day => Absence { person: "bo-birch", day: january(day) })
-  before = Changes { absences: marks }
+  marks = [4, 5].map(day => Mark { person: "bo-birch", day: january(day) })
+  before = Changes { marks }
   var changes = copy before
   changes.set_away(marks[0], false)
   expect not changes.is_same_as(before) and not before.is_same_as(changes)

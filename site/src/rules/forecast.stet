@@ -3,7 +3,7 @@ import time { Date }
 import ./changes { Changes, saving_keeps_to_its_days }
 import ./company { Company, PersonId }
 import ./cover { has_cover }
-import ./plans { Entries, Plan }
+import ./plans { Draft, Plan }
 
 pub data Affected { key id: PersonId, days: List<Date> }
 pub data Forecast { losing: List<Affected>, gaining: List<Affected>, still_uncovered: List<Date> }
@@ -32,13 +32,13 @@ spec fn is_in_order(affected: [Affected], company: Company) -> Bool {
   }
 }
 
-// Returns none if the entries would be refused.
-pub fn of_saving(entries: Entries, changes: Changes, usual: Company) -> Forecast? {
-  claim (result is none) == (changes.with_plan(entries) is none)
+// Returns none if the draft would be refused.
+pub fn of_saving(draft: Draft, changes: Changes, usual: Company) -> Forecast? {
+  claim (result is none) == (changes.with_plan(draft) is none)
 
   // On any day at all, just those are listed whose cover saving takes away, or brings.
   spec now = changes.applied_to(usual)
-  claim if result is some(forecast) and changes.with_plan(entries) is some(saved) {
+  claim if result is some(forecast) and changes.with_plan(draft) is some(saved) {
     every id in 0..usual.people.size {
       every day: Date {
         (had, has) = (has_cover(now, id, day), has_cover(saved.applied_to(usual), id, day))
@@ -48,10 +48,10 @@ pub fn of_saving(entries: Entries, changes: Changes, usual: Company) -> Forecast
     }
   }
 
-  claim if result is some(forecast) and changes.with_plan(entries) is some(saved) {
+  claim if result is some(forecast) and changes.with_plan(draft) is some(saved) {
     every day: Date {
       forecast.still_uncovered.has(day)
-        == (entries.judge(changes.plans) is :accepted(plan)
+        == (draft.judge(changes.plans) is :accepted(plan)
           and plan.includes(day)
           and usual.find_person(plan.person) is some(id)
           and not has_cover(now, id, day)
@@ -65,18 +65,18 @@ pub fn of_saving(entries: Entries, changes: Changes, usual: Company) -> Forecast
       and is_rising(forecast.still_uncovered)
   }
 
-  :accepted(plan) = entries.judge(changes.plans) else return none
+  :accepted(plan) = draft.judge(changes.plans) else return none
   before = changes.applied_to(usual)
-  after = (try changes.with_plan(entries)).applied_to(usual)
+  after = (try changes.with_plan(draft)).applied_to(usual)
 
   // No other day can change.
-  days = days_of_either(plan, entries.replaces else plan)
+  days = days_of_either(plan, draft.replaces else plan)
   prove every day: Date {
     if not days.has(day) {
       every id in 0..usual.people.size { has_cover(before, id, day) == has_cover(after, id, day) }
     }
   } by {
-    if not days.has(day) { saving_keeps_to_its_days(changes, entries, usual, day) }
+    if not days.has(day) { saving_keeps_to_its_days(changes, draft, usual, day) }
   }
 
   person = usual.find_person(plan.person)

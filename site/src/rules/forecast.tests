@@ -11,7 +11,7 @@ fn staff() -> Company {
   ])
 }
 
-const holiday = Entries { person: "ann", first: january(4), last: january(6) }
+const holiday = Draft { person: "ann", first: january(4), last: january(6) }
 
 test "a forecast has who loses cover, who gains it, and the days that still have none" {
   expect of_saving(holiday, Changes(), staff()) == Forecast {
@@ -23,19 +23,19 @@ test "a forecast has who loses cover, who gains it, and the days that still have
     still_uncovered: [january(5)],
   }
 
-  expect of_saving(Entries { ..holiday, named_stand_in: "cy" }, Changes(), staff()) == Forecast {
+  expect of_saving(Draft { ..holiday, named_stand_in: "cy" }, Changes(), staff()) == Forecast {
     losing: [],
     gaining: [Affected { id: 0, days: [january(5)] }],
     still_uncovered: [],
   }
 
-  expect of_saving(Entries { ..holiday, last: january(3) }, Changes(), staff()) is none
+  expect of_saving(Draft { ..holiday, last: january(3) }, Changes(), staff()) is none
 }
 
 test "the forecast of an edit has the days that it gives up, however far off they are" {
   end = Date { year: 9999, month: 12, day: 31 }
-  saved = Changes().with_plan(Entries { ..holiday, first: end, last: end }) else panic("it's valid")
-  edit_it = Entries { ..holiday, first: january(6), replaces: saved.plans[0] }
+  saved = Changes().with_plan(Draft { ..holiday, first: end, last: end }) else panic("it's valid")
+  edit_it = Draft { ..holiday, first: january(6), replaces: saved.plans[0] }
   expect of_saving(edit_it, saved, staff()) == Forecast {
     losing: [Affected { id: 0, days: [january(6)] }],
     gaining: [Affected { id: 0, days: [end] }],

@@ -5,36 +5,36 @@ import ./company { Company, DepartmentId, PersonId }
 import ./cover { Chain, Status }
 import ./guessing
 import ./loosening
-import ./matching { Entry }
+import ./matching { Keywords }
 import ./query
 import ./search { Match, Tier }
 import ./vocabulary { Vocabulary }
 import ./words
 
 // A company with its words worked out in advance, so that typing stays quick.
-pub type Directory { pub readonly company: Company, entries: List<Entry>, known: Vocabulary }
-  // Each entry is made from the person in the same position, and holds their names.
-  claim @entries.size == @company.people.size
+pub type Directory { pub readonly company: Company, everyone: List<Keywords>, known: Vocabulary }
+  // Each person's keywords are in the same position as they are, and hold their names.
+  claim @everyone.size == @company.people.size
   claim every id, person in @company.people {
-    identical(@entries[id], Entry(@company, id)) and @entries[id].has_names_of(person)
+    identical(@everyone[id], Keywords(@company, id)) and @everyone[id].has_names_of(person)
   }
   // A word is saved from being filler just when it's somebody's name.
   claim every key: Text {
-    @known.names.has(key) == any entry in @entries { entry.names.has(key) }
+    @known.names.has(key) == any keywords in @everyone { keywords.names.has(key) }
   }
   // Hyphens are only taken out to make a word of somebody's title, duties or teams.
   claim every key: Text {
     @known.work_and_teams.has(key)
-      == any entry in @entries { entry.own_work.has(key) or entry.teams.has(key) }
+      == any keywords in @everyone { keywords.own_work.has(key) or keywords.teams.has(key) }
   }
 
 pub fn Directory.new(take company: Company) -> Directory {
   claim result.company == old company
 
-  entries = List.filled_by(company.people.size, id => Entry(company, id))
-  names = Set.of(entries.flat_map(entry => entry.names))
-  work_and_teams = Set.of(entries.flat_map(entry => entry.own_work + entry.teams))
-  Directory { company, entries, known: Vocabulary { names, work_and_teams } }
+  everyone = List.filled_by(company.people.size, id => Keywords(company, id))
+  names = Set.of(everyone.flat_map(keywords => keywords.names))
+  work_and_teams = Set.of(everyone.flat_map(keywords => keywords.own_work + keywords.teams))
+  Directory { company, everyone, known: Vocabulary { names, work_and_teams } }
 }
 
 pub data Row { found: Match, chain: Chain }
@@ -55,7 +55,7 @@ spec fn is_closer_or_a_to_z(company: Company, above: Match, below: Match) -> Boo
 pub fn Directory.look_up(self, typed: Str, day: Date) -> Listing {
   // The rows keep the search's order, and each has its own person's chain.
   claim result.rows.map(row => row.found)
-    == loosening.find(@entries, query.parse(typed, @known)).matches
+    == loosening.find(@everyone, query.parse(typed, @known)).matches
   claim every row in result.rows {
     row.found.id < @company.people.size and row.chain == cover.follow(@company, row.found.id, day)
   }
@@ -70,7 +70,7 @@ pub fn Directory.look_up(self, typed: Str, day: Date) -> Listing {
   }
 
   // The day has no say in which words are left out.
-  claim result.left_out == loosening.find(@entries, query.parse(typed, @known)).left_out
+  claim result.left_out == loosening.find(@everyone, query.parse(typed, @known)).left_out
 
   // Whoever a row says to call is at work that day.
   claim every row in result.rows {
@@ -79,7 +79,7 @@ pub fn Directory.look_up(self, typed: Str, day: Date) -> Listing {
     }
   }
 
-  outcome = loosening.find(@entries, query.parse(typed, @known))
+  outcome = loosening.find(@everyone, query.parse(typed, @known))
   Listing {
     rows: outcome.matches.map(found => Row { found, chain: cover.follow(@company, found.id, day) }),
     left_out: outcome.left_out,
@@ -107,9 +107,9 @@ pub proof fn a_typed_name_comes_first(directory: Directory, typed: Str, day: Dat
   // Names are never filler, so the search is one guess with every typed word.
   parsed = query.parse(typed, directory.known)
   guesses = guessing.guesses(parsed)
-  prove directory.entries[id].has_names_of(people[id])
+  prove directory.everyone[id].has_names_of(people[id])
   prove every key in query.keys_in(typed) {
-    directory.entries[id].names.has(key) and directory.known.names.has(key)
+    directory.everyone[id].names.has(key) and directory.known.names.has(key)
   }
 
   prove every word in parsed { not word.follows_or and query.keys_in(typed).has(word.key) }
@@ -118,19 +118,20 @@ pub proof fn a_typed_name_comes_first(directory: Directory, typed: Str, day: Dat
   }
 
   prove guesses == [parsed.map(word => [word.key])]
-  prove every entry in directory.entries {
-    search.is_wholly_named(entry, guesses) == every word in parsed { entry.names.has(word.key) }
+  prove every keywords in directory.everyone {
+    search.is_wholly_named(keywords, guesses)
+      == every word in parsed { keywords.names.has(word.key) }
   }
 
   // That finds the person, so it isn't loosened, and the search's rule about order applies.
-  prove search.is_wholly_named(directory.entries[id], guesses)
-  matches = search.search(directory.entries, guesses)
+  prove search.is_wholly_named(directory.everyone[id], guesses)
+  matches = search.search(directory.everyone, guesses)
   prove any found in matches { found.id == id }
   prove rows.map(row => row.found) == matches
   prove every at, found in matches {
     if found.id == id {
       every above in 0..at {
-        search.is_wholly_named(directory.entries[matches[above].id], guesses)
+        search.is_wholly_named(directory.everyone[matches[above].id], guesses)
       }
     }
   }
@@ -139,7 +140,7 @@ pub proof fn a_typed_name_comes_first(directory: Directory, typed: Str, day: Dat
 // Returns each typed word that finds somebody by itself, with the number that it finds.
 pub fn Directory.suggestions(self, typed: Str) -> Map<Text, Int> {
   keys = query.parse(typed, @known).map(word => word.key)
-  var found = Map.of(keys, key => (key, Int(search.search(@entries, [[[key]]]).size)))
+  var found = Map.of(keys, key => (key, Int(search.search(@everyone, [[[key]]]).size)))
   found.retain((_, count) => count > 0)
   found
 }

@@ -95,7 +95,7 @@ fn spell(tokens: [Token]) -> Text {
 
 // "Find me" keeps a lone "or" from being read as part of a name.
 fn matches_of_every_word(directory: Directory, tokens: [Token]) -> List<Match> {
-  search.search(directory.entries, guessing.guesses(plain_words("find me {spell(tokens)}")))
+  search.search(directory.everyone, guessing.guesses(plain_words("find me {spell(tokens)}")))
 }
 
 test "unknown words are left out just when that turns nobody into somebody" (sentence: Sentence) {

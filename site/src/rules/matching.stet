@@ -28,7 +28,7 @@ claim Fit.part_of_team.cost < Fit.near_name.cost < Fit.near_work.cost
 pub data Hit { fit: Fit, typed: Text, found: Text }
 
 // The keys of all the words by which a person can be found.
-pub data Entry {
+pub data Keywords {
   names: List<Text>,
   // Leads from a nickname to the name that it's for.
   nicknames: Map<Text, Text>,
@@ -39,12 +39,12 @@ pub data Entry {
 
 pub spec fn answers_to(person: Person, key: Text) -> Bool { name_keys(person.name).has(key) }
 
-// The entry has every word of the person's name, and no name that they don't answer to.
-pub spec fn Entry.has_names_of(self, person: Person) -> Bool {
+// They have every word of the person's name, and no name that they don't answer to.
+pub spec fn Keywords.has_names_of(self, person: Person) -> Bool {
   @names == name_keys(person.name) and every key in words.keys(person.name) { @names.has(key) }
 }
 
-pub fn Entry.new(company: Company, id: PersonId) -> Entry {
+pub fn Keywords.new(company: Company, id: PersonId) -> Keywords {
   require id < company.people.size
   claim result.has_names_of(company.people[id])
 
@@ -63,7 +63,7 @@ pub fn Entry.new(company: Company, id: PersonId) -> Entry {
   pairs =
     words.keys(first_names).flat_map(name => nicknames.of(name).map(nickname => (nickname, name)))
   departments = person.teams.flat_map(team => branches.path_to(company, team))
-  Entry {
+  Keywords {
     names: name_keys(person.name),
     nicknames: Map.of(pairs, pair => pair),
     own_work: words.keys(person.title) + duties.flat_map(duty => words.keys(duty)),
@@ -84,7 +84,7 @@ fn name_keys(name: Str) -> List<Text> {
 }
 
 // The word that was found is this person's own, and is of the kind that the hit says.
-spec fn Entry.is_true_hit(self, hit: Hit) -> Bool {
+spec fn Keywords.is_true_hit(self, hit: Hit) -> Bool {
   @word_that_fits(hit.typed, hit.fit) == hit.found and match hit.fit {
     :exact_name => @names.has(hit.found) and hit.found == hit.typed
     :nickname => @nicknames.get(hit.typed) == hit.found
@@ -95,14 +95,14 @@ spec fn Entry.is_true_hit(self, hit: Hit) -> Bool {
   }
 }
 
-spec fn Entry.has_none_closer(self, typed: Str, best: Hit?) -> Bool {
+spec fn Keywords.has_none_closer(self, typed: Str, best: Hit?) -> Bool {
   every fit: Fit {
     if @word_that_fits(typed, fit) is not none { best is some(hit) and hit.fit.cost <= fit.cost }
   }
 }
 
 // Returns the closest match with any of the term's words.
-pub fn Entry.best_hit(self, term: Term) -> Hit? {
+pub fn Keywords.best_hit(self, term: Term) -> Hit? {
   claim (result is some(hit) and hit.fit == :exact_name) == any typed in term { @names.has(typed) }
   claim if result is some(hit) { term.has(hit.typed) and @is_true_hit(hit) }
   claim every typed in term { @has_none_closer(typed, result) }
@@ -112,7 +112,7 @@ pub fn Entry.best_hit(self, term: Term) -> Hit? {
 
 // Someone whose work or team has the very word that was typed fits it more closely than someone
 // whose work and teams don't, unless it matched that person's name.
-pub proof fn a_whole_word_fits_best(owner: Entry, other: Entry, typed: Text) {
+pub proof fn a_whole_word_fits_best(owner: Keywords, other: Keywords, typed: Text) {
   require owner.own_work.has(typed) or owner.teams.has(typed)
   require not other.own_work.has(typed), not other.teams.has(typed)
   claim owner.best_hit([typed]) is some(whole)
@@ -121,7 +121,7 @@ pub proof fn a_whole_word_fits_best(owner: Entry, other: Entry, typed: Text) {
     }
 }
 
-fn Entry.hit(self, typed: Str) -> Hit? {
+fn Keywords.hit(self, typed: Str) -> Hit? {
   claim (result is some(hit) and hit.fit == :exact_name) == @names.has(typed)
   claim if result is some(hit) { hit.typed == typed and @is_true_hit(hit) }
   claim @has_none_closer(typed, result)
@@ -138,7 +138,7 @@ const least_inside_name = 3
 const least_stem = 3
 const least_near_work = 5
 
-fn Entry.word_that_fits(self, typed: Str, fit: Fit) -> Text? {
+fn Keywords.word_that_fits(self, typed: Str, fit: Fit) -> Text? {
   match fit {
     :exact_name => if @names.has(typed) { typed } else { none }
     :nickname => @nicknames.get(typed)

@@ -1,7 +1,7 @@
 import ./company { Department }
 import ./fixtures { company_of }
 
-fn entry() -> Entry {
+fn keywords() -> Keywords {
   person = Person {
     name: "William O’Néill-Okafor",
     title: "Buyer",
@@ -10,11 +10,11 @@ fn entry() -> Entry {
   }
 
   departments = [Department { name: "Purchasing" }, Department { name: "Feed", parent: 0 }]
-  Entry(company_of([person], departments: departments), 0)
+  Keywords(company_of([person], departments: departments), 0)
 }
 
 fn hit_for(term: Term) -> Text? {
-  entry().best_hit(term).map(hit => "{hit.fit.name} {hit.found}")
+  keywords().best_hit(term).map(hit => "{hit.fit.name} {hit.found}")
 }
 
 expect hit_for(["oneill"]) == "exact_name oneill"
@@ -38,12 +38,12 @@ test "the closest of several guesses counts, wherever it comes" {
 expect name_keys("Anne-Marie de Vries") == ["anne", "marie", "de", "vries", "annemarie", "devries"]
 
 test "a last name has no nicknames" {
-  found = Entry(company_of([Person { name: "Robert Thomas" }]), 0)
+  found = Keywords(company_of([Person { name: "Robert Thomas" }]), 0)
   expect found.best_hit(["bob"]) is not none and found.best_hit(["tommy"]) is none
 }
 
 test "every name before the last has its nicknames" {
-  found = Entry(company_of([Person { name: "Robert William Ash" }]), 0)
+  found = Keywords(company_of([Person { name: "Robert William Ash" }]), 0)
   expect found.best_hit([each("bob", "bill")])?.fit == Fit.nickname
 }
 

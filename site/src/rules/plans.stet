@@ -58,8 +58,9 @@ pub fn are_apart(plans: [Plan]) -> Bool {
   true
 }
 
-// What has been filled in so far. `replaces` is the plan that's being edited.
-pub data Entries {
+// What has been filled in so far of the form for a plan. `replaces` is the plan that's being
+// edited.
+pub data Draft {
   person: Text,
   first: Date?,
   last: Date?,
@@ -78,7 +79,7 @@ pub type Refusal =
 
 pub type Verdict = accepted(Plan) | refused(Refusal)
 
-pub fn Entries.judge(self, saved: [Plan]) -> Verdict {
+pub fn Draft.judge(self, saved: [Plan]) -> Verdict {
   // Just these are accepted: both dates, with full years and in order, at most 366 days, and none
   // in another plan.
   claim (result is :accepted(_))

@@ -1,7 +1,7 @@
 // Finds the people who match every term of a guess, and ranks them.
 import ./company { PersonId }
 import ./guessing { Guess, Term }
-import ./matching { Entry, Fit, Hit }
+import ./matching { Keywords, Fit, Hit }
 
 pub table Tier | rank: Int | label: Str {
   exact        | 0         | "Exact name"
@@ -50,23 +50,23 @@ pub fn Match.tier(self) -> Tier {
 // A better match has a lower place.
 fn Match.place(self) -> (Int, Int) { (@tier().rank, @cost()) }
 
-spec fn fits(entry: Entry, guess: Guess) -> Bool {
-  every term in guess { entry.best_hit(term) is not none }
+spec fn fits(keywords: Keywords, guess: Guess) -> Bool {
+  every term in guess { keywords.best_hit(term) is not none }
 }
 
-spec fn is_named(entry: Entry, term: Term) -> Bool {
-  any typed in term { entry.names.has(typed) }
+spec fn is_named(keywords: Keywords, term: Term) -> Bool {
+  any typed in term { keywords.names.has(typed) }
 }
 
-spec fn is_partly_named(entry: Entry, guesses: [Guess]) -> Bool {
+spec fn is_partly_named(keywords: Keywords, guesses: [Guess]) -> Bool {
   any guess in guesses {
-    fits(entry, guess) and any term in guess { is_named(entry, term) }
+    fits(keywords, guess) and any term in guess { is_named(keywords, term) }
   }
 }
 
-pub spec fn is_wholly_named(entry: Entry, guesses: [Guess]) -> Bool {
+pub spec fn is_wholly_named(keywords: Keywords, guesses: [Guess]) -> Bool {
   any guess in guesses {
-    every term in guess { is_named(entry, term) }
+    every term in guess { is_named(keywords, term) }
   }
 }
 
@@ -90,152 +90,156 @@ pub spec fn is_best_first(matches: [Match]) -> Bool {
   }
 }
 
-spec fn has_hits_for(entry: Entry, guess: Guess, found: Match) -> Bool {
-  found.hits.size == guess.size and every i, term in guess { entry.best_hit(term) == found.hits[i] }
+spec fn has_hits_for(keywords: Keywords, guess: Guess, found: Match) -> Bool {
+  found.hits.size == guess.size
+    and every i, term in guess { keywords.best_hit(term) == found.hits[i] }
 }
 
 // The hits are those of one guess, and no other guess would rank the person higher.
-spec fn is_at_their_best(entry: Entry, guesses: [Guess], found: Match) -> Bool {
-  (any guess in guesses { has_hits_for(entry, guess, found) }) and every guess in guesses {
-    if match_for(found.id, entry, guess) is some(rival) { not is_closer(rival, found) }
+spec fn is_at_their_best(keywords: Keywords, guesses: [Guess], found: Match) -> Bool {
+  (any guess in guesses { has_hits_for(keywords, guess, found) }) and every guess in guesses {
+    if match_for(found.id, keywords, guess) is some(rival) { not is_closer(rival, found) }
   }
 }
 
-// `entries` has one for each person, in the company's order, which is kept for ties.
-pub fn search(entries: [Entry], guesses: [Guess]) -> List<Match> {
+// `everyone` has each person's keywords, in the company's order, which is kept for ties.
+pub fn search(everyone: [Keywords], guesses: [Guess]) -> List<Match> {
   // Nobody is listed twice, and nobody whose name was typed, in any order, is left out.
   claim result.all_distinct(found => found.id)
-  claim every found in result { found.id < entries.size }
-  claim every id, entry in entries {
-    if is_wholly_named(entry, guesses) {
+  claim every found in result { found.id < everyone.size }
+  claim every id, keywords in everyone {
+    if is_wholly_named(keywords, guesses) {
       any found in result { found.id == id }
     }
   }
 
   // It lists just those who match all of one guess, so half of one and half of another won't do.
-  claim every id, entry in entries {
-    (any found in result { found.id == id }) == any guess in guesses { fits(entry, guess) }
+  claim every id, keywords in everyone {
+    (any found in result { found.id == id }) == any guess in guesses { fits(keywords, guess) }
   }
 
   claim every below in 0..result.size {
     every above in 0..below {
-      may_rank_above(entries, guesses, result[above], result[below])
+      may_rank_above(everyone, guesses, result[above], result[below])
     }
   }
 
   claim is_best_first(result)
-  claim every found in result { is_at_their_best(entries[found.id], guesses, found) }
+  claim every found in result { is_at_their_best(everyone[found.id], guesses, found) }
 
-  var matches = find_all(entries, guesses)
+  var matches = find_all(everyone, guesses)
   matches.sort_by(found => found.place())
   prove every below in 0..matches.size {
     every above in 0..below {
-      may_rank_above(entries, guesses, matches[above], matches[below])
+      may_rank_above(everyone, guesses, matches[above], matches[below])
     }
   } by {
-    order_keeps_the_rule(entries, guesses, matches[above], matches[below])
+    order_keeps_the_rule(everyone, guesses, matches[above], matches[below])
   }
 
   matches
 }
 
 // The rule that an exact name ranks first, in terms of what was typed and what people are called.
-spec fn may_rank_above(entries: [Entry], guesses: [Guess], above: Match, below: Match) -> Bool {
-  upper = entries.get(above.id) else return false
-  lower = entries.get(below.id) else return false
+spec fn may_rank_above(everyone: [Keywords], guesses: [Guess], above: Match, below: Match) -> Bool {
+  upper = everyone.get(above.id) else return false
+  lower = everyone.get(below.id) else return false
   (if is_wholly_named(lower, guesses) { is_wholly_named(upper, guesses) })
     and (if is_partly_named(lower, guesses) { is_partly_named(upper, guesses) })
     and (if is_partly_named(lower, guesses) and is_inexact(above) { is_inexact(below) })
 }
 
-spec fn is_faithful(entry: Entry, guess: Guess, hits: [Hit]) -> Bool {
+spec fn is_faithful(keywords: Keywords, guess: Guess, hits: [Hit]) -> Bool {
   hits.size == guess.size
-    and every i, term in guess { (hits[i].fit == :exact_name) == is_named(entry, term) }
+    and every i, term in guess { (hits[i].fit == :exact_name) == is_named(keywords, term) }
 }
 
 // Only an exact name reaches the first two tiers, and only a wholly exact one costs nothing.
-spec fn is_placed_by_name(entry: Entry, guesses: [Guess], found: Match) -> Bool {
-  (found.tier().rank <= 1) == is_partly_named(entry, guesses)
-    and (if found.cost() == 0 { is_wholly_named(entry, guesses) })
-    and (if is_wholly_named(entry, guesses) {
+spec fn is_placed_by_name(keywords: Keywords, guesses: [Guess], found: Match) -> Bool {
+  (found.tier().rank <= 1) == is_partly_named(keywords, guesses)
+    and (if found.cost() == 0 { is_wholly_named(keywords, guesses) })
+    and (if is_wholly_named(keywords, guesses) {
       found.place() == (0, 0) or any guess in guesses { guess.is_empty() }
     })
 }
 
-fn find_all(entries: [Entry], guesses: [Guess]) -> List<Match> {
+fn find_all(everyone: [Keywords], guesses: [Guess]) -> List<Match> {
   claim result.all_distinct(found => found.id)
   claim every below in 0..result.size {
     every above in 0..below { result[above].id < result[below].id }
   }
 
   claim every found in result {
-    found.id < entries.size and is_placed_by_name(entries[found.id], guesses, found)
+    found.id < everyone.size and is_placed_by_name(everyone[found.id], guesses, found)
   }
 
-  claim every id, entry in entries {
-    (any found in result { found.id == id }) == any guess in guesses { fits(entry, guess) }
+  claim every id, keywords in everyone {
+    (any found in result { found.id == id }) == any guess in guesses { fits(keywords, guess) }
   }
 
-  claim every id, entry in entries {
-    if is_wholly_named(entry, guesses) {
+  claim every id, keywords in everyone {
+    if is_wholly_named(keywords, guesses) {
       any found in result { found.id == id }
     }
   }
 
-  claim every found in result { is_at_their_best(entries[found.id], guesses, found) }
+  claim every found in result { is_at_their_best(everyone[found.id], guesses, found) }
 
   var matches = List<Match>()
-  for id, entry in entries {
+  for id, keywords in everyone {
     invariant matches.all_distinct(found => found.id) and every found in matches { found.id < id }
 
-    if best_match(id, entry, guesses) is some(found) { matches.push(found) }
+    if best_match(id, keywords, guesses) is some(found) { matches.push(found) }
   }
 
   matches
 }
 
 // Of two guesses that fit equally well, the first counts.
-fn best_match(id: PersonId, entry: Entry, guesses: [Guess]) -> Match? {
-  claim (result is not none) == any guess in guesses { fits(entry, guess) }
-  claim if is_wholly_named(entry, guesses) { result is not none }
-  claim if result is some(found) { found.id == id and is_placed_by_name(entry, guesses, found) }
-  claim if result is some(found) { is_at_their_best(entry, guesses, found) }
-
-  guesses.filter_map(guess => match_for(id, entry, guess)).min_by(found => found.place())
-}
-
-fn match_for(id: PersonId, entry: Entry, guess: Guess) -> Match? {
-  claim (result is not none) == fits(entry, guess)
-  claim if result is some(found) { has_hits_for(entry, guess, found) }
+fn best_match(id: PersonId, keywords: Keywords, guesses: [Guess]) -> Match? {
+  claim (result is not none) == any guess in guesses { fits(keywords, guess) }
+  claim if is_wholly_named(keywords, guesses) { result is not none }
   claim if result is some(found) {
-    found.id == id
-      and (found.tier().rank <= 1) == (any term in guess { is_named(entry, term) })
-      and (found.cost() == 0) == every term in guess { is_named(entry, term) }
+    found.id == id and is_placed_by_name(keywords, guesses, found)
   }
 
-  claim if every term in guess { is_named(entry, term) } {
+  claim if result is some(found) { is_at_their_best(keywords, guesses, found) }
+
+  guesses.filter_map(guess => match_for(id, keywords, guess)).min_by(found => found.place())
+}
+
+fn match_for(id: PersonId, keywords: Keywords, guess: Guess) -> Match? {
+  claim (result is not none) == fits(keywords, guess)
+  claim if result is some(found) { has_hits_for(keywords, guess, found) }
+  claim if result is some(found) {
+    found.id == id
+      and (found.tier().rank <= 1) == (any term in guess { is_named(keywords, term) })
+      and (found.cost() == 0) == every term in guess { is_named(keywords, term) }
+  }
+
+  claim if every term in guess { is_named(keywords, term) } {
     result is some(found) and (found.place() == (0, 0) or guess.is_empty())
   }
 
-  Match { id, hits: try hits_for(entry, guess) }
+  Match { id, hits: try hits_for(keywords, guess) }
 }
 
-fn hits_for(entry: Entry, guess: Guess) -> List<Hit>? {
-  claim (result is not none) == fits(entry, guess)
+fn hits_for(keywords: Keywords, guess: Guess) -> List<Hit>? {
+  claim (result is not none) == fits(keywords, guess)
   claim if result is some(hits) {
-    is_faithful(entry, guess, hits)
+    is_faithful(keywords, guess, hits)
   } else {
-    not every term in guess { is_named(entry, term) }
+    not every term in guess { is_named(keywords, term) }
   }
 
   var hits = List<Hit>()
-  for term in guess { hits.push(try entry.best_hit(term)) }
+  for term in guess { hits.push(try keywords.best_hit(term)) }
   hits
 }
 
-proof fn order_keeps_the_rule(entries: [Entry], guesses: [Guess], above: Match, below: Match) {
-  require above.id < entries.size, is_placed_by_name(entries[above.id], guesses, above)
-  require below.id < entries.size, is_placed_by_name(entries[below.id], guesses, below)
+proof fn order_keeps_the_rule(everyone: [Keywords], guesses: [Guess], above: Match, below: Match) {
+  require above.id < everyone.size, is_placed_by_name(everyone[above.id], guesses, above)
+  require below.id < everyone.size, is_placed_by_name(everyone[below.id], guesses, below)
   require above.place() <= below.place()
-  claim may_rank_above(entries, guesses, above, below)
+  claim may_rank_above(everyone, guesses, above, below)
 }

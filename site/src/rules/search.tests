@@ -16,7 +16,7 @@ const people: List<Person> = [
 fn found(typed: Str) -> List<Text> {
   staff = company_of(people, departments: [Department { name: "Purchasing" }])
   matches = search(
-    List.filled_by(people.size, id => Entry(staff, id)),
+    List.filled_by(people.size, id => Keywords(staff, id)),
     guessing.guesses(plain_words(typed)),
   )
   matches.map(it => "{people[it.id].name}: {it.tier().name}")
@@ -37,7 +37,8 @@ test "with no name typed, someone's own work comes before their team's, and a sl
     Person { name: "Di", teams: [0] },
   ]
   feed = company_of(staff, departments: [Department { name: "Krill" }])
-  expect search(List.filled_by(staff.size, id => Entry(feed, id)), [[["krill"]]]).map(it => it.id)
+  expect search(List.filled_by(staff.size, id => Keywords(feed, id)), [[["krill"]]])
+      .map(it => it.id)
     == [2, 1, 3, 0]
 }
 

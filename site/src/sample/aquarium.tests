@@ -2,7 +2,7 @@ import ../rules/company { DepartmentId }
 import ../rules/cover
 import ../rules/fixtures { january, plain_words }
 import ../rules/listing { Directory }
-import ../rules/matching { Entry }
+import ../rules/matching { Keywords }
 
 test "all leave belongs to somebody, and ends after it begins" {
   for row in leave_rows {
@@ -67,8 +67,8 @@ test "any name or nickname finds the same with 's after it, however that's typed
   directory = Directory(company)
   ending = each("'s", "’S")
   for id, person in company.people {
-    entry = Entry(company, id)
-    for typed in entry.names + entry.nicknames.keys() + [person.name] {
+    keywords = Keywords(company, id)
+    for typed in keywords.names + keywords.nicknames.keys() + [person.name] {
       expect directory.look_up(typed + ending, january(4)) == directory.look_up(typed, january(4))
     }
   }
@@ -77,7 +77,7 @@ test "any name or nickname finds the same with 's after it, however that's typed
 test "everyone is found by each word of their title, their duties and the departments above them" {
   company = load()
   for id, person in company.people {
-    entry = Entry(company, id)
+    keywords = Keywords(company, id)
     var phrases = person.duties + [person.title]
     for team in person.teams {
       var above: DepartmentId? = team
@@ -88,7 +88,7 @@ test "everyone is found by each word of their title, their duties and the depart
     }
 
     for key in phrases.flat_map(phrase => words.keys(phrase)) {
-      expect entry.best_hit([key]) is some(hit) and hit.fit is not :near_name | :near_work
+      expect keywords.best_hit([key]) is some(hit) and hit.fit is not :near_name | :near_work
     }
   }
 }
@@ -107,8 +107,8 @@ test "no duty, title or department is all filler, which would list everybody" {
 test "nobody's name or nickname is also filler" {
   company = load()
   for id, person in company.people {
-    entry = Entry(company, id)
-    for key in entry.names + entry.nicknames.keys() {
+    keywords = Keywords(company, id)
+    for key in keywords.names + keywords.nicknames.keys() {
       expect plain_words("ask {key}").map(word => word.key) == [key]
     }
   }
@@ -121,8 +121,8 @@ test "whoever has every word of a duty, title or department leads the others in 
     for typed in words.keys(phrase) + [phrase] {
       wanted = plain_words(typed)
       places = directory.look_up(typed, january(4)).rows.map(row => {
-        entry = Entry(company, row.found.id)
-        lacks_a_word = wanted.any(word => not (entry.own_work + entry.teams).has(word.key))
+        keywords = Keywords(company, row.found.id)
+        lacks_a_word = wanted.any(word => not (keywords.own_work + keywords.teams).has(word.key))
         (row.found.tier().rank, lacks_a_word)
       })
 

@@ -2,12 +2,12 @@
 // few people in the sample. The model takes only the sample's own days and links from the real
 // code.
 import time { Date }
-import ../rules/changes { Absence, Changes }
+import ../rules/changes { Mark, Changes }
 import ../rules/company { Company, DepartmentId, PersonId }
 import ../rules/cover
 import ../rules/forecast { Affected, Forecast }
 import ../rules/offers
-import ../rules/plans { Entries, Plan, Purpose }
+import ../rules/plans { Draft, Plan, Purpose }
 import ../rules/urgent
 import ../rules/words
 import ./aquarium
@@ -159,13 +159,13 @@ fn try_saving(edit changes: Changes, edit model: Model, filling: Filling) {
   }
 
   (person, purpose) = (Text(filling.who.slug), filling.purpose)
-  entries = Entries { person, first, last, purpose, named_stand_in, replaces }
-  foreseen = forecast.of_saving(entries, changes, sample)
+  draft = Draft { person, first, last, purpose, named_stand_in, replaces }
+  foreseen = forecast.of_saving(draft, changes, sample)
 
   days = first.through(last)
   if days.is_empty()
       or days.any(day => model.booked_on(id, day) is some(it) and it.plan != replaces) {
-    expect foreseen is none and changes.with_plan(entries) is none
+    expect foreseen is none and changes.with_plan(draft) is none
     return
   }
 
@@ -182,7 +182,7 @@ fn try_saving(edit changes: Changes, edit model: Model, filling: Filling) {
     ),
   }
 
-  changes = changes.with_plan(entries) else panic("the model accepts it")
+  changes = changes.with_plan(draft) else panic("the model accepts it")
   model = after
 }
 
@@ -209,7 +209,7 @@ test "plans, forecasts and offers agree with a slow model" (steps: [Step; 8]) {
   for step in steps {
     match step {
       :mark(who, day) => {
-        changes.set_away(Absence { person: who.slug, day: march(day) }, true)
+        changes.set_away(Mark { person: who.slug, day: march(day) }, true)
         model.marks.push((id_of(who.slug), march(day)))
       }
       :choose(who, other) => {

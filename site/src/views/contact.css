@@ -35,7 +35,7 @@ p { margin: 0 }
 }
 
 small { display: inline-block }
-.first-back { font-size: 0.875rem }
+.next-contact { font-size: 0.875rem }
 
 .urgent {
   display: grid;

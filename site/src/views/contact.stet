@@ -64,7 +64,9 @@ view Reach(person: Person) {
 view NextContact(start: PersonId, day: Date) {
   (id, next) = cover.next_contact(state.company, start, day) else return
 
-  <p class="first-back">"Try {state.company.people[id].name} {wording.when(next, state.today)}."</p>
+  <p class="next-contact">
+    "Try {state.company.people[id].name} {wording.when(next, state.today)}."
+  </p>
 }
 
 // The profile draws this too, so that it names the same person as the box.

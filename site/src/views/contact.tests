@@ -51,9 +51,9 @@ test "a chain that runs out has no cover" {
   ]
 }
 
-test "the first one back is counted from the chosen day" {
+test "the day to try is counted from the chosen day" {
   tab = open_page("/?q=payslips&date=2027-03-13")
-  expect tab.texts(css(".first-back")) == ["Try Robert Müller on Mon, Mar 15."]
+  expect tab.texts(css(".next-contact")) == ["Try Robert Müller on Mon, Mar 15."]
 }
 
 const call_francois: List<Text> = [
@@ -108,7 +108,7 @@ test "someone in two teams goes by the first, whichever department is chosen" {
 test "who to call goes by the chosen day, and is never someone who is away" {
   tab = open_page("/?q=seagrass&date={march(9)}")
   expect visits.names(tab) == ["Eleanor Frost"]
-  expect tab.texts(css(".first-back")) == ["Try Dmitri Volkov on Mon, Mar 15."]
+  expect tab.texts(css(".next-contact")) == ["Try Dmitri Volkov on Mon, Mar 15."]
 
   // José María is on a course on the 10th. François and his own stand-in have weekends off.
   cases: List<(Str, Int, List<Text>)> = [

@@ -2,10 +2,10 @@
 import time { Date }
 import widgets/dialog
 import ../rules/company { PersonId }
-import ../rules/plans { Entries, Plan, Purpose, Refusal }
+import ../rules/plans { Draft, Plan, Purpose, Refusal }
 import ../state
 import ./change_notices { BelowWarnings }
-import ./outlook { Outlook }
+import ./forecast_panel { ForecastPanel }
 import ./who_to_ask { WhoToAsk }
 import ./wording
 
@@ -23,7 +23,7 @@ pub view PlanForm(id: PersonId, day: Date, editing: Plan?, on.close) {
     none
   }
 
-  live entries = Entries {
+  live draft = Draft {
     person: state.slug_of(id),
     first: Date.parse(@first),
     last: Date.parse(@last),
@@ -32,10 +32,10 @@ pub view PlanForm(id: PersonId, day: Date, editing: Plan?, on.close) {
     replaces: editing,
   }
 
-  live verdict = state.judge(@entries)
+  live verdict = state.judge(@draft)
 
   fn save() {
-    if state.save_plan(@entries) { on.close() } else { Window.focus("refusal") }
+    if state.save_plan(@draft) { on.close() } else { Window.focus("refusal") }
   }
 
   title = "Time away for {state.company.people[id].name}"
@@ -74,7 +74,9 @@ pub view PlanForm(id: PersonId, day: Date, editing: Plan?, on.close) {
           </p>
           :accepted(plan) => <WhoToAsk id={id} plan={plan} chosen={edit @named_stand_in}/>
         }
-        if state.forecast_of(@entries) is some(forecast) { <Outlook id={id} forecast={forecast}/> }
+        if state.forecast_of(@draft) is some(forecast) {
+          <ForecastPanel id={id} forecast={forecast}/>
+        }
         <footer>
           <button type="button" on.click={on.close()}>"Cancel"</button>
           <button class="primary">"Save plan"</button>

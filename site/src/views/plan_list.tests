@@ -7,7 +7,7 @@ import ../visits {
 
 with test_tabs
 
-fn next_try(tab: BrowserTab) -> List<Text> { tab.texts(css(".first-back")) }
+fn next_try(tab: BrowserTab) -> List<Text> { tab.texts(css(".next-contact")) }
 
 // The open profile's calendar has just these words for each of these days in March.
 fn expect_cover(tab: BrowserTab, days: [(Int, Str)]) {

@@ -1,5 +1,5 @@
 import test_tabs { css }
-import ../rules/matching { Entry }
+import ../rules/matching { Keywords }
 import ../sample/aquarium
 import ../visits { leaving_out, left_out_notice, names, open_page }
 
@@ -39,7 +39,7 @@ test "the highlights spell each joined name in the sample, even if it's cut shor
   company = aquarium.load()
   tab = open_page("/?q=okafor")
   for id, person in company.people {
-    for name in Entry(company, id).names {
+    for name in Keywords(company, id).names {
       if words.keys(person.name).has(name) { continue }
       start = name.first_bytes(name.size - 1)
       for typed in ["{name}", "{start}", "{start}x"] {

@@ -5,7 +5,7 @@ import ../rules/forecast { Affected, Forecast, runs }
 import ../state
 import ./wording
 
-pub view Outlook(id: PersonId, forecast: Forecast) {
+pub view ForecastPanel(id: PersonId, forecast: Forecast) {
   gaps = forecast.still_uncovered
   still = List.filled(if gaps.is_empty() { 0 } else { 1 }, Affected { id, days: gaps })
 

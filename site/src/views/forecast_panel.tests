@@ -3,12 +3,12 @@ import ../visits { enter_days, fill_in_plan, march, open_page }
 
 with test_tabs
 
-fn outlook(tab: BrowserTab) -> List<Text> { tab.texts(css(".forecast :is(h4, li, p)")) }
+fn forecast_lines(tab: BrowserTab) -> List<Text> { tab.texts(css(".forecast :is(h4, li, p)")) }
 
 test "the forecast follows the stand-in, and goes while the dates are refused" {
   tab = open_page("/?q=giuseppe&person=giuseppe-romano")
   fill_in_plan(tab, 3, 12)
-  expect outlook(tab) == [
+  expect forecast_lines(tab) == [
     "Loses cover",
     "Dorothy Mensah: Mar 3 – Mar 6; Mar 9 – Mar 11",
     "Giuseppe Romano: Mar 3 – Mar 6; Mar 9 – Mar 11",
@@ -17,7 +17,7 @@ test "the forecast follows the stand-in, and goes while the dates are refused" {
     "Giuseppe Romano: Mar 7 – Mar 8",
   ]
   tab.type("Stand-in for those days", "Guðrún Jónsdóttir")
-  expect outlook(tab) == [
+  expect forecast_lines(tab) == [
     "Gains cover",
     "Dorothy Mensah: Mar 7 – Mar 8",
     "Giuseppe Romano: Mar 7 – Mar 8",
@@ -30,13 +30,13 @@ test "the forecast follows the stand-in, and goes while the dates are refused" {
 test "an edit's forecast is compared with the plan as it's saved" {
   tab = open_page("/?q=payslips&person=robert-muller")
   fill_in_plan(tab, 5, 10, reason: "Course", stand_in: "Wilhelmina de Vries")
-  expect outlook(tab)
+  expect forecast_lines(tab)
     == ["Gains cover", "Anne-Marie Dubois: Mar 5 – Mar 10", "Robert Müller: Mar 5 – Mar 10"]
   tab.click("Save plan")
   tab.click("Edit the plan for Mar 5 – Mar 10")
-  expect outlook(tab) == ["It changes nobody's cover."]
+  expect forecast_lines(tab) == ["It changes nobody's cover."]
   enter_days(tab, march(4), march(8))
-  expect outlook(tab) == [
+  expect forecast_lines(tab) == [
     "Loses cover",
     "Anne-Marie Dubois: Mar 9 – Mar 10",
     "Robert Müller: Mar 9 – Mar 10",
@@ -49,7 +49,7 @@ test "an edit's forecast is compared with the plan as it's saved" {
 test "a plan that would close a circle lists everyone in it" {
   tab = open_page("/?q=okafor&person=tomas-ibanez")
   fill_in_plan(tab, 3, 5, reason: "Fieldwork", stand_in: "William Okafor")
-  expect outlook(tab) == [
+  expect forecast_lines(tab) == [
     "Loses cover",
     "Priya Raman: Mar 3 – Mar 5",
     "Tomás Ibáñez: Mar 3 – Mar 5",
@@ -60,9 +60,9 @@ test "a plan that would close a circle lists everyone in it" {
 test "a forecast says when nothing changes, and follows a change in another tab" {
   tab = open_page("/?q=okafor&person=tomas-ibanez")
   fill_in_plan(tab, 8, 12)
-  expect outlook(tab) == ["It changes nobody's cover."]
+  expect forecast_lines(tab) == ["It changes nobody's cover."]
 
   // Ayşe covers for Tomás, and has Wednesdays and Thursdays off. Priya is back on the Wednesday.
   open_tab("/?q=okafor&person=ayse-yilmaz").type("Stand-in", "Nobody")
-  expect outlook(tab) == ["Loses cover", "Tomás Ibáñez: Mar 10 – Mar 11"]
+  expect forecast_lines(tab) == ["Loses cover", "Tomás Ibáñez: Mar 10 – Mar 11"]
 }
