@@ -26,20 +26,27 @@ pub view WhoToCall(chain: Chain, day: Date) {
           <p class="route">"Passed on by {names(chain.away[1..], ", then ")} (also away)."</p>
         }
       }
-      :circle(id) => {
-        <p class="verdict"><Icon name={icons.refresh_cw}/>"No cover {when}"</p>
-        <p class="route">"The stand-ins go in a circle: {names(chain.away + [id], " → ")}."</p>
-        <NextContact start={chain.away[0]} day={day}/>
-        <IfUrgent id={chain.away[0]} day={day}/>
-      }
-      :dead_end => {
-        <p class="verdict"><Icon name={icons.circle_slash}/>"No cover {when}"</p>
-        <p class="route">"The stand-ins run out: {names(chain.away, " → ")} → nobody."</p>
-        <NextContact start={chain.away[0]} day={day}/>
-        <IfUrgent id={chain.away[0]} day={day}/>
-      }
+      :circle(id) => <NoCover
+        id={chain.away[0]}
+        day={day}
+        icon={icons.refresh_cw}
+        why="The stand-ins go in a circle: {names(chain.away + [id], " → ")}."
+      />
+      :dead_end => <NoCover
+        id={chain.away[0]}
+        day={day}
+        icon={icons.circle_slash}
+        why="The stand-ins run out: {names(chain.away, " → ")} → nobody."
+      />
     }
   </div>
+}
+
+view NoCover(id: PersonId, day: Date, icon: icons.Drawing, why: Str) {
+  <p class="verdict"><Icon name={icon}/>"No cover {wording.when(day, state.today)}"</p>
+  <p class="route">{why}</p>
+  <NextContact start={id} day={day}/>
+  <IfUrgent id={id} day={day}/>
 }
 
 view StandIn(person: Person) {

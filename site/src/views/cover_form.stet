@@ -4,6 +4,7 @@ import ../rules/company { PersonId }
 import ../rules/plans { Plan }
 import ../saving
 import ../state
+import ./stand_in_options { StandInOptions }
 import ./wording
 
 pub view CoverForm(id: PersonId, day: Date) {
@@ -25,10 +26,7 @@ pub view CoverForm(id: PersonId, day: Date) {
     <label class="choice">
       "Stand-in"
       <select value={person.stand_in} on.change={state.choose_stand_in(id, value)}>
-        <option value="">"Nobody"</option>
-        for other_id, other in state.company.people if other_id != id key other_id {
-          <option value="{other_id}">{other.name}</option>
-        }
+        <StandInOptions id={id} blank="Nobody"/>
       </select>
     </label>
     if plan is some(planned) { <PlanNote plan={planned}/> }

@@ -6,15 +6,18 @@ import ../state
 import ./wording
 
 pub view ForecastPanel(id: PersonId, forecast: Forecast) {
-  gaps = forecast.still_uncovered
-  still = List.filled(if gaps.is_empty() { 0 } else { 1 }, Affected { id, days: gaps })
-
   <section class="forecast" aria-live="polite">
     <h3>"If you save this"</h3>
     if forecast.is_empty() { <p>"It changes nobody's cover."</p> }
     <Group title="Loses cover" people={forecast.losing} class="losing"/>
     <Group title="Gains cover" people={forecast.gaining} class="gaining"/>
-    <Group title="Still has no cover" people={still} class="still"/>
+    if not forecast.still_uncovered.is_empty() {
+      <Group
+        title="Still has no cover"
+        people={[Affected { id, days: forecast.still_uncovered }]}
+        class="still"
+      />
+    }
   </section>
 }
 

@@ -6,6 +6,7 @@ import ../rules/plans { Draft, Plan, Purpose, Refusal }
 import ../state
 import ./change_notices { BelowWarnings }
 import ./forecast_panel { ForecastPanel }
+import ./stand_in_options { StandInOptions }
 import ./who_to_ask { WhoToAsk }
 import ./wording
 
@@ -61,10 +62,7 @@ pub view PlanForm(id: PersonId, day: Date, editing: Plan?, on.close) {
           <label>
             "Stand-in for those days"
             <select value={edit @named_stand_in}>
-              <option value="">"As usual"</option>
-              for other_id, other in state.company.people if other_id != id key other_id {
-                <option value="{other_id}">{other.name}</option>
-              }
+              <StandInOptions id={id} blank="As usual"/>
             </select>
           </label>
         </div>
