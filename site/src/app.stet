@@ -10,11 +10,13 @@ import ./state
 import ./views/change_notices { ChangeNotices }
 import ./views/days { Days }
 import ./views/departments { Departments }
+import ./views/left_out { LeftOutNotice }
 import ./views/masthead { Masthead }
+import ./views/nobody_found { NobodyFound }
 import ./views/profile { Profile }
 import ./views/profile_link { show_profile }
 import ./views/results { Results }
-import ./views/tally { LeftOutNotice, NobodyFound, Tally }
+import ./views/tally { Tally }
 
 // Every visit ends at Page, so a separate download of its code would only delay it.
 const config = site.Config { split_by_screen: false }

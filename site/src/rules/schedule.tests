@@ -58,8 +58,3 @@ test "someone may never be back" {
   expect Schedule { days_off: [1, 2, 3, 4, 5, 6, 7] }.next_day_in(january(4)) is none
   expect Schedule {}.next_day_in(Date { year: 9999, month: 12, day: 31 }) is none
 }
-
-test "periods are counted from their origin, in both directions" {
-  expect period_with(january(each(13..=15)), january(10), 3).map(it => it.day) == [13, 14, 15]
-  expect period_with(january(9), january(10), 3).map(it => it.day) == [7, 8, 9]
-}

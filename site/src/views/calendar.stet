@@ -3,13 +3,13 @@ import locale
 import time { Date }
 import ../rules/company { PersonId }
 import ../rules/cover { Chain, Status }
-import ../rules/schedule
 import ../state
+import ./periods { period_with }
 
 const days_shown = 28
 
 pub view Calendar(id: PersonId, chosen: Date, on.select: Date) {
-  days = schedule.period_with(chosen, state.today.monday(), days_shown)
+  days = period_with(chosen, state.today.monday(), days_shown)
 
   <section aria-label="Cover by day">
     <div class="calendar">

@@ -5,8 +5,8 @@ import time { Date }
 import ../rules/company { DepartmentId }
 import ../rules/cover { Status }
 import ../rules/listing { Filters, Listing }
-import ../rules/schedule
 import ../state
+import ./periods { period_with }
 
 pub view Days(listing: Listing, branch: DepartmentId?, chosen: Date, on.select: Date) {
   fn move_by(days: Int) {
@@ -18,7 +18,7 @@ pub view Days(listing: Listing, branch: DepartmentId?, chosen: Date, on.select: 
       <button class="ghost icon" aria-label="A week earlier" on.click={move_by(-7)}>
         <Icon name={icons.chevron_left}/>
       </button>
-      for day in schedule.period_with(chosen, state.today, 7) key day.day_number() {
+      for day in period_with(chosen, state.today, 7) key day.day_number() {
         <DayButton
           day={day}
           listing={listing.on_day(state.company, day)}

@@ -46,19 +46,6 @@ test "the gaps in cover can be listed, and the tree shows where they are" {
   expect counts(tab) == "Everyone 4, Finance 2, Payroll 2, Visitors 2, Marketing 2"
 }
 
-test "a match that the filters hide is one click away" {
-  tab = open_page("/?q=okafor&team=finance&only=present")
-  tab.click("Show 1 person outside them")
-  expect names(tab) == ["William Okafor"]
-}
-
-test "a search that finds nobody says so, and can be cleared" {
-  tab = open_page("/?q=zebra")
-  expect tab.is_visible("Nobody matches “zebra”") and counts(tab) == ""
-  tab.click("Clear the search")
-  expect names(tab).size == 55 and tab.is_focused("Search")
-}
-
 test "an address with filters that don't exist shows everyone" {
   expect names(open_page("/?team=zebras&only=asleep")).size == 55
 }

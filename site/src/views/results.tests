@@ -87,15 +87,6 @@ test "an example fills in the search, which outlasts a reload" {
   expect tab.value("Search") == "munoz jose" and names(tab) == ["José María Muñoz"]
 }
 
-test "when no one matches every word, the words that do match are offered" {
-  tab = open_page("/?team=finance")
-  tab.type("Search", "my laptop is broken, ask Bill")
-  expect tab.texts(css(".empty button"))
-    == ["Just “laptop”: 1 person", "Just “bill”: 5 people", "Clear the search"]
-  tab.click("Just “laptop”: 1 person")
-  expect names(tab) == ["Nguyễn Thị Lan"]
-}
-
 test "one more true detail beside 'or' still finds just the buyer" {
   set_time_limit(120s)  // It draws the whole list, and then three searches.
   tab = open_page()

@@ -29,10 +29,3 @@ b { font-variant-numeric: tabular-nums }
 .present { color: var(--success) }
 .covered { color: var(--warning) }
 .uncovered { color: var(--destructive) }
-.empty, .left-out { overflow-wrap: anywhere }
-.left-out { margin: 0 0 1rem }
-
-.ways-on {
-  justify-content: center;
-  margin-top: 0.75rem;
-}

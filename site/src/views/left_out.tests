@@ -42,17 +42,3 @@ test "the notice names each word once" {
   expect left_out_notice(tab)
     == ["Nobody matches “smith” or “{long}”, so those words were left out."]
 }
-
-test "nobody matches if only filler is left, or the other words still find nobody" {
-  tab = open_page()
-  for typed in [
-    "someone called Zebedee",
-    "the Zebedee",
-    "Zebedee or something",
-    "my laptop is broken, ask Bill",
-  ] {
-    tab.type("Search", typed)
-    expect tab.is_visible("Nobody matches “{typed}”")
-    expect names(tab).is_empty() and left_out_notice(tab).is_empty()
-  }
-}

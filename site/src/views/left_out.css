@@ -1,0 +1,4 @@
+.left-out {
+  margin: 0 0 1rem;
+  overflow-wrap: anywhere;
+}
