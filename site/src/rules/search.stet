@@ -104,18 +104,20 @@ spec fn is_at_their_best(keywords: Keywords, guesses: [Guess], found: Match) -> 
 
 // `everyone` has each person's keywords, in the company's order, which is kept for ties.
 pub fn search(everyone: [Keywords], guesses: [Guess]) -> List<Match> {
-  // Nobody is listed twice, and nobody whose name was typed, in any order, is left out.
+  // Nobody is listed twice.
   claim result.all_distinct(found => found.id)
   claim every found in result { found.id < everyone.size }
-  claim every id, keywords in everyone {
-    if is_wholly_named(keywords, guesses) {
-      any found in result { found.id == id }
-    }
-  }
 
   // It lists just those who match all of one guess, so half of one and half of another won't do.
   claim every id, keywords in everyone {
     (any found in result { found.id == id }) == any guess in guesses { fits(keywords, guess) }
+  }
+
+  // That includes anyone whose name was typed. `listing.a_typed_name_comes_first` needs this said.
+  claim every id, keywords in everyone {
+    if is_wholly_named(keywords, guesses) {
+      any found in result { found.id == id }
+    }
   }
 
   claim every below in 0..result.size {
@@ -177,12 +179,6 @@ fn find_all(everyone: [Keywords], guesses: [Guess]) -> List<Match> {
     (any found in result { found.id == id }) == any guess in guesses { fits(keywords, guess) }
   }
 
-  claim every id, keywords in everyone {
-    if is_wholly_named(keywords, guesses) {
-      any found in result { found.id == id }
-    }
-  }
-
   claim every found in result { is_at_their_best(everyone[found.id], guesses, found) }
 
   var matches = List<Match>()
@@ -198,7 +194,6 @@ fn find_all(everyone: [Keywords], guesses: [Guess]) -> List<Match> {
 // Of two guesses that fit equally well, the first counts.
 fn best_match(id: PersonId, keywords: Keywords, guesses: [Guess]) -> Match? {
   claim (result is not none) == any guess in guesses { fits(keywords, guess) }
-  claim if is_wholly_named(keywords, guesses) { result is not none }
   claim if result is some(found) {
     found.id == id and is_placed_by_name(keywords, guesses, found)
   }
