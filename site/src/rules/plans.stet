@@ -178,6 +178,28 @@ pub fn Plan.arrangement(self, company: Company) -> Arrangement {
 pub fn Plan.carry_out(self, edit company: Company, id: PersonId, arrangement: Arrangement) {
   require if arrangement is :colleague(other) { other < company.people.size }
 
+  // Everyone else and every other day are left alone.
+  spec before = old company
+  claim every other, person in company.people {
+    every day: Date {
+      if other != id or not @includes(day) {
+        person.schedule.absence(day) == before.people[other].schedule.absence(day)
+          and person.stand_in_on(day) == before.people[other].stand_in_on(day)
+      }
+    }
+  }
+
+  claim every day: Date {
+    if @includes(day) {
+      company.people[id].schedule.absence(day) == @purpose.reason
+        and company.people[id].stand_in_on(day) == match arrangement {
+          :as_usual => before.people[id].stand_in_on(day)
+          :colleague(other) => some(other)
+          :nobody => none
+        }
+    }
+  }
+
   (first, last) = (@first, @last)
   company.add_overriding_leave(id, Leave { reason: @purpose.reason, first, last })
   stand_in: PersonId? = match arrangement {
@@ -208,30 +230,7 @@ pub fn apply(plans: [Plan], before: Company) -> Company {
     }
 
     id = before.find_person(plan.person) else continue
-    spec so_far = company
     plan.carry_out(edit company, id, plan.arrangement(before))
-
-    // That leaves everyone else and every other day alone, and does what the plan says on its own.
-    prove every other in 0..before.people.size {
-      every day: Date {
-        if not plan.takes_away(before, other, day) {
-          company.people[other].schedule.absence(day) == so_far.people[other].schedule.absence(day)
-            and company.people[other].stand_in_on(day) == so_far.people[other].stand_in_on(day)
-        }
-      }
-    }
-
-    prove every day: Date {
-      if plan.includes(day) {
-        company.people[id].schedule.absence(day) == plan.purpose.reason
-          and company.people[id].stand_in_on(day)
-            == if plan.named_stand_in is some(slug) {
-              before.find_person(slug)
-            } else {
-              so_far.people[id].stand_in_on(day)
-            }
-      }
-    }
   }
 
   company
