@@ -1,5 +1,5 @@
-import test_tabs { BrowserTab, css }
-import ./visits { names, open_page }
+import test_tabs { BrowserTab, css, open_tab }
+import ./visits { clock_on, names, open_page }
 
 with test_tabs
 
@@ -65,4 +65,21 @@ test "clicking and typing at random breaks nothing" {
 test "an address whose date can't be read is about today" {
   tab = open_page("/?q=okafor&date={each("nonsense", "2027-02-30")}")
   expect names(tab) == ["William Okafor"] and tab.texts(css("h1")) == ["Who can help today?"]
+}
+
+test "the example in README.md gives the answer that it shows, whatever today is" {
+  with Clock = clock_on(each("2026-12-31", "2027-01-08", "2027-03-03", "2031-07-20")) {
+    tab = open_tab("/?date=2025-12-10")
+    tab.type("Search", "someone in purchasing called Bill, or possibly Will")
+    expect tab.texts(css(".result :is(h3, .absence, p:not(.teams))")) == [
+      "William Okafor",
+      "On holiday, back on Mon, Dec 22, 2025",
+      "Senior Buyer: purchase orders, new suppliers, frozen fish",
+      "“bill” and William can be the same name",
+      "Covering on Wed, Dec 10, 2025",
+      "Tomás Ibáñez Buyer",
+      "Ext. 250 Email",
+      "Passed on by Priya Raman (also away).",
+    ]
+  }
 }
