@@ -30,7 +30,7 @@ test "a deeper department comes first, however many days that leaves with no cov
   ]
 }
 
-test "equally deep offers go by fewest days with no cover, most at work, then order, up to three" {
+test "three equally deep offers go by days with no cover, days at work and the company's order" {
   patchy = colleague(1, days_off: [1])
   backed_up = colleague(1, days_off: [1, 2], stand_in: 3)
   expect offers_among([patchy, backed_up, colleague(1), colleague(1)]).map(it => it.id) == [3, 4, 2]
